@@ -1,0 +1,120 @@
+// Reads a cue file, and refuses a cue that any of its axes couldn't follow safely.
+import json { Json }
+import ./motion { Limits, Motion, Position, Refusal }
+import ./profile { Profile }
+import ./units { Millimeters, MmPerSecondSquared, TickMs }
+
+type Milliseconds = Int where 1 <= it <= 86_400_000
+type Place = Millimeters where -1_000_000 <= it <= 1_000_000
+type Name = Text where not it.is_blank(), "can't be blank"
+
+data CueFile is Json {
+  tick_ms: TickMs,
+  duration_ms: Milliseconds,
+  ramp_ms: Milliseconds,
+  startup_ms: Milliseconds = 5000,
+  axes: List<AxisEntry>,
+}
+
+data AxisEntry is Json {
+  name: Name,
+  from_mm: Place,
+  to_mm: Place,
+  min_mm: Place,
+  max_mm: Place,
+  deceleration_mm_s2: MmPerSecondSquared,
+  silence_ms: Milliseconds,
+  program: Name? = none,
+  arguments: List<Text> = [],
+}
+
+pub data Invalid { message: Text }
+
+// One axis's part in the cue. `program` is none for the built-in simulator.
+pub data AxisPlan {
+  name: Text,
+  start: Motion,
+  target: Position,
+  silence_window: Duration,
+  program: Text?,
+  arguments: List<Text>,
+}
+
+// Only `read` makes a Cue, so every axis is known to be able to follow it.
+pub type Cue {
+  pub readonly tick_ms: TickMs,
+  pub readonly profile: Profile,
+  pub readonly startup_window: Duration,
+  pub readonly axes: List<AxisPlan>,
+}
+
+pub fn AxisPlan.position(self, shape: Profile, tick: Int) -> Position {
+  shape.position(@start.position, @target, tick)
+}
+
+pub fn read(text: [u8]) -> Cue {
+  file = json.decode_strict<CueFile>(text) catch e { fail Invalid { message: "{e}" } }
+  shape = file.profile()
+  if file.axes.is_empty() { fail Invalid { message: "there are no axes" } }
+
+  var names = Set<Text>(), axes = List<AxisPlan>()
+  for entry in file.axes {
+    if not names.add(entry.name) { fail Invalid { message: "two axes are named {entry.name}" } }
+    plan = entry.plan(shape, file.tick_ms) catch refusal {
+      fail Invalid { message: "{entry.name}: {entry.explain(refusal)}" }
+    }
+
+    axes.push(plan)
+  }
+
+  Cue {
+    tick_ms: file.tick_ms,
+    profile: shape,
+    startup_window: Duration.from_ms(file.startup_ms),
+    axes,
+  }
+}
+
+fn CueFile.profile(self) -> Profile {
+  if @duration_ms % @tick_ms != 0 or @ramp_ms % @tick_ms != 0 {
+    fail Invalid { message: "duration_ms and ramp_ms must be multiples of tick_ms" }
+  }
+
+  if 2 * @ramp_ms > @duration_ms {
+    fail Invalid { message: "ramp_ms can be at most half of duration_ms" }
+  }
+
+  Profile { ticks: @duration_ms / @tick_ms, ramp_ticks: @ramp_ms / @tick_ms }
+}
+
+fn AxisEntry.plan(self, shape: Profile, tick_ms: TickMs) -> AxisPlan {
+  limits = Limits {
+    low: @min_mm.units,
+    high: @max_mm.units,
+    deceleration: units.deceleration_per_tick(@deceleration_mm_s2, tick_ms),
+  }
+
+  start = Motion.at_rest(limits, @from_mm.units)
+  end = Motion.at_rest(limits, @to_mm.units)
+  plan = AxisPlan {
+    name: @name,
+    start,
+    target: end.position,
+    silence_window: Duration.from_ms(@silence_ms),
+    program: @program,
+    arguments: @arguments,
+  }
+
+  // A dry run of every tick, so that a cue is never found to be unsafe once it's moving.
+  var trial = copy start
+  for tick in 1..=shape.ticks { trial.move_to(plan.position(shape, tick)) }
+  plan
+}
+
+fn AxisEntry.explain(self, refusal: Refusal) -> Text {
+  match refusal {
+    :past_limit => "from_mm and to_mm must be between min_mm and max_mm"
+    :too_abrupt | :no_room_to_stop =>
+      "the cue is too steep for {@deceleration_mm_s2} mm/s2, so lengthen ramp_ms or duration_ms"
+  }
+}

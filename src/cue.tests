@@ -1,0 +1,82 @@
+// A meter in 2 s, with ramps of 1 s, needs exactly 1000 mm/s².
+const sample = """
+  \{"tick_ms": 20, "duration_ms": 2000, "ramp_ms": 1000, "axes": [
+    \{"name": "left", "from_mm": 0, "to_mm": 1000, "min_mm": 0, "max_mm": 1000,
+     "deceleration_mm_s2": 1000, "silence_ms": 100}]}
+  """
+
+fn refusal_after(old_text: Str, new_text: Str) -> Text {
+  _ = read(sample.replace(old_text, new_text)) catch e { return e.message }
+  "accepted"
+}
+
+test "a cue may use all of an axis's travel and all of its deceleration" {
+  cue = read(sample)
+  expect cue.profile == Profile { ticks: 100, ramp_ticks: 50 } and cue.startup_window == 5s
+  left = cue.axes[0]
+  expect left.start.limits == Limits { low: 0, high: 1_000_000_000, deceleration: 400_000 }
+  expect left.target == 1_000_000_000 and left.silence_window == 100ms and left.program is none
+}
+
+test "a cue that starts or ends outside the soft limits is refused" {
+  outside = "left: from_mm and to_mm must be between min_mm and max_mm"
+  expect refusal_after(`"to_mm": 1000`, `"to_mm": 1000.000001`) == outside
+  expect refusal_after(`"from_mm": 0`, `"from_mm": -0.000001`) == outside
+  expect refusal_after(`"min_mm": 0`, `"min_mm": 2000`) == outside
+}
+
+test "a cue that's too steep is refused" {
+  expect refusal_after(`s2": 1000`, `s2": 999`)
+    == "left: the cue is too steep for 999 mm/s2, so lengthen ramp_ms or duration_ms"
+}
+
+test "the times have to fit together" {
+  expect refusal_after("2000", "2010") == "duration_ms and ramp_ms must be multiples of tick_ms"
+  expect refusal_after(`"ramp_ms": 1000`, `"ramp_ms": 10`).ends_with("multiples of tick_ms")
+  expect refusal_after("2000", "1980") == "ramp_ms can be at most half of duration_ms"
+}
+
+test "a cue needs axes, with names of their own" {
+  axis = sample.cut('[').1 else ""
+  expect refusal_after(axis, "]}") == "there are no axes"
+  expect refusal_after("]}", ",{axis}") == "two axes are named left"
+  expect refusal_after("left", " ").contains("can't be blank")
+}
+
+test "a misspelled field or a number out of range is refused" {
+  expect refusal_after(`"axes"`, `"startup": 1, "axes"`).contains("startup")
+  expect refusal_after(`"tick_ms": 20`, `"tick_ms": 0`).contains("tick_ms")
+  expect refusal_after(`"max_mm": 1000`, `"max_mm": 1000001`).contains("max_mm")
+  expect refusal_after(`s2": 1000`, `s2": 0`).contains("deceleration_mm_s2")
+}
+
+type Tenths = Int where 1 <= it <= 20
+type Distance = Int where -3000 <= it <= 3000
+
+test "a cue that ends on a soft limit is accepted just when it's gentle enough" (
+  ramp: Tenths,
+  cruise: Tenths,
+  distance: Distance,
+) {
+  entry = AxisEntry {
+    name: "left",
+    from_mm: 0,
+    to_mm: Millimeters.units(distance * 1_000_000),
+    min_mm: Millimeters.units(min(distance, 0) * 1_000_000),
+    max_mm: Millimeters.units(max(distance, 0) * 1_000_000),
+    deceleration_mm_s2: 700,
+    silence_ms: 100,
+  }
+
+  file = CueFile {
+    tick_ms: 50,
+    duration_ms: (2 * ramp + cruise) * 100,
+    ramp_ms: ramp * 100,
+    axes: [entry],
+  }
+
+  // The top speed is distance / (ramp + cruise), and it's reached in one ramp.
+  is_gentle = distance.abs() * 100 <= 700 * ramp * (ramp + cruise)
+  is_accepted = (read(json.encode(file)).axes.size == 1) catch _ { false }
+  expect is_accepted == is_gentle
+}
