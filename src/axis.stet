@@ -1,0 +1,116 @@
+// What the runner knows of one axis: what it was sent, what it answered, and whether it has
+// faulted. Times are counted from the start of the rehearsal.
+import ./cue { AxisPlan }
+import ./motion { Motion, Position, Speed }
+import ./profile { Profile }
+import ./protocol { Command, Kind }
+
+pub type Fault =
+  | reported(message: Text)
+  | silent(window: Duration)
+  | exited(how: Text)
+  | unreadable(line: Text)
+  | line_too_long
+  | unexpected_answer(tick: Size)
+
+// Something that was heard from a simulator.
+pub type Report = answer(tick: Size, position: Position) | fault(Fault)
+
+pub data Sent { command: Command, speed: Speed, at: Duration }
+pub data Failure { fault: Fault, at: Duration }
+
+pub type Axis {
+  pub readonly plan: AxisPlan,
+  pub readonly startup_window: Duration,
+  pub readonly motion: Motion,
+  pub readonly sent: List<Sent>,
+  // The position that it reported for each command that it has answered, in order.
+  pub readonly answers: List<Position> = [],
+  pub readonly failure: Failure? = none,
+}
+  claim @sent.size >= 1 and @answers.size <= @sent.size
+  claim @motion.limits == @plan.start.limits
+
+// Its first command, which is taken to be sent at time zero, puts it at its starting position.
+pub fn Axis.new(plan: AxisPlan, startup_window: Duration) -> Axis {
+  command = Command { kind: :start, tick: 0, position: plan.start.position }
+  Axis { plan, startup_window, motion: plan.start, sent: [Sent { command, speed: 0, at: 0s }] }
+}
+
+pub fn Axis.last_command(self) -> Command { @sent[@sent.size - 1].command }
+pub fn Axis.is_faulted(self) -> Bool { @failure is not none }
+pub fn Axis.is_ready(self) -> Bool { not @answers.is_empty() }
+pub fn Axis.owes_answer(self) -> Bool { @answers.size < @sent.size }
+
+// An axis that was already at rest still gets one stop command, so that it knows of the stop.
+pub fn Axis.is_stopped(self) -> Bool { @last_command().kind is :stop and @motion.speed == 0 }
+
+fn Axis.window(self) -> Duration {
+  if @is_ready() { @plan.silence_window } else { @startup_window }
+}
+
+// When the axis counts as silent, unless it answers. The window runs from its oldest unanswered
+// command, so one that falls further and further behind is caught too.
+pub fn Axis.deadline(self) -> Duration? {
+  if @is_faulted() or not @owes_answer() { return none }
+  @sent[@answers.size].at + @window()
+}
+
+// Takes in all that was heard from the axis up to `now`, and returns true if that faults it.
+pub fn Axis.review(edit self, reports: [Report], now: Duration) -> Bool {
+  claim result == (@is_faulted() and not (old self).is_faulted())
+  claim if (old self).is_faulted() { self == old self }
+  claim @plan == old @plan and @motion == old @motion and @sent == old @sent
+
+  // No fault is overlooked, and nor is a command that has waited for the whole window.
+  claim if reports.any(report => report is :fault(_)) { @is_faulted() }
+  claim if not @is_faulted() and @answers.size < @sent.size {
+    now
+      < @sent[@answers.size].at
+        + if @answers.size == 0 { @startup_window } else { @plan.silence_window }
+  }
+
+  if @is_faulted() { return false }
+  fault = @first_fault(reports) else @silence(now) else return false
+  @failure = Failure { fault, at: now }
+  true
+}
+
+// Records the answers that come before the first fault.
+fn Axis.first_fault(edit self, reports: [Report]) -> Fault? {
+  for report in reports {
+    match report {
+      :answer(tick, position) if @owes_answer() and @sent[@answers.size].command.tick == tick =>
+        @answers.push(position)
+      :answer(tick, _) => return :unexpected_answer(tick)
+      :fault(fault) => return fault
+    }
+  }
+
+  none
+}
+
+fn Axis.silence(self, now: Duration) -> Fault? {
+  if now >= try @deadline() { :silent(@window()) } else { none }
+}
+
+// Returns the command for this tick of the cue.
+pub fn Axis.follow(edit self, shape: Profile, tick: Size, now: Duration) -> Command {
+  @motion.move_to(@plan.position(shape, tick)) catch _ {
+    panic("every tick was tried when the cue was read")
+  }
+
+  @record(:move, tick, now)
+}
+
+// Returns the command for this tick of a stop.
+pub fn Axis.brake(edit self, tick: Size, now: Duration) -> Command {
+  @motion.brake()
+  @record(:stop, tick, now)
+}
+
+fn Axis.record(edit self, kind: Kind, tick: Size, now: Duration) -> Command {
+  command = Command { kind, tick, position: @motion.position }
+  @sent.push(Sent { command, speed: @motion.speed, at: now })
+  command
+}

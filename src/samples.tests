@@ -1,0 +1,16 @@
+// A cue for the tests to share. Its three axes cruise at 1000, -500 and 250 mm/s from tick 10 to
+// tick
+// 30. A stop from there takes 10 ticks for left, 2 for middle and 4 for right.
+import ./cue { Cue }
+
+pub const cue_text = """
+  \{"tick_ms": 100, "duration_ms": 4000, "ramp_ms": 1000, "startup_ms": 2000, "axes": [
+    \{"name": "left", "from_mm": 0, "to_mm": 3000, "min_mm": 0, "max_mm": 3000,
+     "deceleration_mm_s2": 1000, "silence_ms": 250, "program": "winch", "arguments": ["0"]},
+    \{"name": "middle", "from_mm": 2000, "to_mm": 500, "min_mm": 500, "max_mm": 9000,
+     "deceleration_mm_s2": 2500, "silence_ms": 450, "program": "winch", "arguments": ["1"]},
+    \{"name": "right", "from_mm": 0, "to_mm": 750, "min_mm": -10, "max_mm": 750,
+     "deceleration_mm_s2": 700, "silence_ms": 50, "program": "winch", "arguments": ["2"]}]}
+  """
+
+pub fn sample_cue() -> Cue { cue.read(cue_text) }
