@@ -1,0 +1,81 @@
+// Decides what every axis is sent on each tick. It uses no ports, so it's told the time.
+import ./axis { Axis, Report }
+import ./cue { Cue }
+import ./profile { Profile }
+import ./protocol { Command }
+
+pub type Rehearsal {
+  pub readonly profile: Profile,
+  pub readonly tick_length: Duration,
+  pub readonly axes: List<Axis>,
+  pub readonly interrupted_at: Duration? = none,
+  tick: Size = 0,
+  next_tick_at: Duration = 0s,
+}
+
+pub fn Rehearsal.new(plan: Cue) -> Rehearsal {
+  Rehearsal {
+    profile: plan.profile,
+    tick_length: Duration.from_ms(plan.tick_ms),
+    axes: plan.axes.map(axis => Axis.new(axis, plan.startup_window)),
+  }
+}
+
+pub fn Rehearsal.is_stopping(self) -> Bool {
+  @interrupted_at is not none or @axes.any(axis => axis.is_faulted())
+}
+
+// Stops every axis, at the operator's request.
+pub fn Rehearsal.interrupt(edit self, now: Duration) {
+  if @interrupted_at is none { @interrupted_at = now }
+}
+
+// Takes in what was heard from one axis. Returns true if it has just faulted, and has to be killed.
+pub fn Rehearsal.review(edit self, index: Size, reports: [Report], now: Duration) -> Bool {
+  require index < @axes.size
+
+  @axes[index].review(reports, now)
+}
+
+fn Rehearsal.has_commands_left(self) -> Bool {
+  if @is_stopping() { @axes.any(needs_braking) } else { @tick < @profile.ticks }
+}
+
+fn needs_braking(axis: Axis) -> Bool { not axis.is_faulted() and not axis.is_stopped() }
+
+// Returns none while a simulator is still starting up, and once there's nothing more to send.
+fn Rehearsal.next_tick(self) -> Duration? {
+  are_ready = @axes.all(axis => axis.is_faulted() or axis.is_ready())
+  if are_ready and @has_commands_left() { @next_tick_at } else { none }
+}
+
+// When there will next be something to do, if nothing is heard before then. Returns none when the
+// rehearsal is over.
+pub fn Rehearsal.wake_time(self) -> Duration? {
+  var times = @axes.filter_map(axis => axis.deadline())
+  if @next_tick() is some(time) { times.push(time) }
+  times.min()
+}
+
+// Returns the command, if any, to send each axis now.
+pub fn Rehearsal.advance(edit self, now: Duration) -> List<Command?> {
+  var commands = List<Command?>.filled(@axes.size, none)
+  due = @next_tick() else return commands
+  if now < due { return commands }
+
+  // Ticks keep to the schedule that the first one sets. But if the runner has been held up for a
+  // whole tick, the schedule slips, since catching up would rush the axes.
+  @tick += 1
+  @next_tick_at = @tick_length + if @tick == 1 or now >= due + @tick_length { now } else { due }
+
+  is_stopping = @is_stopping()
+  for index, edit axis in @axes {
+    if not is_stopping {
+      commands[index] = axis.follow(@profile, @tick, now)
+    } else if needs_braking(axis) {
+      commands[index] = axis.brake(@tick, now)
+    }
+  }
+
+  commands
+}

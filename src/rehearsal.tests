@@ -1,0 +1,96 @@
+import ./samples { sample_cue }
+
+// Has every axis answer all that it's been sent.
+fn Rehearsal.answer_all(edit self, now: Duration) {
+  for index in 0..@axes.size {
+    waiting = @axes[index].sent[@axes[index].answers.size..]
+    answers = waiting.map(sent => Report.answer(sent.command.tick, sent.command.position))
+    expect not @review(index, answers, now)
+  }
+}
+
+// Plays up to this many ticks, with axes that answer at once, and returns the commands of each.
+fn Rehearsal.play(edit self, ticks: Int) -> List<Text> {
+  var played = List<Text>()
+  for _ in 0..ticks {
+    @answer_all(@next_tick_at)
+    commands = @advance(@wake_time() else break)
+    played.push(commands.map(command => command?.line().replace("\n", "") else "-").join(", "))
+  }
+
+  played
+}
+
+fn after_ticks(ticks: Int) -> Rehearsal {
+  var rehearsal = Rehearsal.new(sample_cue())
+  _ = rehearsal.play(ticks)
+  rehearsal
+}
+
+fn Rehearsal.break_axis(edit self, index: Size) {
+  expect @review(index, [:fault(:reported("slack"))], @next_tick_at)
+}
+
+test "the axes travel together, and the cue ends at rest on their targets" {
+  var rehearsal = Rehearsal.new(sample_cue())
+  played = rehearsal.play(100)
+  expect played.size == 40 and not rehearsal.is_stopping()
+  expect played[14] == "move 15 1050, move 15 1475, move 15 262.5"
+  expect played[38] == "move 39 3000, move 39 500, move 39 750"
+  expect played[39] == "move 40 3000, move 40 500, move 40 750"
+}
+
+test "after a fault, each other axis stops at its own limit" {
+  var rehearsal = after_ticks(15)
+  rehearsal.break_axis(0)
+  expect rehearsal.play(100) == [
+    "-, stop 16 1450, stop 16 280.5",
+    "-, stop 17 1450, stop 17 291.5",
+    "-, -, stop 18 295.5",
+    "-, -, stop 19 295.5",
+  ]
+}
+
+test "a second fault doesn't disturb the stop of the rest" {
+  var rehearsal = after_ticks(15)
+  rehearsal.break_axis(0)
+  _ = rehearsal.play(1)
+  rehearsal.break_axis(2)
+  expect rehearsal.play(100) == ["-, stop 17 1450, -"]
+}
+
+test "a fault at the very end still sends the others a stop" {
+  var rehearsal = after_ticks(40)
+  rehearsal.break_axis(1)
+  expect rehearsal.play(100) == ["stop 41 3000, -, stop 41 750"]
+}
+
+test "nothing is sent until every axis has started up, not even a stop" {
+  var rehearsal = Rehearsal.new(sample_cue())
+  _ = rehearsal.review(0, [:answer(0, 0)], 0s)
+  expect rehearsal.advance(1s) == [none, none, none] and rehearsal.wake_time() == 2s
+  rehearsal.break_axis(1)
+  expect rehearsal.advance(1s) == [none, none, none]
+  expect rehearsal.play(100) == ["stop 1 0, -, stop 1 0"]
+}
+
+test "an interruption stops every axis" {
+  var rehearsal = after_ticks(1)
+  rehearsal.interrupt(50ms)
+  expect rehearsal.play(100) == ["stop 2 10, stop 2 1995, stop 2 2.5"]
+}
+
+test "it's over at once if every axis has faulted" {
+  var rehearsal = after_ticks(15)
+  for index in 0..3 { rehearsal.break_axis(index) }
+  expect rehearsal.wake_time() is none
+}
+
+test "a slightly late tick keeps the schedule, and a very late one isn't made up for" {
+  var rehearsal = after_ticks(1)
+  expect rehearsal.advance(99ms) == [none, none, none]
+  _ = rehearsal.advance(130ms)
+  expect rehearsal.next_tick() == 200ms
+  _ = rehearsal.advance(5s)
+  expect rehearsal.next_tick() == 5100ms
+}
