@@ -1,20 +1,59 @@
+// cue-runner run CUE [--every DURATION]
 // cue-runner simulate [--fault-at TICK] [--silent-at TICK]
 import cli
 import io
+import system
 import ./built_in
+import ./cue
+import ./runner
+import ./timeline
 
 // Rehearses a cue in which several axes travel together.
 type Action =
-  | simulate(built_in.Options)  // act as one axis's simulator
+  | run(cue: cli.File, RunOptions)  // run a cue on its axes' simulators, and print a timeline
+  | simulate(built_in.Options)      // act as one axis's simulator
+
+data RunOptions {
+  every: Interval = 500ms,  // the time between the timeline's rows, or 0s for every tick
+}
+
+type Interval = Duration where it >= 0s, "can't be negative"
 
 Action is cli.Cli
+RunOptions is cli.Cli { every as "--every DURATION" }
+
+table Exit  | code: u8 {
+  completed | 0
+  stopped   | 1
+  not_run   | 2
+  io_failed | 3
+}
+
+fn complain(exit: Exit, message: Str) -> u8 {
+  io.report(exit.code, "cue-runner: {system.unquoted_line(message)}")
+}
+
+fn run_cue(file: Path, interval: Duration) -> u8 {
+  text = io.read(file) catch e { return complain(:not_run, "{e}") }
+  plan = cue.read(text) catch e { return complain(:not_run, "{file.display()}: {e.message}") }
+  run = runner.rehearse(plan) catch e {
+    return complain(:not_run, "can't start the simulator for {e.axis}: {e.reason}")
+  }
+
+  io.write_stdout(timeline.render(run, interval)) catch e {
+    return complain(:io_failed, "the timeline was lost: {e}")
+  }
+
+  if run.is_stopping() { Exit.stopped.code } else { Exit.completed.code }
+}
 
 fn main() -> u8 {
   action = cli.read<Action>("cue-runner") catch e { return cli.report(e) }
   match action {
+    :run(file, options) => run_cue(file.path(), options.every)
     :simulate(options) => {
-      built_in.serve(options) catch e { return io.report(3, "cue-runner simulate: {e}") }
-      0
+      built_in.serve(options) catch e { return complain(:io_failed, "{e}") }
+      Exit.completed.code
     }
   }
 }

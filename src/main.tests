@@ -1,7 +1,32 @@
 // These tests run the real main on a simulated machine.
-import server/scenarios { CommandResult, run_command }
+import exec
+import sim
+import server/scenarios { CommandResult, run_command, start_command, wait, write_file }
+import ./samples
+import ./stage { Stage, Trouble, WinchId }
 
-fn with_tool(scene: fn()) { scenarios.run(main, autostart: false, scene) }
+with Stage = stage.new_rig()
+
+fn with_tool(scene: fn()) {
+  scenarios.run(
+    () => with Stdout = (stage.Audience {}) { main() },
+    autostart: false,
+    files: [("cue.json", samples.cue_text)],
+    other_programs: name => if name == "winch" { stage.winch_main() } else { main() },
+    scene,
+  )
+}
+
+fn run_sample() -> CommandResult { always(stage.is_safe, () => run_command("run cue.json")) }
+
+table explanation(trouble: Trouble) -> Str {
+  :fault                 => `it reported "slack line".`
+  :silence or :slow_down => "it gave no answer within 250 ms."
+  :exit                  => "its simulator exited with code 7."
+  :nonsense              => `it sent "hello", which isn't a reply.`
+  :flood                 => "it sent a line that's too long."
+  :repeat                => "it answered tick 15 out of turn."
+}
 
 test "the built-in simulator follows its commands until it's told to fail" with scenarios {
   input = "start 0 5\nmove 1 5.5\nstop 2 5.75\n"
@@ -13,5 +38,66 @@ test "the built-in simulator follows its commands until it's told to fail" with 
       == CommandResult { stdout: "at 0 5\nat 1 5.5\nfault rehearsed fault\n" }
     expect run_command("simulate", "jump 1 2\n")
       == CommandResult { stdout: "fault unreadable command\n" }
+  })
+}
+
+test "a cue with no trouble takes every axis to its target" with scenarios {
+  with_tool(() => {
+    result = run_sample()
+    expect result.exit_code == 0 and result.stderr == ""
+    expect result.stdout.ends_with("\nThe cue was completed.\n")
+    for winch, target in ["3000.000000", "500.000000", "750.000000"] {
+      expect stage.count(winch, "move") == 40 and stage.count(winch, "stop") == 0
+      expect Stage.received(winch)[40].position.text() == target
+    }
+  })
+}
+
+test "each kind of trouble kills that axis and stops the others" with scenarios {
+  trouble = each(Trouble.all)
+  Stage.plan_trouble(0, 15, trouble)
+  with_tool(() => {
+    result = run_sample()
+    expect result.exit_code == 1 and result.stdout.contains("was killed: {explanation(trouble)}")
+    expect stage.count(0, "stop") == 0
+    if trouble is not :exit { expect Exec.signals.has(:kill) }
+
+    // Two more ticks pass during the left axis's silence window.
+    last_move = if trouble is :silence | :slow_down { 17 } else { 15 }
+    expect stage.count(1, "move") == last_move and stage.count(2, "move") == last_move
+    expect stage.count(1, "stop") == 2 and stage.count(2, "stop") == 4
+    expect stage.is_stopped(1) and stage.is_stopped(2)
+  })
+}
+
+test "every other axis has stopped before the fault is reported" with scenarios {
+  Stage.plan_trouble(1, 15, each(Trouble.fault, Trouble.silence))
+  with_tool(() => { _ = run_sample() })
+  expect Stage.see_output called
+  expect before Stage.see_output {
+    Stage.come_to_rest(0) called and Stage.come_to_rest(2) called
+  }
+}
+
+test "a cue that can't be run starts no motion" with scenarios {
+  with_tool(() => {
+    expect run_command("run x")
+      == CommandResult { exit_code: 2, stderr: "cue-runner: \"x\": no such file or folder\n" }
+
+    write_file("bad.json", samples.cue_text.replace(`"to_mm": 750`, `"to_mm": 751`))
+    expect run_command("run bad.json") == CommandResult {
+      exit_code: 2,
+      stderr: "cue-runner: bad.json: right: from_mm and to_mm must be between min_mm and max_mm\n",
+    }
+
+    expect Exec.calls.is_empty()
+
+    Exec.register("winch", exec.Script { runnable: false }, ["2"])
+    expect run_command("run cue.json") == CommandResult {
+      exit_code: 2,
+      stderr: "cue-runner: can't start the simulator for right: it isn't a program\n",
+    }
+
+    expect Stage.receive never called
   })
 }

@@ -1,0 +1,122 @@
+// The simulators' processes, each known by its axis's index.
+import children { Children }
+import exec
+import streams { LineReader }
+import system
+import tasks
+import ./axis { Report }
+import ./cue { AxisPlan }
+import ./protocol { Command }
+
+// No reply comes near this. It keeps a broken simulator from filling the runner's memory.
+const max_line_bytes = 65_536
+
+// How long a simulator has to exit once its input is closed.
+const exit_grace = 1s
+
+pub data CannotStart { axis: Text, reason: Text }
+
+pub type Simulators { processes: Children<Size>, readers: List<LineReader> }
+
+pub fn Simulators.start(axes: [AxisPlan]) -> Simulators {
+  // A simulator that stops reading goes silent, and so its window bounds what's queued for it.
+  var processes = Children<Size>.new(system.no_limit)
+  for index, plan in axes {
+    is_new = processes.add(index, :started(launch(plan)), stop: exec.StopOptions { signal: :kill })
+    if not is_new { panic("each axis has its own index") }
+  }
+
+  readers = List.filled_by(axes.size, _ => LineReader.new_fail_fast(max_line_bytes))
+  Simulators { processes, readers }
+}
+
+fn launch(plan: AxisPlan) -> exec.Child {
+  command = match plan.program {
+    some(program) => exec.any_program(program, plan.arguments)
+    none => exec.any_program("/proc/self/exe", ["simulate"] + plan.arguments)
+  }
+
+  // In a tree of its own, a simulator doesn't get the terminal's Ctrl-C, and killing it also kills
+  // whatever it started.
+  options = exec.Start { input: :pipe, output: :pipe, error: :inherit, group: :tree(0s) }
+  match exec.start(command, options) {
+    :started(child) => child
+    :not_runnable => fail CannotStart { axis: plan.name, reason: "it isn't a program" }
+    :failed(cause) => fail CannotStart { axis: plan.name, reason: "{cause}" }
+  }
+}
+
+// The command is written during the next `wait`.
+pub fn Simulators.send(edit self, index: Size, command: Command) {
+  // If the simulator has closed its input, the command goes unanswered, which is a fault.
+  _ = @processes.send(index, command.line())
+}
+
+pub fn Simulators.kill(edit self, index: Size) { @processes.stop(index) }
+
+// Returns when there's something to collect, or the task is canceled.
+pub fn Simulators.wait(edit self) { @processes.wait() }
+
+// Returns all that each simulator has said up to now, without waiting.
+pub fn Simulators.collect(edit self) -> List<List<Report>> {
+  var reports = List.filled(@readers.size, List<Report>())
+
+  // `wait` doesn't look at the pipes while it still has events from before.
+  @take_events(edit reports)
+  tasks.limit_waits(0s, () => @processes.wait())
+  @take_events(edit reports)
+  reports
+}
+
+fn Simulators.take_events(edit self, edit reports: List<List<Report>>) {
+  while @processes.next() is some(event) {
+    match take event {
+      :output(index, bytes) =>
+        reports[index].append(read_reports(edit @readers[index], bytes, false))
+      :exited(index, ending) => {
+        reports[index].append(read_reports(edit @readers[index], [], true))
+        reports[index].push(:fault(:exited(describe(ending.status))))
+      }
+      :error(_, _) | :writable(_) => {}
+    }
+  }
+}
+
+fn read_reports(edit reader: LineReader, take bytes: List<u8>, has_ended: Bool) -> List<Report> {
+  var reports = List<Report>()
+  loop {
+    has_line = reader.next_from_buffer(edit bytes, has_ended) catch _ {
+      return reports + [:fault(:line_too_long)]
+    }
+
+    if not has_line { return reports }
+    reports.push(match protocol.parse_reply(reader.line()) {
+      some(:at(tick, position)) => :answer(tick, position)
+      some(:fault(message)) => :fault(:reported(message))
+      none => :fault(:unreadable(reader.line().utf8_lossy()))
+    })
+  }
+}
+
+fn describe(status: exec.ExitStatus) -> Text {
+  match status {
+    :exited(code) => "exited with code {code}"
+    :killed(signal) => "was ended by signal {signal}"
+    :needs_terminal => "tried to use the terminal"
+    :failed(cause) => "failed: {cause}"
+    :not_runnable | :timed_out | :too_large | :canceled => "was stopped"
+  }
+}
+
+// Asks the simulators to exit by closing their input, and kills any that don't.
+pub fn Simulators.finish(edit self) {
+  for index in 0..@readers.size {
+    @processes.close(index)
+    @processes.set_time_limit(index, exit_grace)
+  }
+
+  while not @processes.is_empty() {
+    @processes.wait()
+    while @processes.next() is not none {}
+  }
+}

@@ -1,0 +1,119 @@
+// Winches for the sample cue, which run as child processes on the simulated machine. They share no
+// code with the runner, and judge what they receive by the numbers in the cue file.
+import io
+import tasks
+
+pub type Length = Decimal(6)
+
+// The sample cue's soft limits, and the most that a step may differ from the one before it: the
+// deceleration limit times 0.1 s squared.
+data Winch { low: Length, high: Length, change: Length }
+
+const winches = [
+  Winch { low: 0, high: 3000, change: 10 },
+  Winch { low: 500, high: 9000, change: 25 },
+  Winch { low: -10, high: 750, change: 7 },
+]
+
+pub type WinchId = Int where 0 <= it < 3
+pub type Trouble = fault | silence | exit | nonsense | flood | repeat | slow_down
+
+pub data Received { verb: Text, position: Length, step: Length }
+
+pub shared port Stage = Rig { plan_trouble, trouble, receive, received, come_to_rest, see_output }
+
+pub type Rig {
+  troubles: Map<(Int, Int), Trouble> = Map(),
+  commands: [List<Received>; 3] = [[], [], []],
+}
+
+pub fn new_rig() -> Rig { Rig {} }
+
+fn Rig.plan_trouble(edit self, winch: WinchId, tick: Int, trouble: Trouble) {
+  @troubles[(winch, tick)] = trouble
+}
+
+fn Rig.trouble(self, winch: WinchId, tick: Int) -> Trouble? { @troubles.get((winch, tick)) }
+fn Rig.received(self, winch: WinchId) -> List<Received> { @commands[winch] }
+
+fn Rig.receive(edit self, winch: WinchId, verb: Text, position: Length) -> Length {
+  step = position - (@commands[winch].last()?.position else position)
+  @commands[winch].push(Received { verb, position, step })
+  step
+}
+
+// These two mark moments, for `expect before` to put in order: a stop command has brought a winch
+// to zero speed, and the runner has printed something.
+fn Rig.come_to_rest(self, _winch: WinchId) {}
+fn Rig.see_output(self) {}
+
+pub data Audience {}
+
+pub Audience is Stdout {
+  forward write, flush
+
+  fn write_unbuffered(self, data: [u8], more_ms: Int) -> Stdout.write_unbuffered {
+    Stage.see_output()
+    Stdout.write_unbuffered(data, more_ms)
+  }
+}
+
+// Whether every command so far has been within the soft limits and the deceleration limit, and no
+// cue position has followed a stop.
+pub fn is_safe() -> Bool {
+  for id in 0..3 {
+    var step: Length = 0, is_stopping = false
+    for command in Stage.received(id) {
+      if command.position < winches[id].low or command.position > winches[id].high { return false }
+      if (command.step - step).abs() > winches[id].change { return false }
+      if is_stopping and command.verb != "stop" { return false }
+      step = command.step
+      is_stopping = command.verb == "stop"
+    }
+  }
+
+  true
+}
+
+pub fn is_stopped(winch: WinchId) -> Bool {
+  Stage.received(winch).last() is some(last) and last.verb == "stop" and last.step == 0
+}
+
+pub fn count(winch: WinchId, verb: Str) -> Int {
+  Stage.received(winch).count(command => command.verb == verb)
+}
+
+data Quit {}
+
+pub fn winch_main() -> u8 {
+  id = WinchId.of(Env.args()[0].to_int() else -1) else panic("the argument is a winch's number")
+  var trouble: Trouble? = none
+  io.each_stdin_line(line => {
+    [verb, tick, position] =
+      line.utf8_lossy().words().map(word => "{word}") else panic("a command has three words")
+    step = Stage.receive(id, verb, Length.read(position) else panic("that isn't a position"))
+    if verb == "stop" and step == 0 { Stage.come_to_rest(id) }
+    trouble = trouble else Stage.trouble(id, tick.to_int() else panic("that isn't a tick"))
+    answer("at {tick} {position}\n", trouble)
+  }) catch _ {
+    return 7
+  }
+
+  0
+}
+
+fn answer(line: Str, trouble: Trouble?) {
+  match trouble {
+    none => io.write_stdout(line)
+    some(:fault) => io.write_stdout("fault slack line\n")
+    some(:silence) => {}
+    some(:exit) => fail Quit {}
+    some(:nonsense) => io.write_stdout("hello\n")
+    some(:flood) => io.write_stdout("x".repeat(70_000))
+    some(:repeat) => io.write_stdout(line.repeat(2))
+    some(:slow_down) => {
+      _ = tasks.sleep(600ms)
+      io.write_stdout(line)
+    }
+  }
+}
