@@ -2,6 +2,7 @@
 // cue-runner simulate [--fault-at TICK] [--silent-at TICK]
 import cli
 import io
+import sockets
 import system
 import ./built_in
 import ./cue
@@ -36,7 +37,10 @@ fn complain(exit: Exit, message: Str) -> u8 {
 fn run_cue(file: Path, interval: Duration) -> u8 {
   text = io.read(file) catch e { return complain(:not_run, "{e}") }
   plan = cue.read(text) catch e { return complain(:not_run, "{file.display()}: {e.message}") }
-  run = runner.rehearse(plan) catch e {
+  run = sockets.receive_signals(
+    [:int, :term, :hup],
+    signals => runner.rehearse(plan, signals),
+  ) catch e {
     return complain(:not_run, "can't start the simulator for {e.axis}: {e.reason}")
   }
 

@@ -1,6 +1,7 @@
 // These tests run the real main on a simulated machine.
 import exec
 import sim
+import unix
 import server/scenarios { CommandResult, run_command, start_command, wait, write_file }
 import ./samples
 import ./stage { Stage, Trouble, WinchId }
@@ -100,4 +101,20 @@ test "a cue that can't be run starts no motion" with scenarios {
 
     expect Stage.receive never called
   })
+}
+
+test "a signal stops every axis, and a second one doesn't cut the stop short" with scenarios {
+  signal = each<unix.SignalKind>(:int, :term, :hup)
+  with_tool(() => always(stage.is_safe, () => {
+    process = start_command("run cue.json")
+    wait(1450ms)
+    process.signal(signal)
+    wait(300ms)
+    process.signal(signal)
+    expect process.wait_for_exit(5s) == 1 and process.stdout().contains("It was interrupted at 1.4")
+    for winch, stop_ticks in [10, 2, 4] {
+      expect stage.count(winch, "move") == 15 and stage.count(winch, "stop") == stop_ticks
+      expect stage.is_stopped(winch)
+    }
+  }))
 }
