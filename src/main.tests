@@ -118,3 +118,60 @@ test "a signal stops every axis, and a second one doesn't cut the stop short" wi
     }
   }))
 }
+
+type Tick = Int where 0 <= it <= 45
+data Mishap { winch: WinchId, tick: Tick, trouble: Trouble }
+
+// Checks what the winches received against how the runner says that the run ended.
+fn expect_orderly_end(result: CommandResult) {
+  is_complete = Stage.output().ends_with("The cue was completed.\n")
+  var move_counts = Set<Int>()
+  for winch, name in ["left", "middle", "right"] {
+    if Stage.output().contains("\n{name} faulted") { continue }
+    expect if is_complete { stage.count(winch, "move") == 40 } else { stage.is_stopped(winch) }
+    move_counts.add(stage.count(winch, "move"))
+  }
+
+  expect move_counts.size <= 1
+  is_lost = result.stderr.contains("the timeline was lost")
+  expect result.exit_code == if is_lost { 3 } else if is_complete { 0 } else { 1 }
+}
+
+test "whatever goes wrong with however many axes, the rest are stopped safely" (
+  mishaps: [Mishap; 3],
+) with scenarios {
+  for mishap in mishaps {
+    Stage.plan_trouble(mishap.winch, mishap.tick, mishap.trouble)
+  }
+
+  with_tool(() => {
+    result = run_sample()
+    expect_orderly_end(result)
+    expect (result.exit_code == 1) == mishaps.any(mishap => mishap.tick <= 40)
+    for winch, name in ["left", "middle", "right"] {
+      ticks = Stage.received(winch).size
+      met_trouble = mishaps.any(mishap => mishap.winch == winch and mishap.tick < ticks)
+      expect result.stdout.contains("\n{name} faulted") == met_trouble
+    }
+  })
+}
+
+test "no delay, crash or order of events makes a command unsafe" with scenarios {
+  Stage.plan_trouble(1, 4, each(Trouble.fault, Trouble.silence))
+  with_tool(() => {
+    result = always(stage.is_safe, () => simulate(() => run_command("run cue.json")))
+
+    // If the simulation killed the runner itself, nothing was left to send a stop.
+    if result.exit_code == 137 { return }
+    if result.exit_code == 2 {
+      // The cue file couldn't be read, or a simulator couldn't be started.
+      expect result.stderr.ends_with("the system reported an error\n")
+        and Stage.receive never called
+    } else if result.exit_code == 143 {
+      // SIGTERM came while the cue was still being read.
+      expect Exec.calls.is_empty()
+    } else {
+      expect_orderly_end(result)
+    }
+  })
+}

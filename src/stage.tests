@@ -20,11 +20,20 @@ pub type Trouble = fault | silence | exit | nonsense | flood | repeat | slow_dow
 
 pub data Received { verb: Text, position: Length, step: Length }
 
-pub shared port Stage = Rig { plan_trouble, trouble, receive, received, come_to_rest, see_output }
+pub shared port Stage = Rig {
+  plan_trouble,
+  trouble,
+  receive,
+  received,
+  come_to_rest,
+  see_output,
+  output,
+}
 
 pub type Rig {
   troubles: Map<(Int, Int), Trouble> = Map(),
   commands: [List<Received>; 3] = [[], [], []],
+  printed: Text = "",
 }
 
 pub fn new_rig() -> Rig { Rig {} }
@@ -45,7 +54,10 @@ fn Rig.receive(edit self, winch: WinchId, verb: Text, position: Length) -> Lengt
 // These two mark moments, for `expect before` to put in order: a stop command has brought a winch
 // to zero speed, and the runner has printed something.
 fn Rig.come_to_rest(self, _winch: WinchId) {}
-fn Rig.see_output(self) {}
+fn Rig.see_output(edit self, text: Str) { @printed.add(text) }
+
+// What the runner printed, or tried to.
+fn Rig.output(self) -> Text { @printed }
 
 pub data Audience {}
 
@@ -53,7 +65,7 @@ pub Audience is Stdout {
   forward write, flush
 
   fn write_unbuffered(self, data: [u8], more_ms: Int) -> Stdout.write_unbuffered {
-    Stage.see_output()
+    Stage.see_output(data.utf8_lossy())
     Stdout.write_unbuffered(data, more_ms)
   }
 }
