@@ -1,6 +1,7 @@
 // Decides what every axis is sent on each tick. It uses no ports, so it's told the time.
 import ./axis { Axis, Report }
 import ./cue { Cue }
+import ./motion { braked }
 import ./profile { Profile }
 import ./protocol { Command }
 
@@ -27,12 +28,24 @@ pub fn Rehearsal.is_stopping(self) -> Bool {
 
 // Stops every axis, at the operator's request.
 pub fn Rehearsal.interrupt(edit self, now: Duration) {
+  claim @is_stopping() and @axes == old @axes
+
   if @interrupted_at is none { @interrupted_at = now }
 }
 
 // Takes in what was heard from one axis. Returns true if it has just faulted, and has to be killed.
 pub fn Rehearsal.review(edit self, index: Size, reports: [Report], now: Duration) -> Bool {
   require index < @axes.size
+  claim result == (@axes[index].is_faulted() and not (old @axes)[index].is_faulted())
+  claim if result or (old self).is_stopping() { @is_stopping() }
+  claim @axes.size == old @axes.size
+  claim every i in 0..@axes.size {
+    @axes[i].plan == (old @axes)[i].plan and @axes[i].motion == (old @axes)[i].motion
+  }
+
+  claim every i in 0..@axes.size {
+    if i != index { @axes[i] == (old @axes)[i] }
+  }
 
   @axes[index].review(reports, now)
 }
@@ -52,13 +65,57 @@ fn Rehearsal.next_tick(self) -> Duration? {
 // When there will next be something to do, if nothing is heard before then. Returns none when the
 // rehearsal is over.
 pub fn Rehearsal.wake_time(self) -> Duration? {
+  // It isn't over until every surviving axis has been stopped, and has answered all of its stop.
+  claim if result is none and @is_stopping() {
+    every axis in @axes {
+      axis.is_faulted() or (axis.is_stopped() and not axis.owes_answer())
+    }
+  }
+
+  // It never sleeps past the end of a silence window.
+  claim every axis in @axes {
+    if axis.deadline() is some(deadline) { result is some(time) and time <= deadline }
+  }
+
   var times = @axes.filter_map(axis => axis.deadline())
   if @next_tick() is some(time) { times.push(time) }
   times.min()
 }
 
+// Whether one tick takes an axis from `was` to `axis` safely, by this command.
+spec fn is_safe_tick(was: Axis, command: Command?, axis: Axis, is_stopping: Bool) -> Bool {
+  next = command else return axis == was
+  limits = was.plan.start.limits
+  speed = next.position - was.motion.position
+  axis.plan == was.plan
+    and not was.is_faulted()
+    and not axis.is_faulted()
+    and axis.motion.position == next.position
+    and axis.motion.speed == speed
+    and limits.low <= next.position <= limits.high
+    and (speed - was.motion.speed).abs() <= limits.deceleration
+    and if is_stopping {
+      next.kind is :stop and speed == braked(was.motion.speed, limits.deceleration)
+    } else {
+      next.kind is :move
+    }
+}
+
 // Returns the command, if any, to send each axis now.
 pub fn Rehearsal.advance(edit self, now: Duration) -> List<Command?> {
+  claim result.size == @axes.size == old @axes.size
+  claim @interrupted_at == old @interrupted_at
+  claim every i in 0..@axes.size {
+    is_safe_tick((old @axes)[i], result[i], @axes[i], (old self).is_stopping())
+  }
+
+  // No surviving axis that's still moving is left out of a tick.
+  claim if (old self).next_tick() is some(due) and now >= due {
+    every i, was in old @axes {
+      result[i] is not none or was.is_faulted() or was.motion.speed == 0
+    }
+  }
+
   var commands = List<Command?>.filled(@axes.size, none)
   due = @next_tick() else return commands
   if now < due { return commands }
