@@ -8,11 +8,42 @@ import ./simulators { Simulators }
 // Returns when every axis has finished the cue, has stopped or has been killed. Any of
 // `signals` stops the cue as a fault would.
 pub fn rehearse(plan: Cue, signals: SignalQueue) -> Rehearsal {
+  claim before Simulators.send(_, index, command) {
+    index < plan.axes.size
+      and plan.axes[index].start.limits.low
+        <= command.position
+        <= plan.axes[index].start.limits.high
+  }
+
+  // Once any axis has been killed, only stop commands follow, and that axis gets none.
+  claim before Simulators.send(_, _, command) {
+    command.kind is :stop or not Simulators.kill called
+  }
+
+  claim before Simulators.send(_, axis, _) { not Simulators.kill(index: axis) called }
+
+  // Just the faulted axes are killed, and the rest have then been stopped.
+  claim if succeeds {
+    every i, axis in result.axes { axis.is_faulted() == Simulators.kill(index: i) called }
+  }
+
+  claim if succeeds and result.is_stopping() {
+    every axis in result.axes {
+      axis.is_faulted()
+        or (axis.last_command().kind is :stop and axis.motion.speed == 0 and not axis.owes_answer())
+    }
+  }
+
   var processes = Simulators.start(plan.axes), run = Rehearsal.new(plan)
   began = Clock.monotonic()
   for index, axis in run.axes { processes.send(index, axis.last_command()) }
 
   while run.wake_time() is some(wake_time) {
+    invariant run.axes.size == plan.axes.size
+    invariant every i, axis in run.axes { axis.plan == plan.axes[i] }
+    invariant every i, axis in run.axes { axis.is_faulted() == Simulators.kill(index: i) called }
+    invariant run.is_stopping() or not Simulators.kill called
+
     time_left = began + wake_time - Clock.monotonic()
     (_, signal) = tasks.race(() => processes.wait(), () => signals.next(wait: time_left))
 
@@ -21,6 +52,11 @@ pub fn rehearse(plan: Cue, signals: SignalQueue) -> Rehearsal {
     now = Clock.monotonic() - began
     if signal is not none { run.interrupt(now) }
     for index, reports in processes.collect() {
+      invariant run.axes.size == plan.axes.size
+      invariant every i, axis in run.axes { axis.plan == plan.axes[i] }
+      invariant every i, axis in run.axes { axis.is_faulted() == Simulators.kill(index: i) called }
+      invariant run.is_stopping() or not Simulators.kill called
+
       if run.review(index, reports, now) { processes.kill(index) }
     }
 
