@@ -8,6 +8,7 @@ import ./simulators { Simulators }
 // Returns when every axis has finished the cue, has stopped or has been killed. Any of
 // `signals` stops the cue as a fault would.
 pub fn rehearse(plan: Cue, signals: SignalQueue) -> Rehearsal {
+  // No command is past its axis's soft limits.
   claim before Simulators.send(_, index, command) {
     index < plan.axes.size
       and plan.axes[index].start.limits.low
@@ -39,8 +40,10 @@ pub fn rehearse(plan: Cue, signals: SignalQueue) -> Rehearsal {
   for index, axis in run.axes { processes.send(index, axis.last_command()) }
 
   while run.wake_time() is some(wake_time) {
-    invariant run.axes.size == plan.axes.size
+    // Each axis keeps its own limits.
     invariant every i, axis in run.axes { axis.plan == plan.axes[i] }
+
+    // The axes that have been killed are just those that have faulted.
     invariant every i, axis in run.axes { axis.is_faulted() == Simulators.kill(index: i) called }
     invariant run.is_stopping() or not Simulators.kill called
 
@@ -52,8 +55,6 @@ pub fn rehearse(plan: Cue, signals: SignalQueue) -> Rehearsal {
     now = Clock.monotonic() - began
     if signal is not none { run.interrupt(now) }
     for index, reports in processes.collect() {
-      invariant run.axes.size == plan.axes.size
-      invariant every i, axis in run.axes { axis.plan == plan.axes[i] }
       invariant every i, axis in run.axes { axis.is_faulted() == Simulators.kill(index: i) called }
       invariant run.is_stopping() or not Simulators.kill called
 
