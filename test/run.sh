@@ -1,5 +1,110 @@
 #!/bin/sh
-# Tests the built program, $PROGRAM. It runs in an empty folder.
+# Tests the built program, $PROGRAM, with real processes and signals. It runs in an empty folder.
 set -eu
 
-test "$(echo 'start 0 5' | "$PROGRAM" simulate)" = 'at 0 5'
+fail() { echo "$*"; cat out; exit 1; }
+expect_text() { grep -qF -- "$1" out || fail "expected '$1'"; }
+
+# Runs a command, saves what it prints in the file out, and checks its exit code.
+expect_exit() {
+  expected=$1
+  shift
+  code=0
+  "$@" > out 2>&1 || code=$?
+  [ "$code" = "$expected" ] || fail "$*: expected exit code $expected, but got $code"
+}
+
+wait_for() {
+  for _ in $(seq 200); do
+    if "$@"; then return; fi
+    sleep 0.05
+  done
+  fail "still not true: $*"
+}
+
+# axis NAME FIELDS. The windows are wide, so that a busy machine doesn't cause a fault.
+axis() {
+  printf '{"name": "%s", "from_mm": 0, "to_mm": 100, "min_mm": 0, "max_mm": 100,
+    "deceleration_mm_s2": 1000, "silence_ms": 2000 %s}' "$1" "${2:+, $2}"
+}
+
+# cue DURATION_MS AXES
+cue() {
+  printf '{"tick_ms": 20, "duration_ms": %s, "ramp_ms": 200, "startup_ms": 30000, "axes": [%s]}' \
+    "$1" "$2" > cue.json
+}
+
+# winch NAME [TICK] logs its commands. At TICK it hangs, ignores SIGTERM, and starts a helper.
+cat > winch <<'END'
+#!/bin/sh
+while read -r verb tick position; do
+  echo "$verb $tick $position" >> "$1.log"
+  if [ "$tick" = "${2:-}" ]; then
+    trap '' TERM
+    sleep 60 &
+    echo "$$ $!" > "$1.pids"
+    wait
+  fi
+  echo "at $tick $position"
+done
+END
+chmod +x winch
+winch() { axis "$1" "\"program\": \"./winch\", \"arguments\": [\"$1\", \"${2:-}\"]"; }
+
+# Checks that a winch's log ends with a stop at zero speed.
+expect_stopped() {
+  tail -n 2 "$1.log" | awk 'NR == 1 { was = $3 } END { exit !($1 == "stop" && $3 == was) }' \
+    || fail "$1 wasn't stopped"
+}
+
+# A whole cue, on a script and on the built-in simulator.
+cue 1000 "$(winch a),$(axis b)"
+expect_exit 0 "$PROGRAM" run cue.json
+expect_text 'The cue was completed.'
+test "$(tail -n 1 a.log)" = 'move 50 100'
+
+# A simulator that hangs is killed along with its helper, and the other is stopped.
+cue 60000 "$(winch hung 5),$(winch c)"
+expect_exit 1 "$PROGRAM" run cue.json
+expect_text 'was killed: it gave no answer within 2000 ms.'
+expect_stopped c
+for pid in $(cat hung.pids); do
+  if kill -0 "$pid" 2> /dev/null; then fail "process $pid is still running"; fi
+done
+
+# Suspending the runner for longer than the window blames no axis. SIGINT then stops them.
+cue 60000 "$(winch d),$(winch e)"
+"$PROGRAM" run cue.json > out &
+runner=$!
+trap 'kill -KILL $runner 2> /dev/null || true' EXIT
+wait_for grep -qs '^move 10 ' d.log
+kill -STOP $runner
+sleep 2.5
+kill -CONT $runner
+wait_for grep -qs '^move 60 ' d.log
+kill -INT $runner
+code=0
+wait $runner || code=$?
+trap - EXIT
+test $code = 1
+expect_text 'It was interrupted'
+if grep -q faulted out; then fail "an axis was blamed"; fi
+expect_stopped d
+expect_stopped e
+
+# A hundred axes, one of which faults.
+axes=$(axis broken '"arguments": ["--fault-at", "20"]')
+for n in $(seq 99); do axes="$axes,$(axis "axis$n")"; done
+cue 60000 "$axes"
+expect_exit 1 "$PROGRAM" run cue.json
+test "$(grep -c '^axis[0-9]* stopped at' out)" = 99
+
+# The longest cue at the shortest tick, cut short by a fault.
+cue 86400000 "$(axis broken '"arguments": ["--fault-at", "20"]')"
+sed -i 's/"tick_ms": 20/"tick_ms": 1/' cue.json
+expect_exit 1 "$PROGRAM" run cue.json
+expect_text 'it reported "rehearsed fault".'
+
+cue 1000 "$(axis a '"program": "./missing"')"
+expect_exit 2 "$PROGRAM" run cue.json
+expect_text "can't start the simulator for a: no such file or folder"
