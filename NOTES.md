@@ -18,3 +18,23 @@
 5. A faulted axis is killed, and is sent nothing more.
 6. An axis that doesn't answer within its silence window counts as faulted.
 7. Every other axis has had its whole stop before the runner reports the fault.
+
+## Other rules
+- The silence window runs from an axis's oldest unanswered command, so an axis that falls further and
+  further behind is faulted too. Cue positions are still sent until the window ends.
+- A stop begins on the next tick. Every surviving axis gets at least one stop command, even if it's
+  at rest. If one faults during the stop, it's killed, and the others carry on.
+- After a fault or a signal during startup, the stop waits for the other simulators to start up.
+- If the runner is held up for a tick or more, the cue takes longer. Ticks are never skipped or sent
+  in a burst. The timeline's times are real, and its speeds are per nominal tick.
+- A second Ctrl-C doesn't cut a stop short. If the runner is killed outright, its simulators are
+  killed with it, and get no stop.
+- Killing a simulator also kills the processes that it started.
+- Once the last command has been answered, the simulators' input is closed, and what they say no
+  longer counts. Any that's still running a second later is killed.
+- A simulator that can't be started is a mistake in the setup, with exit code 2, and not a fault.
+- `program` is found as a shell would find it, from the working folder or PATH.
+- Commands are exact to a nanometer. So a cue that needs within 1 nm per tick² of an axis's limit may
+  be refused as too steep. That's 0.0025 mm/s² at a 20 ms tick, and 1 mm/s² at a 1 ms tick.
+- To keep the arithmetic exact, positions are within a kilometer of zero, times are at most a day,
+  and a deceleration limit is at most 1,000,000 mm/s². A reply of over 64 KiB is a fault.
