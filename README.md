@@ -8,7 +8,7 @@ prints a timeline. It runs on Linux.
     stet release -o out/cue-runner
     out/cue-runner run examples/forest.json --every 1s
 
-In that example the center axis is told to fault at tick 90. The timeline ends like this:
+In that example the center axis is told to fault at tick 90. Here are the last rows of its timeline:
 
     time s  tick  axis       command  position mm  speed mm/s  reported mm  note
      1.780    90  upstage    move        6728.000   -1200.000     6728.000  last cue position
