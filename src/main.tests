@@ -24,6 +24,7 @@ table explanation(trouble: Trouble) -> Str {
   :fault                 => `it reported "slack line".`
   :silence or :slow_down => "it gave no answer within 250 ms."
   :exit                  => "its simulator exited with code 7."
+  :quit                  => "its simulator exited with code 0."
   :nonsense              => `it sent "hello", which isn't a reply.`
   :flood                 => "it sent a line that's too long."
   :repeat                => "it answered tick 15 out of turn."
@@ -49,7 +50,7 @@ test "a cue with no trouble takes every axis to its target" with scenarios {
     expect result.stdout.ends_with("\nThe cue was completed.\n")
     for winch, target in ["3000.000000", "500.000000", "750.000000"] {
       expect stage.count(winch, "move") == 40 and stage.count(winch, "stop") == 0
-      expect Stage.received(winch)[40].position.text() == target
+      expect Stage.received(winch)[40].position.text() == target and stage.kept_time(winch)
     }
   })
 }
@@ -61,13 +62,37 @@ test "each kind of trouble kills that axis and stops the others" with scenarios 
     result = run_sample()
     expect result.exit_code == 1 and result.stdout.contains("was killed: {explanation(trouble)}")
     expect stage.count(0, "stop") == 0
-    if trouble is not :exit { expect Exec.signals.has(:kill) }
+    if trouble is not :exit | :quit { expect Exec.signals.has(:kill) }
 
     // Two more ticks pass during the left axis's silence window.
     last_move = if trouble is :silence | :slow_down { 17 } else { 15 }
     expect stage.count(1, "move") == last_move and stage.count(2, "move") == last_move
     expect stage.count(1, "stop") == 2 and stage.count(2, "stop") == 4
     expect stage.is_stopped(1) and stage.is_stopped(2)
+
+    // The stop begins on the next tick, and keeps the cue's pace.
+    expect stage.kept_time(1) and stage.kept_time(2)
+  })
+}
+
+test "a silence window that ends on a tick makes that tick a stop" with scenarios {
+  (window_ms, last_move) = each((100, 15), (299, 17), (300, 17), (301, 18))
+  Stage.plan_trouble(0, 15, :silence)
+  with_tool(() => {
+    write_file("cue.json", samples.cue_text.replace(": 250,", ": {window_ms},"))
+    expect run_sample().stdout.contains("it gave no answer within {window_ms} ms.")
+    for winch in 0..3 { expect stage.count(winch, "move") == last_move }
+    expect stage.count(0, "stop") == 0 and stage.is_stopped(1) and stage.is_stopped(2)
+  })
+}
+
+test "trouble during startup keeps the cue from beginning" with scenarios {
+  Stage.plan_trouble(0, 0, each(Trouble.fault, Trouble.silence, Trouble.quit))
+  with_tool(() => {
+    expect run_sample().exit_code == 1 and Stage.received(0).size == 1
+    for winch in 1..3 {
+      expect Stage.received(winch).map(got => got.verb) == ["start", "stop"]
+    }
   })
 }
 
@@ -114,7 +139,7 @@ test "a signal stops every axis, and a second one doesn't cut the stop short" wi
     expect process.wait_for_exit(5s) == 1 and process.stdout().contains("It was interrupted at 1.4")
     for winch, stop_ticks in [10, 2, 4] {
       expect stage.count(winch, "move") == 15 and stage.count(winch, "stop") == stop_ticks
-      expect stage.is_stopped(winch)
+      expect stage.is_stopped(winch) and stage.kept_time(winch)
     }
   }))
 }

@@ -94,3 +94,12 @@ test "a slightly late tick keeps the schedule, and a very late one isn't made up
   _ = rehearsal.advance(5s)
   expect rehearsal.next_tick() == 5100ms
 }
+
+test "a stop waits for each of its ticks" {
+  var rehearsal = after_ticks(15)
+  rehearsal.interrupt(1401ms)
+  for due in [1500ms, 1600ms] {
+    expect rehearsal.advance(due - 1us) == [none, none, none]
+    expect rehearsal.advance(due).all(command => command?.kind == :stop)
+  }
+}

@@ -15,10 +15,12 @@ const winches = [
   Winch { low: -10, high: 750, change: 7 },
 ]
 
-pub type WinchId = Int where 0 <= it < 3
-pub type Trouble = fault | silence | exit | nonsense | flood | repeat | slow_down
+const tick_length = 100ms
 
-pub data Received { verb: Text, position: Length, step: Length }
+pub type WinchId = Int where 0 <= it < 3
+pub type Trouble = fault | silence | exit | quit | nonsense | flood | repeat | slow_down
+
+pub data Received { verb: Text, position: Length, step: Length, at: MonotonicTime }
 
 pub shared port Stage = Rig {
   plan_trouble,
@@ -45,9 +47,15 @@ fn Rig.plan_trouble(edit self, winch: WinchId, tick: Int, trouble: Trouble) {
 fn Rig.trouble(self, winch: WinchId, tick: Int) -> Trouble? { @troubles.get((winch, tick)) }
 fn Rig.received(self, winch: WinchId) -> List<Received> { @commands[winch] }
 
-fn Rig.receive(edit self, winch: WinchId, verb: Text, position: Length) -> Length {
+fn Rig.receive(
+  edit self,
+  winch: WinchId,
+  verb: Text,
+  position: Length,
+  at: MonotonicTime,
+) -> Length {
   step = position - (@commands[winch].last()?.position else position)
-  @commands[winch].push(Received { verb, position, step })
+  @commands[winch].push(Received { verb, position, step, at })
   step
 }
 
@@ -70,12 +78,14 @@ pub Audience is Stdout {
   }
 }
 
-// Whether every command so far has been within the soft limits and the deceleration limit, and no
-// cue position has followed a stop.
+// Whether every command so far has been within the soft limits and the deceleration limit, none has
+// come before its tick, and no cue position has followed a stop.
 pub fn is_safe() -> Bool {
   for id in 0..3 {
     var step: Length = 0, is_stopping = false
-    for command in Stage.received(id) {
+    received = Stage.received(id)
+    for tick, command in received {
+      if command.at < received[0].at + tick_length * (tick - 1) { return false }
       if command.position < winches[id].low or command.position > winches[id].high { return false }
       if (command.step - step).abs() > winches[id].change { return false }
       if is_stopping and command.verb != "stop" { return false }
@@ -95,6 +105,18 @@ pub fn count(winch: WinchId, verb: Str) -> Int {
   Stage.received(winch).count(command => command.verb == verb)
 }
 
+// Whether each of a winch's commands came exactly on its tick. The first tick is set off by an
+// answer, and the rest by a timer, which on the simulated machine wakes a millisecond after it's
+// due.
+pub fn kept_time(winch: WinchId) -> Bool {
+  received = Stage.received(winch)
+  for tick in 2..received.size {
+    if received[tick].at != received[1].at + tick_length * (tick - 1) + 1ms { return false }
+  }
+
+  true
+}
+
 data Quit {}
 
 pub fn winch_main() -> u8 {
@@ -103,12 +125,13 @@ pub fn winch_main() -> u8 {
   io.each_stdin_line(line => {
     [verb, tick, position] =
       line.utf8_lossy().words().map(word => "{word}") else panic("a command has three words")
-    step = Stage.receive(id, verb, Length.read(position) else panic("that isn't a position"))
+    place = Length.read(position) else panic("that isn't a position")
+    step = Stage.receive(id, verb, place, Clock.monotonic())
     if verb == "stop" and step == 0 { Stage.come_to_rest(id) }
     trouble = trouble else Stage.trouble(id, tick.to_int() else panic("that isn't a tick"))
     answer("at {tick} {position}\n", trouble)
   }) catch _ {
-    return 7
+    return if trouble == :quit { 0 } else { 7 }
   }
 
   0
@@ -119,7 +142,7 @@ fn answer(line: Str, trouble: Trouble?) {
     none => io.write_stdout(line)
     some(:fault) => io.write_stdout("fault slack line\n")
     some(:silence) => {}
-    some(:exit) => fail Quit {}
+    some(:exit | :quit) => fail Quit {}
     some(:nonsense) => io.write_stdout("hello\n")
     some(:flood) => io.write_stdout("x".repeat(70_000))
     some(:repeat) => io.write_stdout(line.repeat(2))
