@@ -1,0 +1,92 @@
+// These tests give the simulators scripts to play, in simulated time.
+import exec { FakeExec, FakeStreams, Script, ScriptStep, Scripts }
+import sim
+import ./samples { sample_cue }
+
+with Exec, Scripts = FakeExec.new(), Net = FakeStreams.new()
+
+// Starts the sample cue's axes. The middle one plays `script`, and the others read their input.
+fn start_with(script: Script) -> Simulators {
+  // A fake's calls would otherwise take 2 ms, which is too long for a poll that doesn't wait.
+  sim.set_max_delay(0ms)
+  Exec.register("winch", Script { steps: [:read_to_end] }, ["0"])
+  Exec.register("winch", script, ["1"])
+  Exec.register("winch", Script { steps: [:read_to_end] }, ["2"])
+  Simulators.start(sample_cue().axes)
+}
+
+fn start_playing(steps: [ScriptStep]) -> Simulators { start_with(Script { steps }) }
+
+// Lets time pass without looking at the simulators, as when the runner is held up.
+fn be_held_up(time: Duration) { expect tasks.sleep(time) is :woke }
+
+// All that the middle simulator says in its first second.
+fn reports_of(script: Script) -> List<Report> {
+  var simulators = start_with(script), reports = List<Report>()
+  for _ in 0..100 {
+    be_held_up(10ms)
+    reports.append(simulators.collect()[1])
+  }
+
+  reports
+}
+
+test "collect finds a reply that came while nobody was waiting, and doesn't wait for one" {
+  var simulators = start_playing([:sleep(1s), :stdout("at 0 5\n"), :read_to_end])
+  began = Clock.monotonic()
+  expect simulators.collect() == [[], [], []] and Clock.monotonic() == began
+  be_held_up(2s)
+  expect simulators.collect() == [[], [:answer(0, 5_000_000)], []]
+  expect simulators.collect() == [[], [], []]
+}
+
+test "collect finds a fault that came after the reply that ended the wait" {
+  var simulators =
+    start_playing([:stdout("at 0 5\n"), :sleep(1s), :stdout("fault slack\n"), :read_to_end])
+  simulators.wait()
+  be_held_up(2s)
+  expect simulators.collect() == [[], [:answer(0, 5_000_000), :fault(:reported("slack"))], []]
+}
+
+test "a reply may come in pieces, and end in CR LF" {
+  steps: List<ScriptStep> = [
+    :stdout("at 0"),
+    :sleep(50ms),
+    :stdout(" 5\r\nat 1"),
+    :sleep(50ms),
+    :stdout(" 6\n"),
+    :read_to_end,
+  ]
+  expect reports_of(Script { steps }) == [:answer(0, 5_000_000), :answer(1, 6_000_000)]
+}
+
+test "any exit is a fault, which comes after the simulator's last words" {
+  code = each(0, 1, 255)
+  expect reports_of(Script { code, steps: [:stdout("fault slack")] })
+    == [:fault(:reported("slack")), :fault(:exited("exited with code {code}"))]
+}
+
+test "a reply may be 64 KiB long with its line ending, and no longer" {
+  (size, report) = each<(Int, Report)>((65_536, :answer(0, 0)), (65_537, :fault(:line_too_long)))
+  line = "at 0 0".pad_end(size - 1) + "\n"
+  expect reports_of(Script { steps: [:stdout(line), :read_to_end] }).first() == report
+}
+
+test "a kill ends just that simulator at once, even if it ignores signals" {
+  var simulators = start_with(Script { steps: [:sleep(1h)], ignores_signals: true })
+  simulators.kill(1)
+  be_held_up(1ms)
+  expect simulators.collect() == [[], [:fault(:exited("was stopped"))], []]
+}
+
+test "at the end, a simulator has a second to exit once its input is closed" {
+  // A simulated timer wakes a millisecond after it's due.
+  (lingering, expected) = each((0s, 0s), (990ms, 990ms), (2h, 1001ms))
+  var simulators =
+    start_with(Script { steps: [:read_to_end, :sleep(lingering)], ignores_signals: true })
+  be_held_up(1m)
+  began = Clock.monotonic()
+  simulators.finish()
+  expect Clock.monotonic() - began == expected and simulators.processes.is_empty()
+  expect Exec.signals.has(:kill) == (lingering > 1s)
+}
