@@ -20,8 +20,10 @@
 7. Every other axis has had its whole stop before the runner reports the fault.
 
 ## Other rules
-- The silence window runs from an axis's oldest unanswered command, so an axis that falls further and
-  further behind is faulted too. Cue positions are still sent until the window ends.
+- The silence window runs from when an axis's oldest unanswered command was written, so an axis that
+  falls further and further behind is faulted too. Cue positions are still sent until the window
+  ends, and a tick that comes just as it ends is a stop.
+- An axis isn't blamed for time that the runner was held up. An answer that's waiting counts.
 - A stop begins on the next tick. Every surviving axis gets at least one stop command, even if it's
   at rest. If one faults during the stop, it's killed, and the others carry on.
 - After a fault or a signal during startup, the stop waits for the other simulators to start up.

@@ -114,3 +114,6 @@ fn Axis.record(edit self, kind: Kind, tick: Size, now: Duration) -> Command {
   @sent.push(Sent { command, speed: @motion.speed, at: now })
   command
 }
+
+// Notes when the latest command was written, which is when its window begins.
+pub fn Axis.mark_written(edit self, now: Duration) { @sent[@sent.size - 1].at = now }

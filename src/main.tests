@@ -10,7 +10,7 @@ with Stage = stage.new_rig()
 
 fn with_tool(scene: fn()) {
   scenarios.run(
-    () => with Stdout = (stage.Audience {}) { main() },
+    () => with Stdout = (stage.Audience {}), Clock = (stage.FreezingClock {}) { main() },
     autostart: false,
     files: [("cue.json", samples.cue_text)],
     other_programs: name => if name == "winch" { stage.winch_main() } else { main() },
@@ -142,6 +142,18 @@ test "a signal stops every axis, and a second one doesn't cut the stop short" wi
       expect stage.is_stopped(winch) and stage.kept_time(winch)
     }
   }))
+}
+
+test "wherever the runner is held up, it blames no axis and doesn't rush to catch up"
+    with scenarios {
+  // A fake's calls would otherwise take 2 ms, which is too long for a poll that doesn't wait.
+  sim.set_max_delay(0ms)
+  Stage.plan_hold_up(each(0..60))
+  with_tool(() => {
+    result = run_sample()
+    expect result.exit_code == 0 and not result.stdout.contains("faulted")
+    for winch in 0..3 { expect stage.shortest_pause(winch) == 100ms }
+  })
 }
 
 type Tick = Int where 0 <= it <= 45

@@ -136,3 +136,12 @@ pub fn Rehearsal.advance(edit self, now: Duration) -> List<Command?> {
 
   commands
 }
+
+// Notes when the commands that `advance` has just returned were written. The runner may have been
+// held up in between, and that mustn't count against an axis, or bring on the next tick at once.
+pub fn Rehearsal.mark_written(edit self, now: Duration) {
+  if now >= @next_tick_at { @next_tick_at = now + @tick_length }
+  for edit axis in @axes {
+    if axis.last_command().tick == @tick { axis.mark_written(now) }
+  }
+}

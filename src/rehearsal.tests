@@ -103,3 +103,21 @@ test "a stop waits for each of its ticks" {
     expect rehearsal.advance(due).all(command => command?.kind == :stop)
   }
 }
+
+test "a tick that's written late starts its windows then, and puts off the next tick" {
+  var rehearsal = after_ticks(2)
+  rehearsal.mark_written(199ms)
+  expect rehearsal.next_tick() == 200ms
+  rehearsal.mark_written(200ms)
+  expect rehearsal.next_tick() == 300ms
+  expect rehearsal.axes.map(axis => axis.deadline()) == [450ms, 650ms, 250ms]
+}
+
+test "writing a tick leaves the window of an axis that wasn't in it" {
+  var rehearsal = after_ticks(15)
+  rehearsal.break_axis(0)
+  _ = rehearsal.play(2)
+  _ = rehearsal.advance(1700ms)
+  rehearsal.mark_written(1710ms)
+  expect rehearsal.axes[1].is_stopped() and rehearsal.axes[1].deadline() == 1600ms + 450ms
+}

@@ -36,8 +36,9 @@ pub fn rehearse(plan: Cue, signals: SignalQueue) -> Rehearsal {
   }
 
   var processes = Simulators.start(plan.axes), run = Rehearsal.new(plan)
-  began = Clock.monotonic()
   for index, axis in run.axes { processes.send(index, axis.last_command()) }
+  processes.flush()
+  began = Clock.monotonic()
 
   while run.wake_time() is some(wake_time) {
     // Each axis keeps its own limits.
@@ -61,9 +62,16 @@ pub fn rehearse(plan: Cue, signals: SignalQueue) -> Rehearsal {
       if run.review(index, reports, now) { processes.kill(index) }
     }
 
-    for index, command in run.advance(now) {
+    commands = run.advance(now)
+    if commands.all(command => command is none) { continue }
+    for index, command in commands {
       if command is some(next) { processes.send(index, next) }
     }
+
+    // The clock is read after the commands are written, so that an axis always has its whole
+    // window.
+    processes.flush()
+    run.mark_written(Clock.monotonic() - began)
   }
 
   processes.finish()

@@ -46,11 +46,17 @@ fn launch(plan: AxisPlan) -> exec.Child {
   }
 }
 
-// The command is written during the next `wait`.
+// The command is only queued, until `flush`.
 pub fn Simulators.send(edit self, index: Size, command: Command) {
   // If the simulator has closed its input, the command goes unanswered, which is a fault.
   _ = @processes.send(index, command.line())
 }
+
+// Writes the commands that are queued, without waiting. Call `collect` first, since nothing is
+// written while there's something to collect.
+pub fn Simulators.flush(edit self) { @poll() }
+
+fn Simulators.poll(edit self) { tasks.limit_waits(0s, () => @processes.wait()) }
 
 pub fn Simulators.kill(edit self, index: Size) { @processes.stop(index) }
 
@@ -63,7 +69,7 @@ pub fn Simulators.collect(edit self) -> List<List<Report>> {
 
   // `wait` doesn't look at the pipes while it still has events from before.
   @take_events(edit reports)
-  tasks.limit_waits(0s, () => @processes.wait())
+  @poll()
   @take_events(edit reports)
   reports
 }

@@ -90,3 +90,15 @@ test "at the end, a simulator has a second to exit once its input is closed" {
   expect Clock.monotonic() - began == expected and simulators.processes.is_empty()
   expect Exec.signals.has(:kill) == (lingering > 1s)
 }
+
+test "flush writes each command to its own simulator, even just after a kill" {
+  var simulators = start_playing([:read_to_end])
+  simulators.kill(0)
+  for index in 1..3 {
+    simulators.send(index, Command { kind: :stop, tick: index, position: 0 })
+  }
+
+  simulators.flush()
+  be_held_up(1ms)
+  expect [0, 1, 2].map(index => Exec.stdin_of(index)) == ["", "stop 1 0\n", "stop 2 0\n"]
+}

@@ -1,6 +1,7 @@
 // Winches for the sample cue, which run as child processes on the simulated machine. They share no
 // code with the runner, and judge what they receive by the numbers in the cue file.
 import io
+import sim
 import tasks
 
 pub type Length = Decimal(6)
@@ -25,6 +26,8 @@ pub data Received { verb: Text, position: Length, step: Length, at: MonotonicTim
 pub shared port Stage = Rig {
   plan_trouble,
   trouble,
+  plan_hold_up,
+  read_clock,
   receive,
   received,
   come_to_rest,
@@ -36,6 +39,7 @@ pub type Rig {
   troubles: Map<(Int, Int), Trouble> = Map(),
   commands: [List<Received>; 3] = [[], [], []],
   printed: Text = "",
+  readings_before_hold_up: Int? = none,
 }
 
 pub fn new_rig() -> Rig { Rig {} }
@@ -45,6 +49,16 @@ fn Rig.plan_trouble(edit self, winch: WinchId, tick: Int, trouble: Trouble) {
 }
 
 fn Rig.trouble(self, winch: WinchId, tick: Int) -> Trouble? { @troubles.get((winch, tick)) }
+
+fn Rig.plan_hold_up(edit self, after_readings: Int) { @readings_before_hold_up = after_readings }
+
+// Returns true if the runner is to be held up at this reading of the clock.
+fn Rig.read_clock(edit self) -> Bool {
+  left = @readings_before_hold_up else return false
+  @readings_before_hold_up = if left > 0 { left - 1 } else { none }
+  left == 0
+}
+
 fn Rig.received(self, winch: WinchId) -> List<Received> { @commands[winch] }
 
 fn Rig.receive(
@@ -75,6 +89,20 @@ pub Audience is Stdout {
   fn write_unbuffered(self, data: [u8], more_ms: Int) -> Stdout.write_unbuffered {
     Stage.see_output(data.utf8_lossy())
     Stdout.write_unbuffered(data, more_ms)
+  }
+}
+
+// The runner's clock, which can freeze the runner just after it has read the time. That lasts
+// longer than any of the sample cue's windows.
+pub data FreezingClock {}
+
+pub FreezingClock is Clock {
+  forward now, monotonic_micros
+
+  fn monotonic(self) -> MonotonicTime {
+    time = Clock.monotonic()
+    if Stage.read_clock() { sim.block_core(3s) }
+    time
   }
 }
 
@@ -115,6 +143,12 @@ pub fn kept_time(winch: WinchId) -> Bool {
   }
 
   true
+}
+
+// The shortest time between two of a winch's ticks.
+pub fn shortest_pause(winch: WinchId) -> Duration? {
+  received = Stage.received(winch)
+  List.filled_by(received.size - 2, i => received[i + 2].at - received[i + 1].at).min()
 }
 
 data Quit {}
