@@ -23,7 +23,8 @@
 - The silence window runs from when an axis's oldest unanswered command was written, so an axis that
   falls further and further behind is faulted too. Cue positions are still sent until the window
   ends, and a tick that comes just as it ends is a stop.
-- An axis isn't blamed for time that the runner was held up. An answer that's waiting counts.
+- An axis isn't blamed for time that the runner was held up. An answer that's waiting counts, and the
+  runner takes a last look of a millisecond or two before it finds an axis silent.
 - A stop begins on the next tick. Every surviving axis gets at least one stop command, even if it's
   at rest. If one faults during the stop, it's killed, and the others carry on.
 - After a fault or a signal during startup, the stop waits for the other simulators to start up.

@@ -152,7 +152,21 @@ test "wherever the runner is held up, it blames no axis and doesn't rush to catc
   with_tool(() => {
     result = run_sample()
     expect result.exit_code == 0 and not result.stdout.contains("faulted")
-    for winch in 0..3 { expect stage.shortest_pause(winch) == 100ms }
+
+    // A thorough look makes the first tick after a hold-up a little late. The next is on schedule.
+    for winch in 0..3 { expect stage.shortest_pause(winch) is some(99ms | 100ms) }
+  })
+}
+
+test "wherever the runner is held up, no cue position follows a fault that's waiting"
+    with scenarios {
+  sim.set_max_delay(0ms)
+  Stage.plan_hold_up(each(0..60))
+  Stage.plan_trouble(0, 3, :fault)
+  with_tool(() => {
+    expect run_sample().stdout.count("faulted") == 1
+    for winch in 0..3 { expect stage.count(winch, "move") == 3 }
+    expect stage.is_stopped(1) and stage.is_stopped(2)
   })
 }
 

@@ -55,7 +55,7 @@ pub fn rehearse(plan: Cue, signals: SignalQueue) -> Rehearsal {
     // blame an axis whose answer is waiting.
     now = Clock.monotonic() - began
     if signal is not none { run.interrupt(now) }
-    for index, reports in processes.collect() {
+    for index, reports in processes.collect(run.needs_thorough_look(now)) {
       invariant every i, axis in run.axes { axis.is_faulted() == Simulators.kill(index: i) called }
       invariant run.is_stopping() or not Simulators.kill called
 

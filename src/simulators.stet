@@ -56,36 +56,53 @@ pub fn Simulators.send(edit self, index: Size, command: Command) {
 // written while there's something to collect.
 pub fn Simulators.flush(edit self) { @poll() }
 
-fn Simulators.poll(edit self) { tasks.limit_waits(0s, () => @processes.wait()) }
+fn Simulators.poll(edit self, patience: Duration = 0s) {
+  tasks.limit_waits(patience, () => @processes.wait())
+}
 
 pub fn Simulators.kill(edit self, index: Size) { @processes.stop(index) }
 
 // Returns when there's something to collect, or the task is canceled.
 pub fn Simulators.wait(edit self) { @processes.wait() }
 
-// Returns all that each simulator has said up to now, without waiting.
-pub fn Simulators.collect(edit self) -> List<List<Report>> {
+// Returns what each simulator has said. A quick look doesn't wait, but it can miss what came while
+// the runner was held up, and it reads at most 64 pipes. A thorough one takes a millisecond or two.
+pub fn Simulators.collect(edit self, is_thorough: Bool = false) -> List<List<Report>> {
   var reports = List.filled(@readers.size, List<Report>())
 
   // `wait` doesn't look at the pipes while it still has events from before.
-  @take_events(edit reports)
-  @poll()
-  @take_events(edit reports)
-  reports
+  _ = @take_events(edit reports)
+
+  // This goes on while further simulators are heard, and not while there's more to read, so that
+  // one that never stops talking can't hold up the rest.
+  var heard = Set<Size>()
+  loop {
+    heard_before = heard.size
+    @poll(if is_thorough { 1ms } else { 0s })
+    heard.add_all(@take_events(edit reports))
+    if not is_thorough or heard.size == heard_before { return reports }
+  }
 }
 
-fn Simulators.take_events(edit self, edit reports: List<List<Report>>) {
+// Returns the simulators that the events were from.
+fn Simulators.take_events(edit self, edit reports: List<List<Report>>) -> Set<Size> {
+  var heard = Set<Size>()
   while @processes.next() is some(event) {
     match take event {
-      :output(index, bytes) =>
+      :output(index, bytes) => {
+        heard.add(index)
         reports[index].append(read_reports(edit @readers[index], bytes, false))
+      }
       :exited(index, ending) => {
+        heard.add(index)
         reports[index].append(read_reports(edit @readers[index], [], true))
         reports[index].push(:fault(:exited(describe(ending.status))))
       }
       :error(_, _) | :writable(_) => {}
     }
   }
+
+  heard
 }
 
 fn read_reports(edit reader: LineReader, take bytes: List<u8>, has_ended: Bool) -> List<Report> {

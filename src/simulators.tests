@@ -102,3 +102,12 @@ test "flush writes each command to its own simulator, even just after a kill" {
   be_held_up(1ms)
   expect [0, 1, 2].map(index => Exec.stdin_of(index)) == ["", "stop 1 0\n", "stop 2 0\n"]
 }
+
+test "a thorough look is brief, even if a simulator keeps talking" {
+  chatter =
+    List.filled(500, [ScriptStep.stdout("at 0 0\n"), :sleep(1ms)]).flat_map(steps => copy steps)
+  var simulators = start_playing(chatter)
+  began = Clock.monotonic()
+  expect not simulators.collect(is_thorough: true)[1].is_empty()
+  expect Clock.monotonic() - began <= 2ms
+}

@@ -14,6 +14,21 @@ expect_exit() {
   [ "$code" = "$expected" ] || fail "$*: expected exit code $expected, but got $code"
 }
 
+# Runs cue.json in the background, as the process $runner.
+start_runner() {
+  "$PROGRAM" run cue.json > out &
+  runner=$!
+  echo $runner > runner.pid
+  trap 'kill -KILL $runner 2> /dev/null || true' EXIT
+}
+
+expect_runner_exit() {
+  code=0
+  wait $runner || code=$?
+  trap - EXIT
+  [ "$code" = "$1" ] || fail "expected exit code $1, but got $code"
+}
+
 wait_for() {
   for _ in $(seq 200); do
     if "$@"; then return; fi
@@ -74,23 +89,50 @@ done
 
 # Suspending the runner for longer than the window blames no axis. SIGINT then stops them.
 cue 60000 "$(winch d),$(winch e)"
-"$PROGRAM" run cue.json > out &
-runner=$!
-trap 'kill -KILL $runner 2> /dev/null || true' EXIT
+start_runner
 wait_for grep -qs '^move 10 ' d.log
 kill -STOP $runner
 sleep 2.5
 kill -CONT $runner
 wait_for grep -qs '^move 60 ' d.log
 kill -INT $runner
-code=0
-wait $runner || code=$?
-trap - EXIT
-test $code = 1
+expect_runner_exit 1
 expect_text 'It was interrupted'
 if grep -q faulted out; then fail "an axis was blamed"; fi
 expect_stopped d
 expect_stopped e
+
+# Three hundred axes all answer while the runner is suspended, which is more than one poll reads.
+# The last one suspends it at tick 5, and they answer that tick once the script lets them.
+cat > slow <<'END'
+#!/bin/sh
+while read -r verb tick position; do
+  if [ "$tick" = 5 ]; then
+    if [ "$1" = 300 ]; then kill -STOP "$(cat runner.pid)" && touch suspended; fi
+    flock -s gate true
+  fi
+  echo "at $tick $position"
+done
+END
+chmod +x slow
+slow() { axis "axis$1" "\"program\": \"./slow\", \"arguments\": [\"$1\"]"; }
+axes=$(slow 1)
+for n in $(seq 2 300); do axes="$axes,$(slow "$n")"; done
+cue 1000 "$axes"
+exec 9> gate
+flock 9
+start_runner
+wait_for test -e suspended
+flock -u 9
+sleep 3
+kill -CONT $runner
+expect_runner_exit 0
+
+# A simulator that never stops talking doesn't hold up the stop.
+cue 60000 "$(axis babbler '"program": "yes", "arguments": ["at 0 0"]'),$(winch f)"
+expect_exit 1 timeout -s KILL 30 "$PROGRAM" run cue.json
+expect_text 'it answered tick 0 out of turn.'
+expect_stopped f
 
 # A hundred axes, one of which faults.
 axes=$(axis broken '"arguments": ["--fault-at", "20"]')
