@@ -56,6 +56,19 @@ pub fn Axis.deadline(self) -> Duration? {
   @sent[@answers.size].at + @window()
 }
 
+// Whether a command has gone unanswered for its whole window, and the axis isn't yet faulted for
+// it.
+pub spec fn is_overdue(axis: Axis, now: Duration) -> Bool {
+  window = if axis.answers.size == 0 { axis.startup_window } else { axis.plan.silence_window }
+  axis.failure is none
+    and axis.sent.get(axis.answers.size) is some(oldest)
+    and now >= oldest.at + window
+}
+
+pub spec fn has_fault(reports: [Report]) -> Bool {
+  any report in reports { report is :fault(_) }
+}
+
 // Takes in all that was heard from the axis up to `now`, and returns true if that faults it.
 pub fn Axis.review(edit self, reports: [Report], now: Duration) -> Bool {
   claim result == (@is_faulted() and not (old self).is_faulted())
@@ -63,12 +76,8 @@ pub fn Axis.review(edit self, reports: [Report], now: Duration) -> Bool {
   claim @plan == old @plan and @motion == old @motion and @sent == old @sent
 
   // No fault is overlooked, and nor is a command that has waited for the whole window.
-  claim if reports.any(report => report is :fault(_)) { @is_faulted() }
-  claim if not @is_faulted() and @answers.size < @sent.size {
-    now
-      < @sent[@answers.size].at
-        + if @answers.size == 0 { @startup_window } else { @plan.silence_window }
-  }
+  claim if has_fault(reports) { @failure is not none }
+  claim not is_overdue(self, now)
 
   if @is_faulted() { return false }
   fault = @first_fault(reports) else @silence(now) else return false

@@ -1,5 +1,5 @@
 // Decides what every axis is sent on each tick. It uses no ports, so it's told the time.
-import ./axis { Axis, Report }
+import ./axis { Axis, Report, has_fault, is_overdue }
 import ./cue { Cue }
 import ./motion { braked }
 import ./profile { Profile }
@@ -41,6 +41,8 @@ pub fn Rehearsal.review(edit self, index: Size, reports: [Report], now: Duration
   require index < @axes.size
   claim result == (@axes[index].is_faulted() and not (old @axes)[index].is_faulted())
   claim if result or (old self).is_stopping() { @is_stopping() }
+  claim if has_fault(reports) { @axes[index].failure is not none }
+  claim not is_overdue(@axes[index], now)
   claim @axes.size == old @axes.size
   claim every i in 0..@axes.size {
     @axes[i].plan == (old @axes)[i].plan and @axes[i].motion == (old @axes)[i].motion
@@ -113,6 +115,9 @@ spec fn is_safe_tick(was: Axis, command: Command?, axis: Axis, is_stopping: Bool
 
 // Returns the command, if any, to send each axis now.
 pub fn Rehearsal.advance(edit self, now: Duration) -> List<Command?> {
+  // Silence has to be looked for first, or a cue position could follow the end of a window.
+  proved require every axis in @axes { not is_overdue(axis, now) }
+
   claim result.size == @axes.size == old @axes.size
   claim @interrupted_at == old @interrupted_at
   claim every i in 0..@axes.size {

@@ -1,9 +1,16 @@
 // The event loop, which connects a Rehearsal to real simulators and a real clock.
 import sockets { SignalQueue }
 import tasks
+import ./axis { has_fault, is_overdue }
 import ./cue { Cue }
 import ./rehearsal { Rehearsal }
 import ./simulators { Simulators }
+
+spec fn has_heard_no_fault() -> Bool {
+  every Simulators.collect(_, _) returned heard {
+    every reports in heard { not has_fault(reports) }
+  }
+}
 
 // Returns when every axis has finished the cue, has stopped or has been killed. Any of
 // `signals` stops the cue as a fault would.
@@ -15,6 +22,14 @@ pub fn rehearse(plan: Cue, signals: SignalQueue) -> Rehearsal {
         <= command.position
         <= plan.axes[index].start.limits.high
   }
+
+  // Each tick is decided on after a look at what's been said, and once a fault has been read from
+  // any simulator, only stop commands follow.
+  claim before Rehearsal.advance(_, _) {
+    after Simulators.wait(_) returned _ { Simulators.collect returned _ }
+  }
+
+  claim before Simulators.send(_, _, command) { command.kind is :stop or has_heard_no_fault() }
 
   // Once any axis has been killed, only stop commands follow, and that axis gets none.
   claim before Simulators.send(_, _, command) {
@@ -48,6 +63,9 @@ pub fn rehearse(plan: Cue, signals: SignalQueue) -> Rehearsal {
     invariant every i, axis in run.axes { axis.is_faulted() == Simulators.kill(index: i) called }
     invariant run.is_stopping() or not Simulators.kill called
 
+    invariant processes.count() == run.axes.size
+    invariant run.is_stopping() or has_heard_no_fault()
+
     time_left = began + wake_time - Clock.monotonic()
     (_, signal) = tasks.race(() => processes.wait(), () => signals.next(wait: time_left))
 
@@ -55,7 +73,11 @@ pub fn rehearse(plan: Cue, signals: SignalQueue) -> Rehearsal {
     // blame an axis whose answer is waiting.
     now = Clock.monotonic() - began
     if signal is not none { run.interrupt(now) }
-    for index, reports in processes.collect(run.needs_thorough_look(now)) {
+    spec was_clear = has_heard_no_fault()
+    heard = processes.collect(run.needs_thorough_look(now))
+    for index, reports in heard {
+      invariant every i in 0..index { not is_overdue(run.axes[i], now) }
+      invariant run.is_stopping() or (was_clear and every i in 0..index { not has_fault(heard[i]) })
       invariant every i, axis in run.axes { axis.is_faulted() == Simulators.kill(index: i) called }
       invariant run.is_stopping() or not Simulators.kill called
 

@@ -17,8 +17,13 @@ const exit_grace = 1s
 pub data CannotStart { axis: Text, reason: Text }
 
 pub type Simulators { processes: Children<Size>, readers: List<LineReader> }
+  claim every pub method { @count() == (old self).count() }
+
+pub fn Simulators.count(self) -> Size { @readers.size }
 
 pub fn Simulators.start(axes: [AxisPlan]) -> Simulators {
+  claim if succeeds { result.count() == axes.size }
+
   // A simulator that stops reading goes silent, and so its window bounds what's queued for it.
   var processes = Children<Size>.new(system.no_limit)
   for index, plan in axes {
@@ -68,6 +73,8 @@ pub fn Simulators.wait(edit self) { @processes.wait() }
 // Returns what each simulator has said. A quick look doesn't wait, but it can miss what came while
 // the runner was held up, and it reads at most 64 pipes. A thorough one takes a millisecond or two.
 pub fn Simulators.collect(edit self, is_thorough: Bool = false) -> List<List<Report>> {
+  claim result.size == @count()
+
   var reports = List.filled(@readers.size, List<Report>())
 
   // `wait` doesn't look at the pipes while it still has events from before.
