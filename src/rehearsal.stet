@@ -16,8 +16,16 @@ pub type Rehearsal {
   tick: Size = 0,
   next_tick_at: Duration = 0s,
 }
+  claim @tick_length > 0s
+
+  // Nothing brings a tick forward.
+  claim every pub method {
+    @next_tick_at >= old @next_tick_at and @tick_length == old @tick_length
+  }
 
 pub fn Rehearsal.new(plan: Cue) -> Rehearsal {
+  claim result.tick_length == 1ms * plan.tick_ms
+
   Rehearsal {
     profile: plan.profile,
     tick_length: Duration.from_ms(plan.tick_ms),
@@ -26,12 +34,14 @@ pub fn Rehearsal.new(plan: Cue) -> Rehearsal {
 }
 
 pub fn Rehearsal.is_stopping(self) -> Bool {
+  claim result == (@interrupted_at is not none or any axis in @axes { axis.failure is not none })
+
   @interrupted_at is not none or @axes.any(axis => axis.is_faulted())
 }
 
 // Stops every axis, at the operator's request.
 pub fn Rehearsal.interrupt(edit self, now: Duration) {
-  claim @is_stopping() and @axes == old @axes
+  claim @is_stopping() and @axes == old @axes and @next_tick_at == old @next_tick_at
 
   if @interrupted_at is none { @interrupted_at = now }
 }
@@ -43,7 +53,7 @@ pub fn Rehearsal.review(edit self, index: Size, reports: [Report], now: Duration
   claim if result or (old self).is_stopping() { @is_stopping() }
   claim if has_fault(reports) { @axes[index].failure is not none }
   claim not is_overdue(@axes[index], now)
-  claim @axes.size == old @axes.size
+  claim @axes.size == old @axes.size and @next_tick_at == old @next_tick_at
   claim every i in 0..@axes.size {
     @axes[i].plan == (old @axes)[i].plan and @axes[i].motion == (old @axes)[i].motion
   }
@@ -67,6 +77,16 @@ fn Rehearsal.next_tick(self) -> Duration? {
   if are_ready and @has_commands_left() { @next_tick_at } else { none }
 }
 
+// Whether an axis has a command coming: the rest of the cue, or of a stop that ends at zero speed.
+// That's only so once every simulator has answered its first command, or has faulted.
+spec fn is_owed_command(run: Rehearsal, axis: Axis) -> Bool {
+  have_started = every other in run.axes { other.failure is not none or other.answers.size > 0 }
+  has_stopped = axis.last_command().kind is :stop and axis.motion.speed == 0
+  have_started
+    and axis.failure is none
+    and if run.is_stopping() { not has_stopped } else { run.tick < run.profile.ticks }
+}
+
 // When there will next be something to do, if nothing is heard before then. Returns none when the
 // rehearsal is over.
 pub fn Rehearsal.wake_time(self) -> Duration? {
@@ -80,6 +100,11 @@ pub fn Rehearsal.wake_time(self) -> Duration? {
   // It never sleeps past the end of a silence window.
   claim every axis in @axes {
     if axis.deadline() is some(deadline) { result is some(time) and time <= deadline }
+  }
+
+  // Nor does it sleep past a tick that has something to send.
+  claim every axis in @axes {
+    if is_owed_command(self, axis) { result is some(time) and time <= @next_tick_at }
   }
 
   var times = @axes.filter_map(axis => axis.deadline())
@@ -131,6 +156,20 @@ pub fn Rehearsal.advance(edit self, now: Duration) -> List<Command?> {
     }
   }
 
+  // An axis gets a command just when it has one coming and the tick is due, in a stop as in the
+  // cue.
+  claim every i, was in old @axes {
+    (result[i] is not none) == (is_owed_command(old self, was) and now >= old @next_tick_at)
+  }
+
+  // The next tick is due a whole tick after this one was, or later. It's never due already, so
+  // ticks can't come in a burst, and never more than a tick away, so a stop can't be put off.
+  claim if result.any(command => command is not none) {
+    @next_tick_at >= old @next_tick_at + @tick_length and @next_tick_at >= now + 1us
+  }
+
+  claim @next_tick_at <= max(old @next_tick_at, now + @tick_length)
+
   var commands = List<Command?>.filled(@axes.size, none)
   due = @next_tick() else return commands
   if now < due { return commands }
@@ -155,6 +194,8 @@ pub fn Rehearsal.advance(edit self, now: Duration) -> List<Command?> {
 // Notes when the commands that `advance` has just returned were written. The runner may have been
 // held up in between, and that mustn't count against an axis, or bring on the next tick at once.
 pub fn Rehearsal.mark_written(edit self, now: Duration) {
+  claim now + 1us <= @next_tick_at <= max(old @next_tick_at, now + @tick_length)
+
   if now >= @next_tick_at { @next_tick_at = now + @tick_length }
   for edit axis in @axes {
     if axis.last_command().tick == @tick { axis.mark_written(now) }
