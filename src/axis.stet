@@ -1,7 +1,7 @@
 // What the runner knows of one axis: what it was sent, what it answered, and whether it has
 // faulted. Times are counted from the start of the rehearsal.
 import ./cue { AxisPlan }
-import ./motion { Motion, Position, Speed }
+import ./motion { Motion, Position, Speed, braked }
 import ./profile { Profile }
 import ./protocol { Command, Kind }
 
@@ -30,6 +30,26 @@ pub type Axis {
 }
   claim @sent.size >= 1 and @answers.size <= @sent.size
   claim @motion.limits == @plan.start.limits
+
+  // It has had one command for each tick, from rest to where it is now, and each was safe.
+  claim every tick, entry in @sent { entry.command.tick == tick }
+  claim @sent[0].speed == 0
+  claim every tick in 1..@sent.size {
+    is_safe_step(@sent[tick - 1], @sent[tick], @plan.start.limits.deceleration)
+  }
+
+  claim @sent[@sent.size - 1].command.position == @motion.position
+  claim @sent[@sent.size - 1].speed == @motion.speed
+
+spec fn is_safe_step(previous: Sent, next: Sent, deceleration: Int) -> Bool {
+  next.speed == next.command.position - previous.command.position
+    and (next.speed - previous.speed).abs() <= deceleration
+    and match next.command.kind {
+      :start => false
+      :move => previous.command.kind is not :stop
+      :stop => next.speed == braked(previous.speed, deceleration)
+    }
+}
 
 // Its first command, which is taken to be sent at time zero, puts it at its starting position.
 pub fn Axis.new(plan: AxisPlan, startup_window: Duration) -> Axis {
@@ -105,22 +125,26 @@ fn Axis.silence(self, now: Duration) -> Fault? {
 
 // Returns the command for this tick of the cue.
 pub fn Axis.follow(edit self, shape: Profile, tick: Size, now: Duration) -> Command {
+  proved require tick == @sent.size and @last_command().kind is not :stop
+
   @motion.move_to(@plan.position(shape, tick)) catch _ {
     panic("every tick was tried when the cue was read")
   }
 
-  @record(:move, tick, now)
+  record(edit @sent, @motion, :move, tick, now)
 }
 
 // Returns the command for this tick of a stop.
 pub fn Axis.brake(edit self, tick: Size, now: Duration) -> Command {
+  proved require tick == @sent.size
+
   @motion.brake()
-  @record(:stop, tick, now)
+  record(edit @sent, @motion, :stop, tick, now)
 }
 
-fn Axis.record(edit self, kind: Kind, tick: Size, now: Duration) -> Command {
-  command = Command { kind, tick, position: @motion.position }
-  @sent.push(Sent { command, speed: @motion.speed, at: now })
+fn record(edit sent: List<Sent>, motion: Motion, kind: Kind, tick: Size, now: Duration) -> Command {
+  command = Command { kind, tick, position: motion.position }
+  sent.push(Sent { command, speed: motion.speed, at: now })
   command
 }
 

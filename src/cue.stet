@@ -38,7 +38,7 @@ pub data AxisPlan {
   silence_window: Duration,
   program: Text?,
   arguments: List<Text>,
-}
+} where start.speed == 0
 
 // Only `read` makes a Cue, so every axis is known to be able to follow it.
 pub type Cue {

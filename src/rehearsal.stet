@@ -18,10 +18,23 @@ pub type Rehearsal {
 }
   claim @tick_length > 0s
 
+  // Every axis has had every tick, until it faulted or its stop was over.
+  claim every axis in @axes {
+    axis.sent.size == @tick + 1
+      or (axis.sent.size <= @tick and (axis.is_faulted() or axis.is_stopped()))
+  }
+
+  claim is_called_off(@interrupted_at, @axes)
+    or every axis in @axes { axis.last_command().kind is not :stop }
+
   // Nothing brings a tick forward.
   claim every pub method {
     @next_tick_at >= old @next_tick_at and @tick_length == old @tick_length
   }
+
+spec fn is_called_off(interrupted_at: Duration?, axes: [Axis]) -> Bool {
+  interrupted_at is not none or any axis in axes { axis.failure is not none }
+}
 
 pub fn Rehearsal.new(plan: Cue) -> Rehearsal {
   claim result.tick_length == 1ms * plan.tick_ms
@@ -34,7 +47,7 @@ pub fn Rehearsal.new(plan: Cue) -> Rehearsal {
 }
 
 pub fn Rehearsal.is_stopping(self) -> Bool {
-  claim result == (@interrupted_at is not none or any axis in @axes { axis.failure is not none })
+  claim result == is_called_off(@interrupted_at, @axes)
 
   @interrupted_at is not none or @axes.any(axis => axis.is_faulted())
 }
@@ -173,13 +186,13 @@ pub fn Rehearsal.advance(edit self, now: Duration) -> List<Command?> {
   var commands = List<Command?>.filled(@axes.size, none)
   due = @next_tick() else return commands
   if now < due { return commands }
+  is_stopping = @is_stopping()
 
   // Ticks keep to the schedule that the first one sets. But if the runner has been held up for a
   // whole tick, the schedule slips, since catching up would rush the axes.
   @tick += 1
   @next_tick_at = @tick_length + if @tick == 1 or now >= due + @tick_length { now } else { due }
 
-  is_stopping = @is_stopping()
   for index, edit axis in @axes {
     if not is_stopping {
       commands[index] = axis.follow(@profile, @tick, now)
