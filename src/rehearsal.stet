@@ -68,7 +68,9 @@ pub fn Rehearsal.review(edit self, index: Size, reports: [Report], now: Duration
   claim not is_overdue(@axes[index], now)
   claim @axes.size == old @axes.size and @next_tick_at == old @next_tick_at
   claim every i in 0..@axes.size {
-    @axes[i].plan == (old @axes)[i].plan and @axes[i].motion == (old @axes)[i].motion
+    @axes[i].plan == (old @axes)[i].plan
+      and @axes[i].motion == (old @axes)[i].motion
+      and @axes[i].sent == (old @axes)[i].sent
   }
 
   claim every i in 0..@axes.size {
@@ -138,6 +140,9 @@ spec fn is_safe_tick(was: Axis, command: Command?, axis: Axis, is_stopping: Bool
   limits = was.plan.start.limits
   speed = next.position - was.motion.position
   axis.plan == was.plan
+    and axis.sent.size == was.sent.size + 1
+    and axis.sent[..was.sent.size] == was.sent
+    and axis.last_command() == next
     and not was.is_faulted()
     and not axis.is_faulted()
     and axis.motion.position == next.position
@@ -204,10 +209,27 @@ pub fn Rehearsal.advance(edit self, now: Duration) -> List<Command?> {
   commands
 }
 
+// Whether `axis` differs from `was` only in that its command for this tick, if any, is timed `now`.
+spec fn is_retimed(was: Axis, axis: Axis, tick: Size, now: Duration) -> Bool {
+  axis.plan == was.plan
+    and axis.motion == was.motion
+    and axis.answers == was.answers
+    and axis.failure == was.failure
+    and axis.sent.size == was.sent.size
+    and every i, entry in was.sent {
+      axis.sent[i].command == entry.command
+        and axis.sent[i].at == if i == tick { now } else { entry.at }
+    }
+}
+
 // Notes when the commands that `advance` has just returned were written. The runner may have been
 // held up in between, and that mustn't count against an axis, or bring on the next tick at once.
 pub fn Rehearsal.mark_written(edit self, now: Duration) {
   claim now + 1us <= @next_tick_at <= max(old @next_tick_at, now + @tick_length)
+
+  // Nothing else changes, and no earlier command's window starts again.
+  claim @interrupted_at == old @interrupted_at and @axes.size == old @axes.size
+  claim every i, was in old @axes { is_retimed(was, @axes[i], @tick, now) }
 
   if now >= @next_tick_at { @next_tick_at = now + @tick_length }
   for edit axis in @axes {

@@ -12,6 +12,16 @@ spec fn has_heard_no_fault() -> Bool {
   }
 }
 
+// Whether the simulators have been sent just the commands that `run` has on record.
+spec fn has_sent_record(run: Rehearsal) -> Bool {
+  (every i, axis in run.axes { Simulators.send(index: i).calls.size == axis.sent.size })
+    and every Simulators.send(_, i, command) returned _ {
+      i < run.axes.size
+        and command.tick < run.axes[i].sent.size
+        and run.axes[i].sent[command.tick].command == command
+    }
+}
+
 // Returns when every axis has finished the cue, has stopped or has been killed. Any of
 // `signals` stops the cue as a fault would.
 pub fn rehearse(plan: Cue, signals: SignalQueue) -> Rehearsal {
@@ -21,6 +31,22 @@ pub fn rehearse(plan: Cue, signals: SignalQueue) -> Rehearsal {
       and plan.axes[index].start.limits.low
         <= command.position
         <= plan.axes[index].start.limits.high
+  }
+
+  // Each axis is sent its ticks in order, with none repeated or left out. They're the commands in
+  // its record, so Axis's claims about changes of speed hold of what was sent.
+  claim before Simulators.send(_, axis, command) {
+    every Simulators.send(_, other, earlier) returned _ {
+      other != axis or earlier.tick < command.tick
+    }
+  }
+
+  claim if succeeds { has_sent_record(result) }
+
+  // A window only starts when its command is new, so a silent axis can't be let off again and
+  // again.
+  claim before Rehearsal.mark_written(_, _) {
+    last Rehearsal.advance returned commands and commands.any(command => command is not none)
   }
 
   // Each tick is decided on after a look at what's been said, and once a fault has been read from
@@ -51,7 +77,18 @@ pub fn rehearse(plan: Cue, signals: SignalQueue) -> Rehearsal {
   }
 
   var processes = Simulators.start(plan.axes), run = Rehearsal.new(plan)
-  for index, axis in run.axes { processes.send(index, axis.last_command()) }
+  for index, axis in run.axes {
+    invariant every i: Size {
+      Simulators.send(index: i).calls.size == if i < index { 1 } else { 0 }
+    }
+
+    invariant every Simulators.send(_, i, command) returned _ {
+      i < index and command == run.axes[i].sent[0].command
+    }
+
+    processes.send(index, axis.last_command())
+  }
+
   processes.flush()
   began = Clock.monotonic()
 
@@ -63,6 +100,7 @@ pub fn rehearse(plan: Cue, signals: SignalQueue) -> Rehearsal {
     invariant every i, axis in run.axes { axis.is_faulted() == Simulators.kill(index: i) called }
     invariant run.is_stopping() or not Simulators.kill called
 
+    invariant has_sent_record(run)
     invariant processes.count() == run.axes.size
     invariant run.is_stopping() or has_heard_no_fault()
 
@@ -76,6 +114,7 @@ pub fn rehearse(plan: Cue, signals: SignalQueue) -> Rehearsal {
     spec was_clear = has_heard_no_fault()
     heard = processes.collect(run.needs_thorough_look(now))
     for index, reports in heard {
+      invariant has_sent_record(run)
       invariant every i in 0..index { not is_overdue(run.axes[i], now) }
       invariant run.is_stopping() or (was_clear and every i in 0..index { not has_fault(heard[i]) })
       invariant every i, axis in run.axes { axis.is_faulted() == Simulators.kill(index: i) called }
@@ -87,6 +126,20 @@ pub fn rehearse(plan: Cue, signals: SignalQueue) -> Rehearsal {
     commands = run.advance(now)
     if commands.all(command => command is none) { continue }
     for index, command in commands {
+      invariant every i, axis in run.axes {
+        Simulators.send(index: i).calls.size
+          == axis.sent.size - if i >= index and commands[i] is not none { 1 } else { 0 }
+      }
+
+      invariant every Simulators.send(_, i, given) returned _ {
+        i < run.axes.size
+          and given.tick < run.axes[i].sent.size
+          and run.axes[i].sent[given.tick].command == given
+          and given.tick
+            < run.axes[i].sent.size - if i >= index and commands[i] is not none { 1 } else { 0 }
+      }
+
+      prove if command is some(next) { next.tick == run.axes[index].sent.size - 1 }
       if command is some(next) { processes.send(index, next) }
     }
 
