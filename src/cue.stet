@@ -53,7 +53,37 @@ pub fn AxisPlan.position(self, shape: Profile, tick: Int) -> Position {
 }
 
 pub fn read(text: [u8]) -> Cue {
-  file = json.decode_strict<CueFile>(text) catch e { fail Invalid { message: "{e}" } }
+  check(json.decode_strict<CueFile>(text) catch e { fail Invalid { message: "{e}" } })
+}
+
+// Whether a plan has the entry's own numbers. A millimeter's units are nanometers, and one mm/s² is
+// one nm/ms².
+spec fn is_plan_for(plan: AxisPlan, entry: AxisEntry, tick_ms: Int) -> Bool {
+  limits = plan.start.limits
+  limits.low == entry.min_mm.units
+    and limits.high == entry.max_mm.units
+    and limits.deceleration == entry.deceleration_mm_s2 * tick_ms * tick_ms
+    and plan.start.position == entry.from_mm.units
+    and plan.target == entry.to_mm.units
+    and plan.silence_window == 1ms * entry.silence_ms
+    and plan.name == entry.name
+    and plan.program == entry.program
+    and plan.arguments == entry.arguments
+}
+
+fn check(file: CueFile) -> Cue {
+  claim if succeeds {
+    result.tick_ms == file.tick_ms
+      and result.startup_window == 1ms * file.startup_ms
+      and result.profile.ticks * file.tick_ms == file.duration_ms
+      and result.profile.ramp_ticks * file.tick_ms == file.ramp_ms
+  }
+
+  claim if succeeds {
+    result.axes.size == file.axes.size
+      and every i, plan in result.axes { is_plan_for(plan, file.axes[i], file.tick_ms) }
+  }
+
   shape = file.profile()
   if file.axes.is_empty() { fail Invalid { message: "there are no axes" } }
 

@@ -13,6 +13,10 @@ fn ramp_progress(n: Int) -> Int { n * (n + 1) / 2 }
 fn Profile.whole_progress(self) -> Int { @ramp_ticks * (@ticks - @ramp_ticks) }
 
 fn Profile.progress(self, tick: Int) -> Int {
+  require 0 <= tick <= @ticks
+  claim 0 <= result <= @whole_progress()
+  claim if tick >= @ticks - 1 { result == @whole_progress() }
+
   if tick <= @ramp_ticks {
     ramp_progress(tick)
   } else if tick < @ticks - @ramp_ticks {
@@ -25,6 +29,10 @@ fn Profile.progress(self, tick: Int) -> Int {
 // The last tick repeats the position before it, so that the cue ends at zero speed.
 pub fn Profile.position(self, from: Position, to: Position, tick: Int) -> Position {
   require 0 <= tick <= @ticks
+  claim never panics
+  claim min(from, to) <= result <= max(from, to)
+  claim if tick == 0 { result == from }
+  claim if tick >= @ticks - 1 { result == to }
 
   covered = (to - from).mul_div(@progress(tick), @whole_progress(), :half_up)
     else panic("a part of the distance is no larger than all of it")
