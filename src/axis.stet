@@ -1,6 +1,6 @@
 // What the runner knows of one axis: what it was sent, what it answered, and whether it has
 // faulted. Times are counted from the start of the rehearsal.
-import ./cue { AxisPlan }
+import ./cue { AxisPlan, can_follow, is_on_cue }
 import ./motion { Motion, Position, Speed, braked }
 import ./profile { Profile }
 import ./protocol { Command, Kind }
@@ -126,6 +126,13 @@ fn Axis.silence(self, now: Duration) -> Fault? {
 // Returns the command for this tick of the cue.
 pub fn Axis.follow(edit self, shape: Profile, tick: Size, now: Duration) -> Command {
   proved require tick == @sent.size and @last_command().kind is not :stop
+  proved require tick <= shape.ticks
+    and can_follow(@plan, shape)
+    and is_on_cue(@motion, @plan, shape, tick - 1)
+
+  // The panic below can't happen. It would end the runner, and so halt every axis abruptly.
+  claim Motion.move_to never failed
+  claim is_on_cue(@motion, @plan, shape, tick)
 
   @motion.move_to(@plan.position(shape, tick)) catch _ {
     panic("every tick was tried when the cue was read")

@@ -1,6 +1,6 @@
 // Reads a cue file, and refuses a cue that any of its axes couldn't follow safely.
 import json { Json }
-import ./motion { Limits, Motion, Position, Refusal }
+import ./motion { Limits, Motion, Position, Refusal, is_safe_move }
 import ./profile { Profile }
 import ./units { Millimeters, MmPerSecondSquared, TickMs }
 
@@ -46,6 +46,31 @@ pub type Cue {
   pub readonly profile: Profile,
   pub readonly startup_window: Duration,
   pub readonly axes: List<AxisPlan>,
+}
+  claim every plan in @axes { can_follow(plan, @profile) }
+
+spec fn planned_speed(plan: AxisPlan, shape: Profile, tick: Int) -> Int {
+  if tick == 0 { 0 } else { plan.position(shape, tick) - plan.position(shape, tick - 1) }
+}
+
+// Whether `motion` is where the cue has an axis after this many ticks.
+pub spec fn is_on_cue(motion: Motion, plan: AxisPlan, shape: Profile, tick: Int) -> Bool {
+  0 <= tick <= shape.ticks
+    and motion.position == plan.position(shape, tick)
+    and motion.speed == planned_speed(plan, shape, tick)
+}
+
+spec fn is_safe_after(plan: AxisPlan, shape: Profile, tick: Int) -> Bool {
+  is_safe_move(
+    plan.start.limits,
+    plan.position(shape, tick),
+    planned_speed(plan, shape, tick),
+    plan.position(shape, tick + 1),
+  )
+}
+
+pub spec fn can_follow(plan: AxisPlan, shape: Profile) -> Bool {
+  every tick in 0..shape.ticks { is_safe_after(plan, shape, tick) }
 }
 
 pub fn AxisPlan.position(self, shape: Profile, tick: Int) -> Position {
@@ -118,6 +143,10 @@ fn CueFile.profile(self) -> Profile {
 }
 
 fn AxisEntry.plan(self, shape: Profile, tick_ms: TickMs) -> AxisPlan {
+  claim if succeeds {
+    is_plan_for(result, self, tick_ms) and can_follow(result, shape)
+  }
+
   limits = Limits {
     low: @min_mm.units,
     high: @max_mm.units,
@@ -137,7 +166,13 @@ fn AxisEntry.plan(self, shape: Profile, tick_ms: TickMs) -> AxisPlan {
 
   // A dry run of every tick, so that a cue is never found to be unsafe once it's moving.
   var trial = copy start
-  for tick in 1..=shape.ticks { trial.move_to(plan.position(shape, tick)) }
+  for tick in 0..shape.ticks {
+    invariant trial.limits == limits and is_on_cue(trial, plan, shape, tick)
+    invariant every earlier in 0..tick { is_safe_after(plan, shape, earlier) }
+
+    trial.move_to(plan.position(shape, tick + 1))
+  }
+
   plan
 }
 

@@ -41,6 +41,13 @@ spec fn resting_place(position: Int, speed: Int, deceleration: Deceleration) -> 
   }
 }
 
+// Whether an axis at `from`, moving at `speed`, may go to `to` on the next tick.
+pub spec fn is_safe_move(limits: Limits, from: Int, speed: Int, to: Int) -> Bool {
+  limits.low <= to <= limits.high
+    and (to - from - speed).abs() <= limits.deceleration
+    and limits.low <= resting_place(to, to - from, limits.deceleration) <= limits.high
+}
+
 proof fn travel_is_a_series(speed: Int, deceleration: Deceleration, ticks: Int) {
   require ticks >= 0, ticks * deceleration <= speed < (ticks + 1) * deceleration
   claim 2 * travel(speed, deceleration) == ticks * (2 * speed - deceleration * (ticks + 1))
@@ -77,12 +84,7 @@ pub fn Motion.move_to(edit self, position: Position) {
   claim (@speed - old @speed).abs() <= @limits.deceleration
 
   // It refuses nothing that's safe.
-  claim succeeds
-    == (@limits.low <= position <= @limits.high
-      and (position - old @position - old @speed).abs() <= @limits.deceleration
-      and @limits.low
-        <= resting_place(position, position - old @position, @limits.deceleration)
-        <= @limits.high)
+  claim succeeds == is_safe_move(@limits, old @position, old @speed, position)
 
   if position < @limits.low or position > @limits.high { fail Refusal.past_limit }
   speed = position - @position

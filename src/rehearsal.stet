@@ -1,6 +1,6 @@
 // Decides what every axis is sent on each tick. It uses no ports, so it's told the time.
 import ./axis { Axis, Report, has_fault, is_overdue }
-import ./cue { Cue }
+import ./cue { Cue, can_follow, is_on_cue }
 import ./motion { braked }
 import ./profile { Profile }
 import ./protocol { Command }
@@ -24,8 +24,12 @@ pub type Rehearsal {
       or (axis.sent.size <= @tick and (axis.is_faulted() or axis.is_stopped()))
   }
 
-  claim is_called_off(@interrupted_at, @axes)
-    or every axis in @axes { axis.last_command().kind is not :stop }
+  // Until the cue is called off, they're all at the same tick of it.
+  claim is_called_off(@interrupted_at, @axes) or every axis in @axes {
+    axis.last_command().kind is not :stop and is_on_cue(axis.motion, axis.plan, @profile, @tick)
+  }
+
+  claim every axis in @axes { can_follow(axis.plan, @profile) }
 
   // Nothing brings a tick forward.
   claim every pub method {

@@ -41,7 +41,9 @@ pub fn rehearse(plan: Cue, signals: SignalQueue) -> Rehearsal {
     }
   }
 
-  claim if succeeds { has_sent_record(result) }
+  claim if succeeds {
+    result.axes.size == plan.axes.size and has_sent_record(result)
+  }
 
   // A window only starts when its command is new, so a silent axis can't be let off again and
   // again.
@@ -73,6 +75,15 @@ pub fn rehearse(plan: Cue, signals: SignalQueue) -> Rehearsal {
     every axis in result.axes {
       axis.is_faulted()
         or (axis.last_command().kind is :stop and axis.motion.speed == 0 and not axis.owes_answer())
+    }
+  }
+
+  // Otherwise every axis has been brought to rest on its target, and has answered.
+  claim if succeeds and not result.is_stopping() {
+    every i, axis in result.axes {
+      axis.motion.position == plan.axes[i].target
+        and axis.motion.speed == 0
+        and not axis.owes_answer()
     }
   }
 
