@@ -35,6 +35,12 @@ fn complain(exit: Exit, message: Str) -> u8 {
 }
 
 fn run_cue(file: Path, interval: Duration) -> u8 {
+  // The timeline comes after the stop, and the exit code is 0 only for a cue that was completed.
+  claim before io.write_stdout(_) { runner.rehearse returned _ }
+  claim if result == 0 {
+    any runner.rehearse(_, _) returned run { not run.is_stopping() }
+  }
+
   text = io.read(file) catch e { return complain(:not_run, "{e}") }
   plan = cue.read(text) catch e { return complain(:not_run, "{file.display()}: {e.message}") }
   run = sockets.receive_signals(

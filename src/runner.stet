@@ -25,6 +25,12 @@ spec fn has_sent_record(run: Rehearsal) -> Bool {
 // Returns when every axis has finished the cue, has stopped or has been killed. Any of
 // `signals` stops the cue as a fault would.
 pub fn rehearse(plan: Cue, signals: SignalQueue) -> Rehearsal {
+  // It prints nothing, so no fault is reported until it returns.
+  claim never uses Stdout
+  claim never uses Stderr
+  claim never uses Console
+  claim never uses Log
+
   // No command is past its axis's soft limits.
   claim before Simulators.send(_, index, command) {
     index < plan.axes.size
