@@ -96,6 +96,17 @@ test "trouble during startup keeps the cue from beginning" with scenarios {
   })
 }
 
+test "a faulted axis is dead, and is sent nothing, while the others are stopping" with scenarios {
+  Stage.plan_trouble(1, 15, :fault)
+  with_tool(() => {
+    process = start_command("run cue.json")
+    wait(1490ms)
+    expect Exec.signals == [:kill] and stage.count(0, "stop") == 0
+    expect process.wait_for_exit(5s) == 1 and Exec.signals == [:kill]
+    expect Exec.stdin_of(1).ends_with("move 15 1475\n") and process.stderr() == ""
+  })
+}
+
 test "every other axis has stopped before the fault is reported" with scenarios {
   Stage.plan_trouble(1, 15, each(Trouble.fault, Trouble.silence))
   with_tool(() => { _ = run_sample() })
@@ -142,6 +153,39 @@ test "a signal stops every axis, and a second one doesn't cut the stop short" wi
       expect stage.is_stopped(winch) and stage.kept_time(winch)
     }
   }))
+}
+
+test "a signal during startup waits for the simulators, and then sends them only a stop"
+    with scenarios {
+  Stage.plan_trouble(0, 0, :slow_down)
+  Stage.plan_trouble(1, 0, :silence)
+  with_tool(() => {
+    process = start_command("run cue.json")
+    wait(300ms)
+    process.signal(:int)
+    expect process.wait_for_exit(5s) == 1
+    expect process.stdout().contains("it gave no answer within 2000 ms.")
+    expect Stage.received(2).map(got => got.verb) == ["start", "stop"]
+  })
+}
+
+test "the timeline has a row every half second, unless it's told otherwise" with scenarios {
+  // Left has a row for its first tick, and then for each whole interval.
+  (option, rows) = each(("", 9), ("--every 2s", 3), ("--every 0s", 40))
+  with_tool(() => {
+    expect run_command("run cue.json {option}").stdout.count("left    move") == rows
+    expect run_command("run cue.json --every=-1s").exit_code == 2
+  })
+}
+
+test "a timeline that can't be written doesn't keep the others from stopping" with scenarios {
+  Stage.plan_trouble(0, 15, :fault)
+  with_tool(() => {
+    process = start_command("run cue.json")
+    process.close_output()
+    expect process.wait_for_exit(5s) == 3 and process.stderr().contains("the timeline was lost")
+    expect stage.is_stopped(1) and stage.is_stopped(2)
+  })
 }
 
 test "wherever the runner is held up, it blames no axis and doesn't rush to catch up"

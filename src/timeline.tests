@@ -67,3 +67,7 @@ test "an interval of a tick or less shows every command" {
 test "a simulator's message can't control the terminal" {
   expect render(rehearse(:reported("a\u{1b}[2J")), 1s).contains("\"a\u{fffd}[2J\"")
 }
+
+test "a fault needs no message" {
+  expect render(rehearse(:reported("")), 1s).contains("was killed: it reported a fault.\n")
+}

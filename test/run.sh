@@ -14,9 +14,9 @@ expect_exit() {
   [ "$code" = "$expected" ] || fail "$*: expected exit code $expected, but got $code"
 }
 
-# Runs cue.json in the background, as the process $runner.
+# Runs cue.json in the background, as the process $runner, which leads a group as a shell's job does.
 start_runner() {
-  "$PROGRAM" run cue.json > out &
+  setsid "$PROGRAM" run cue.json > out &
   runner=$!
   echo $runner > runner.pid
   trap 'kill -KILL $runner 2> /dev/null || true' EXIT
@@ -49,14 +49,15 @@ cue() {
     "$1" "$2" > cue.json
 }
 
-# winch NAME [TICK] logs its commands. At TICK it hangs, ignores SIGTERM, and starts a helper.
+# winch NAME [TICK] logs its commands. At TICK it hangs, ignores SIGTERM, and starts a helper in a
+# session of its own.
 cat > winch <<'END'
 #!/bin/sh
 while read -r verb tick position; do
   echo "$verb $tick $position" >> "$1.log"
   if [ "$tick" = "${2:-}" ]; then
     trap '' TERM
-    sleep 60 &
+    setsid sleep 60 &
     echo "$$ $!" > "$1.pids"
     wait
   fi
@@ -71,6 +72,8 @@ expect_stopped() {
   tail -n 2 "$1.log" | awk 'NR == 1 { was = $3 } END { exit !($1 == "stop" && $3 == was) }' \
     || fail "$1 wasn't stopped"
 }
+
+is_gone() { ! grep -qs '^State:[[:space:]]*[^Z[:space:]]' "/proc/$1/status"; }
 
 # A whole cue, on a script and on the built-in simulator.
 cue 1000 "$(winch a),$(axis b)"
@@ -87,7 +90,8 @@ for pid in $(cat hung.pids); do
   if kill -0 "$pid" 2> /dev/null; then fail "process $pid is still running"; fi
 done
 
-# Suspending the runner for longer than the window blames no axis. SIGINT then stops them.
+# Suspending the runner for longer than the window blames no axis. Ctrl-C, which goes to its whole
+# group, then stops them.
 cue 60000 "$(winch d),$(winch e)"
 start_runner
 wait_for grep -qs '^move 10 ' d.log
@@ -95,12 +99,42 @@ kill -STOP $runner
 sleep 2.5
 kill -CONT $runner
 wait_for grep -qs '^move 60 ' d.log
-kill -INT $runner
+kill -INT -$runner
 expect_runner_exit 1
 expect_text 'It was interrupted'
 if grep -q faulted out; then fail "an axis was blamed"; fi
 expect_stopped d
 expect_stopped e
+
+# If the runner is killed outright, a simulator that's busy dies with it, and so does its helper.
+cue 60000 "$(winch busy 0)"
+start_runner
+wait_for test -s busy.pids
+kill -KILL $runner
+expect_runner_exit 137
+for pid in $(cat busy.pids); do wait_for is_gone "$pid"; done
+
+# A simulator that quits cleanly in mid-cue is a fault, and what it tells standard error is shown.
+# One that doesn't exit at the end is killed.
+cat > quitter <<'END'
+#!/bin/sh
+while read -r verb tick position && [ "$tick" != 5 ]; do echo "at $tick $position"; done
+echo 'going home' >&2
+END
+cat > lingerer <<'END'
+#!/bin/sh
+trap '' TERM
+echo $$ > lingerer.pid
+while read -r verb tick position; do echo "at $tick $position"; done
+exec sleep 60
+END
+chmod +x quitter lingerer
+cue 60000 "$(axis a '"program": "./quitter"'),$(axis b '"program": "./lingerer"')"
+expect_exit 1 timeout -s KILL 30 "$PROGRAM" run cue.json
+expect_text 'was killed: its simulator exited with code 0.'
+expect_text 'going home'
+expect_text 'b stopped at'
+is_gone "$(cat lingerer.pid)" || fail "the lingerer is still running"
 
 # Three hundred axes all answer while the runner is suspended, which is more than one poll reads.
 # The last one suspends it at tick 5, and they answer that tick once the script lets them.
