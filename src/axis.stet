@@ -76,8 +76,7 @@ pub fn Axis.deadline(self) -> Duration? {
   @sent[@answers.size].at + @window()
 }
 
-// Whether a command has gone unanswered for its whole window, and the axis isn't yet faulted for
-// it.
+// Whether a command has gone unanswered for its whole window, without the axis being faulted.
 pub spec fn is_overdue(axis: Axis, now: Duration) -> Bool {
   window = if axis.answers.size == 0 { axis.startup_window } else { axis.plan.silence_window }
   axis.failure is none

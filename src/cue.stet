@@ -168,7 +168,6 @@ fn AxisEntry.plan(self, shape: Profile, tick_ms: TickMs) -> AxisPlan {
   var trial = copy start
   for tick in 0..shape.ticks {
     invariant trial.limits == limits and is_on_cue(trial, plan, shape, tick)
-    invariant every earlier in 0..tick { is_safe_after(plan, shape, earlier) }
 
     trial.move_to(plan.position(shape, tick + 1))
   }

@@ -67,6 +67,10 @@ pub fn Rehearsal.interrupt(edit self, now: Duration) {
 pub fn Rehearsal.review(edit self, index: Size, reports: [Report], now: Duration) -> Bool {
   require index < @axes.size
   claim result == (@axes[index].is_faulted() and not (old @axes)[index].is_faulted())
+  claim every i, was in old @axes {
+    i < @axes.size and @axes[i].is_faulted() == (was.is_faulted() or (i == index and result))
+  }
+
   claim if result or (old self).is_stopping() { @is_stopping() }
   claim if has_fault(reports) { @axes[index].failure is not none }
   claim not is_overdue(@axes[index], now)
@@ -178,8 +182,7 @@ pub fn Rehearsal.advance(edit self, now: Duration) -> List<Command?> {
     }
   }
 
-  // An axis gets a command just when it has one coming and the tick is due, in a stop as in the
-  // cue.
+  // An axis gets a command just when it has one coming and the tick is due, even in a stop.
   claim every i, was in old @axes {
     (result[i] is not none) == (is_owed_command(old self, was) and now >= old @next_tick_at)
   }

@@ -3,6 +3,7 @@ import sockets { SignalQueue }
 import tasks
 import ./axis { has_fault, is_overdue }
 import ./cue { Cue }
+import ./protocol { Command }
 import ./rehearsal { Rehearsal }
 import ./simulators { Simulators }
 
@@ -20,6 +21,34 @@ spec fn has_sent_record(run: Rehearsal) -> Bool {
         and command.tick < run.axes[i].sent.size
         and run.axes[i].sent[command.tick].command == command
     }
+}
+
+// Whether just the first `done` axes have been sent their first commands.
+spec fn has_sent_starts(run: Rehearsal, done: Int) -> Bool {
+  done <= run.axes.size
+    and (every i: Size {
+      Simulators.send(index: i).calls.size == if i < done { 1 } else { 0 }
+    })
+    and every Simulators.send(_, i, command) returned _ {
+      i < done and command == run.axes[i].sent[0].command
+    }
+}
+
+// Like `has_sent_record`, while only the first `done` axes have been sent a tick's `commands`.
+spec fn has_sent_part_of_tick(run: Rehearsal, commands: [Command?], done: Int) -> Bool {
+  commands.size == run.axes.size
+    and (every i, axis in run.axes {
+      Simulators.send(index: i).calls.size == axis.sent.size - unsent(commands[i], i, done)
+    })
+    and every Simulators.send(_, i, command) returned _ {
+      i < run.axes.size
+        and command.tick < run.axes[i].sent.size - unsent(commands[i], i, done)
+        and run.axes[i].sent[command.tick].command == command
+    }
+}
+
+spec fn unsent(command: Command?, index: Int, done: Int) -> Int {
+  if index >= done and command is not none { 1 } else { 0 }
 }
 
 // Returns when every axis has finished the cue, has stopped or has been killed. Any of
@@ -48,11 +77,12 @@ pub fn rehearse(plan: Cue, signals: SignalQueue) -> Rehearsal {
   }
 
   claim if succeeds {
-    result.axes.size == plan.axes.size and has_sent_record(result)
+    result.axes.size == plan.axes.size
+      and (every i, axis in result.axes { axis.plan == plan.axes[i] })
+      and has_sent_record(result)
   }
 
-  // A window only starts when its command is new, so a silent axis can't be let off again and
-  // again.
+  // A window only starts when its command is new, so a silent axis can't keep being let off.
   claim before Rehearsal.mark_written(_, _) {
     last Rehearsal.advance returned commands and commands.any(command => command is not none)
   }
@@ -95,13 +125,7 @@ pub fn rehearse(plan: Cue, signals: SignalQueue) -> Rehearsal {
 
   var processes = Simulators.start(plan.axes), run = Rehearsal.new(plan)
   for index, axis in run.axes {
-    invariant every i: Size {
-      Simulators.send(index: i).calls.size == if i < index { 1 } else { 0 }
-    }
-
-    invariant every Simulators.send(_, i, command) returned _ {
-      i < index and command == run.axes[i].sent[0].command
-    }
+    invariant has_sent_starts(run, index)
 
     processes.send(index, axis.last_command())
   }
@@ -117,6 +141,7 @@ pub fn rehearse(plan: Cue, signals: SignalQueue) -> Rehearsal {
     invariant every i, axis in run.axes { axis.is_faulted() == Simulators.kill(index: i) called }
     invariant run.is_stopping() or not Simulators.kill called
 
+    // All that was decided on has been sent, and all that was heard has been taken in.
     invariant has_sent_record(run)
     invariant processes.count() == run.axes.size
     invariant run.is_stopping() or has_heard_no_fault()
@@ -143,25 +168,13 @@ pub fn rehearse(plan: Cue, signals: SignalQueue) -> Rehearsal {
     commands = run.advance(now)
     if commands.all(command => command is none) { continue }
     for index, command in commands {
-      invariant every i, axis in run.axes {
-        Simulators.send(index: i).calls.size
-          == axis.sent.size - if i >= index and commands[i] is not none { 1 } else { 0 }
-      }
-
-      invariant every Simulators.send(_, i, given) returned _ {
-        i < run.axes.size
-          and given.tick < run.axes[i].sent.size
-          and run.axes[i].sent[given.tick].command == given
-          and given.tick
-            < run.axes[i].sent.size - if i >= index and commands[i] is not none { 1 } else { 0 }
-      }
+      invariant has_sent_part_of_tick(run, commands, index)
 
       prove if command is some(next) { next.tick == run.axes[index].sent.size - 1 }
       if command is some(next) { processes.send(index, next) }
     }
 
-    // The clock is read after the commands are written, so that an axis always has its whole
-    // window.
+    // The clock is read after the commands are written, so each axis has its whole window.
     processes.flush()
     run.mark_written(Clock.monotonic() - began)
   }

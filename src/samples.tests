@@ -1,6 +1,5 @@
 // A cue for the tests to share. Its three axes cruise at 1000, -500 and 250 mm/s from tick 10 to
-// tick
-// 30. A stop from there takes 10 ticks for left, 2 for middle and 4 for right.
+// tick 30. A stop from there takes 10 ticks for left, 2 for middle and 4 for right.
 import ./cue { Cue }
 
 pub const cue_text = """

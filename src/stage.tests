@@ -134,8 +134,7 @@ pub fn count(winch: WinchId, verb: Str) -> Int {
 }
 
 // Whether each of a winch's commands came exactly on its tick. The first tick is set off by an
-// answer, and the rest by a timer, which on the simulated machine wakes a millisecond after it's
-// due.
+// answer, and the rest by a simulated timer, which wakes a millisecond after it's due.
 pub fn kept_time(winch: WinchId) -> Bool {
   received = Stage.received(winch)
   for tick in 2..received.size {
