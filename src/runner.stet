@@ -87,6 +87,11 @@ pub fn rehearse(plan: Cue, signals: SignalQueue) -> Rehearsal {
     last Rehearsal.advance returned commands and commands.any(command => command is not none)
   }
 
+  // No command is left queued while the runner waits for its answer.
+  claim before Simulators.wait(_) {
+    after Simulators.send(_, _, _) returned _ { Simulators.flush called }
+  }
+
   // Each tick is decided on after a look at what's been said, and once a fault has been read from
   // any simulator, only stop commands follow.
   claim before Rehearsal.advance(_, _) {

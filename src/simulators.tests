@@ -103,11 +103,9 @@ test "flush writes each command to its own simulator, even just after a kill" {
   expect [0, 1, 2].map(index => Exec.stdin_of(index)) == ["", "stop 1 0\n", "stop 2 0\n"]
 }
 
-test "a thorough look is brief, even if a simulator keeps talking" {
-  chatter =
-    List.filled(500, [ScriptStep.stdout("at 0 0\n"), :sleep(1ms)]).flat_map(steps => copy steps)
-  var simulators = start_playing(chatter)
-  began = Clock.monotonic()
-  expect not simulators.collect(is_thorough: true)[1].is_empty()
-  expect Clock.monotonic() - began <= 2ms
+test "a thorough look ends, even while a simulator has more to say" {
+  // Each line is a kilobyte, so this is many pipefuls.
+  chatter = ("at 0 0".pad_end(1023) + "\n").repeat(1000)
+  var simulators = start_playing([:stdout(chatter), :read_to_end])
+  expect 0 < simulators.collect(is_thorough: true)[1].size <= 3 * 64
 }

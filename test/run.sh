@@ -126,6 +126,7 @@ cat > lingerer <<'END'
 trap '' TERM
 echo $$ > lingerer.pid
 while read -r verb tick position; do echo "at $tick $position"; done
+touch input-ended
 exec sleep 60
 END
 chmod +x quitter lingerer
@@ -134,6 +135,7 @@ expect_exit 1 timeout -s KILL 30 "$PROGRAM" run cue.json
 expect_text 'was killed: its simulator exited with code 0.'
 expect_text 'going home'
 expect_text 'b stopped at'
+test -e input-ended || fail "the lingerer had no time to exit"
 is_gone "$(cat lingerer.pid)" || fail "the lingerer is still running"
 
 # Three hundred axes all answer while the runner is suspended, which is more than one poll reads.
