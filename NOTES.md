@@ -8,6 +8,9 @@
 - **Is a reported position ever a fault?** SPEC.md doesn't say so, and gives no tolerance. So the
   timeline shows it, but nothing judges it, and a stop begins from the last commanded position and
   speed.
+- **Is the deceleration limit per tick, or per real second?** SPEC.md says "each tick", so here it's
+  per tick. If the runner is held up, the axes get no commands for that long, which a real winch would
+  feel as an abrupt halt.
 
 ## Rules that must always hold
 1. No axis is ever commanded past its soft travel limits, in the cue or in a stop.
@@ -29,7 +32,8 @@
   at rest. If one faults during the stop, it's killed, and the others carry on.
 - After a fault or a signal during startup, the stop waits for the other simulators to start up.
 - If the runner is held up for a tick or more, the cue takes longer. Ticks are never skipped or sent
-  in a burst. The timeline's times are real, and its speeds are per nominal tick.
+  in a burst. A tick that's less late than that keeps the schedule, so the next one follows it sooner.
+  The timeline's times are real, and its speeds are per nominal tick.
 - A second Ctrl-C doesn't cut a stop short. If the runner is killed outright, its simulators are
   killed with it, and get no stop.
 - Killing a simulator also kills the processes that it started.
@@ -40,4 +44,5 @@
 - Commands are exact to a nanometer. So a cue that needs within 1 nm per tick² of an axis's limit may
   be refused as too steep. That's 0.0025 mm/s² at a 20 ms tick, and 1 mm/s² at a 1 ms tick.
 - To keep the arithmetic exact, positions are within a kilometer of zero, times are at most a day,
-  and a deceleration limit is at most 1,000,000 mm/s². A reply of over 64 KiB is a fault.
+  and a deceleration limit is at most 1,000,000 mm/s². A reply of over 64 KiB, with its line ending,
+  is a fault.

@@ -72,18 +72,39 @@ fault too. Its standard error is passed through. This one follows perfectly:
     while read -r command tick position; do echo "at $tick $position"; done
 
 ## What's proved
+- The limits, silence windows and targets that the runner works with are the cue file's numbers.
 - No axis is commanded past its soft limits, and no tick changes its speed by more than its
-  deceleration limit. For a stop, that follows from how it's worked out. For the cue, it's checked on
-  every position, both in a dry run and as it's sent, along with there being room left to stop.
+  deceleration limit. For a stop, that follows from how it's worked out. For the cue, a dry run checks
+  every position, along with there being room left to stop. A cue that passes is never found to be
+  unsafe once it's moving.
+- By the end of a run, each axis has been sent one command for each of its ticks, in order, with none
+  repeated or left out. They're the commands in the record that the timeline is made from.
 - Each tick of a stop takes the whole deceleration limit off the speed, or what's left of it. A
-  stopped run doesn't end until every surviving axis has been brought to zero speed.
-- Once an axis counts as faulted, only stop commands follow, and that axis gets none. Just the
-  faulted axes are killed.
-- An axis counts as faulted once the runner has heard a fault from it, or finds that a command has
-  gone unanswered for its window.
+  stopped run doesn't end until every surviving axis has been brought to zero speed, and has answered.
+  Any other run ends with every axis commanded to rest on its target, and only such a run exits with 0.
+- In the cue and in a stop, no tick goes out before it's due, and each is due at least a whole tick
+  after the one before it was due. A tick that's due goes to every axis that has a command coming, and
+  a fault or an interruption doesn't put it off.
+- Before each tick, the runner looks for faults and for commands that have gone unanswered for their
+  windows. Either makes the axis count as faulted.
+- Once a fault has been read, or an axis counts as faulted, only stop commands follow. A faulted axis
+  gets none. Just the faulted axes are killed.
+- The runner prints nothing while a cue runs, so the timeline comes after the stop.
 
-The proofs are about the commands that the runner decides on. These are only tested: reading the cue
-file and converting its units, the cue's shape, writing each command to the right process and reading
-its replies, that a kill ends the process, the timing of ticks, that a healthy axis is never blamed,
-and the timeline, including that it comes after the stop. The tests use simulated winches that judge
-each command for themselves, and test/run.sh uses real processes.
+### Where the proofs stop
+They're about what the runner decides, given the replies and the times that it has read. They don't
+show that a run ends, or that nothing panics: the compiler's guards on indexes and arithmetic are
+checked at run time.
+
+These are only tested:
+- Reading the cue file's JSON, that a safe cue is accepted, the cue's shape between its ends, and that
+  `startup_ms` reaches every axis.
+- Writing each command to the right process, reading its replies, and taking any exit for a fault.
+- That the runner reads the clock and sleeps rightly, so that ticks and windows keep real time.
+- That a healthy axis is never blamed, even if the runner is held up.
+- That a signal starts a stop, that a kill ends the process and all that it started, and that a
+  simulator has a second to exit.
+- The timeline's text, and the other exit codes.
+
+The tests use simulated winches that judge each command and its timing for themselves. test/run.sh
+uses real processes and signals, with up to 300 axes.
