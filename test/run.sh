@@ -164,6 +164,40 @@ sleep 3
 kill -CONT $runner
 expect_runner_exit 0
 
+# A fault that's waiting behind three hundred answers is found before the next tick, even though the
+# runner is hardly late. The last axis suspends it during tick 1, and resumes it as tick 2 is due.
+cat > crowd <<'END'
+#!/bin/sh
+while read -r verb tick position; do
+  if [ "$tick" = 1 ] && [ "$1" = 300 ]; then
+    sleep 1 &
+    sleep 0.1
+    kill -STOP "$(cat runner.pid)"
+    exec 3<> door
+    sleep 0.5
+    echo 'fault slack line'
+    wait
+    kill -CONT "$(cat runner.pid)"
+  else
+    if [ "$tick" = 1 ]; then : < door; fi
+    echo "at $tick $position"
+  fi
+done
+END
+chmod +x crowd
+mkfifo door
+axes=$(winch g)
+for n in $(seq 300); do
+  axes="$axes,$(axis "axis$n" "\"program\": \"./crowd\", \"arguments\": [\"$n\"]")"
+done
+cue 60000 "$axes"
+sed -i 's/"tick_ms": 20/"tick_ms": 1000/; s/"ramp_ms": 200/"ramp_ms": 1000/' cue.json
+start_runner
+expect_runner_exit 1
+expect_text 'it reported "slack line".'
+test "$(grep -c '^move' g.log)" = 1 || fail "a cue position followed the fault: $(cat g.log)"
+expect_stopped g
+
 # A simulator that never stops talking doesn't hold up the stop.
 cue 60000 "$(axis babbler '"program": "yes", "arguments": ["at 0 0"]'),$(winch f)"
 expect_exit 1 timeout -s KILL 30 "$PROGRAM" run cue.json
