@@ -1,79 +1,7 @@
 #!/bin/sh
 # Tests the built program, $PROGRAM, with real processes and signals. It runs in an empty folder.
 set -eu
-
-fail() { echo "$*"; cat out; exit 1; }
-expect_text() { grep -qF -- "$1" out || fail "expected '$1'"; }
-
-# Runs a command, saves what it prints in the file out, and checks its exit code.
-expect_exit() {
-  expected=$1
-  shift
-  code=0
-  "$@" > out 2>&1 || code=$?
-  [ "$code" = "$expected" ] || fail "$*: expected exit code $expected, but got $code"
-}
-
-# Runs cue.json in the background, as the process $runner, which leads a group as a shell's job does.
-start_runner() {
-  setsid "$PROGRAM" run cue.json > out &
-  runner=$!
-  echo $runner > runner.pid
-  trap 'kill -KILL $runner 2> /dev/null || true' EXIT
-}
-
-expect_runner_exit() {
-  code=0
-  wait $runner || code=$?
-  trap - EXIT
-  [ "$code" = "$1" ] || fail "expected exit code $1, but got $code"
-}
-
-wait_for() {
-  for _ in $(seq 200); do
-    if "$@"; then return; fi
-    sleep 0.05
-  done
-  fail "still not true: $*"
-}
-
-# axis NAME FIELDS. The windows are wide, so that a busy machine doesn't cause a fault.
-axis() {
-  printf '{"name": "%s", "from_mm": 0, "to_mm": 100, "min_mm": 0, "max_mm": 100,
-    "deceleration_mm_s2": 1000, "silence_ms": 2000 %s}' "$1" "${2:+, $2}"
-}
-
-# cue DURATION_MS AXES
-cue() {
-  printf '{"tick_ms": 20, "duration_ms": %s, "ramp_ms": 200, "startup_ms": 30000, "axes": [%s]}' \
-    "$1" "$2" > cue.json
-}
-
-# winch NAME [TICK] logs its commands. At TICK it hangs, ignores SIGTERM, and starts a helper in a
-# session of its own.
-cat > winch <<'END'
-#!/bin/sh
-while read -r verb tick position; do
-  echo "$verb $tick $position" >> "$1.log"
-  if [ "$tick" = "${2:-}" ]; then
-    trap '' TERM
-    setsid sleep 60 &
-    echo "$$ $!" > "$1.pids"
-    wait
-  fi
-  echo "at $tick $position"
-done
-END
-chmod +x winch
-winch() { axis "$1" "\"program\": \"./winch\", \"arguments\": [\"$1\", \"${2:-}\"]"; }
-
-# Checks that a winch's log ends with a stop at zero speed.
-expect_stopped() {
-  tail -n 2 "$1.log" | awk 'NR == 1 { was = $3 } END { exit !($1 == "stop" && $3 == was) }' \
-    || fail "$1 wasn't stopped"
-}
-
-is_gone() { ! grep -qs '^State:[[:space:]]*[^Z[:space:]]' "/proc/$1/status"; }
+. "$(dirname "$0")/helpers.sh"
 
 # A whole cue, on a script and on the built-in simulator.
 cue 1000 "$(winch a),$(axis b)"
@@ -163,40 +91,6 @@ flock -u 9
 sleep 3
 kill -CONT $runner
 expect_runner_exit 0
-
-# A fault that's waiting behind three hundred answers is found before the next tick, even though the
-# runner is hardly late. The last axis suspends it during tick 1, and resumes it as tick 2 is due.
-cat > crowd <<'END'
-#!/bin/sh
-while read -r verb tick position; do
-  if [ "$tick" = 1 ] && [ "$1" = 300 ]; then
-    sleep 1 &
-    sleep 0.1
-    kill -STOP "$(cat runner.pid)"
-    exec 3<> door
-    sleep 0.5
-    echo 'fault slack line'
-    wait
-    kill -CONT "$(cat runner.pid)"
-  else
-    if [ "$tick" = 1 ]; then : < door; fi
-    echo "at $tick $position"
-  fi
-done
-END
-chmod +x crowd
-mkfifo door
-axes=$(winch g)
-for n in $(seq 300); do
-  axes="$axes,$(axis "axis$n" "\"program\": \"./crowd\", \"arguments\": [\"$n\"]")"
-done
-cue 60000 "$axes"
-sed -i 's/"tick_ms": 20/"tick_ms": 1000/; s/"ramp_ms": 200/"ramp_ms": 1000/' cue.json
-start_runner
-expect_runner_exit 1
-expect_text 'it reported "slack line".'
-test "$(grep -c '^move' g.log)" = 1 || fail "a cue position followed the fault: $(cat g.log)"
-expect_stopped g
 
 # A simulator that never stops talking doesn't hold up the stop.
 cue 60000 "$(axis babbler '"program": "yes", "arguments": ["at 0 0"]'),$(winch f)"

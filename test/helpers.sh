@@ -1,0 +1,74 @@
+# Shared by the scripts in this folder, which run in an empty folder with $PROGRAM set.
+
+fail() { cat out; echo "$*"; exit 1; }
+expect_text() { grep -qF -- "$1" out || fail "expected '$1'"; }
+
+# Runs a command, saves what it prints in the file out, and checks its exit code.
+expect_exit() {
+  expected=$1
+  shift
+  code=0
+  "$@" > out 2>&1 || code=$?
+  [ "$code" = "$expected" ] || fail "$*: expected exit code $expected, but got $code"
+}
+
+# Runs cue.json in the background, as the process $runner, which leads a group as a shell's job does.
+start_runner() {
+  setsid "$PROGRAM" run cue.json > out &
+  runner=$!
+  echo $runner > runner.pid
+  trap 'kill -KILL $runner 2> /dev/null || true' EXIT
+}
+
+expect_runner_exit() {
+  code=0
+  wait $runner || code=$?
+  trap - EXIT
+  [ "$code" = "$1" ] || fail "expected exit code $1, but got $code"
+}
+
+wait_for() {
+  for _ in $(seq 200); do
+    if "$@"; then return; fi
+    sleep 0.05
+  done
+  fail "still not true: $*"
+}
+
+# axis NAME FIELDS. The windows are wide, so that a busy machine doesn't cause a fault.
+axis() {
+  printf '{"name": "%s", "from_mm": 0, "to_mm": 100, "min_mm": 0, "max_mm": 100,
+    "deceleration_mm_s2": 1000, "silence_ms": 2000 %s}' "$1" "${2:+, $2}"
+}
+
+# cue DURATION_MS AXES
+cue() {
+  printf '{"tick_ms": 20, "duration_ms": %s, "ramp_ms": 200, "startup_ms": 30000, "axes": [%s]}' \
+    "$1" "$2" > cue.json
+}
+
+# winch NAME [TICK] logs its commands. At TICK it hangs, ignores SIGTERM, and starts a helper in a
+# session of its own.
+cat > winch <<'END'
+#!/bin/sh
+while read -r verb tick position; do
+  echo "$verb $tick $position" >> "$1.log"
+  if [ "$tick" = "${2:-}" ]; then
+    trap '' TERM
+    setsid sleep 60 &
+    echo "$$ $!" > "$1.pids"
+    wait
+  fi
+  echo "at $tick $position"
+done
+END
+chmod +x winch
+winch() { axis "$1" "\"program\": \"./winch\", \"arguments\": [\"$1\", \"${2:-}\"]"; }
+
+# Checks that a winch's log ends with a stop at zero speed.
+expect_stopped() {
+  tail -n 2 "$1.log" | awk 'NR == 1 { was = $3 } END { exit !($1 == "stop" && $3 == was) }' \
+    || fail "$1 wasn't stopped"
+}
+
+is_gone() { ! grep -qs '^State:[[:space:]]*[^Z[:space:]]' "/proc/$1/status"; }

@@ -1,0 +1,81 @@
+#!/bin/sh
+# Whatever trouble is waiting when a tick comes, that tick is a stop. This needs real processes,
+# since a simulated poll finds all that's waiting, and a real one may not.
+set -eu
+. "$(dirname "$0")/helpers.sh"
+
+# At tick 1, an extra waits for the door to open before it answers. The last one reports that tick.
+cat > extra <<'END'
+#!/bin/sh
+while read -r verb tick position; do
+  if [ "$tick" = 1 ]; then
+    if [ "$1" = last ]; then : > ticked; fi
+    : < door
+  fi
+  echo "at $tick $position"
+done
+END
+
+# At tick 1, the culprit waits to be told what to do.
+cat > culprit <<'END'
+#!/bin/sh
+while read -r verb tick position; do
+  if [ "$tick" = 1 ]; then
+    read -r trouble < orders
+    case $trouble in
+      fault) echo 'fault slack line' ;;
+      afterthought) printf 'at 1 0\nfault slack line\n' ;;
+      nonsense) echo 'hello' ;;
+      exit) exit 7 ;;
+    esac
+  else
+    echo "at $tick $position"
+  fi
+done
+END
+chmod +x extra culprit
+mkfifo ticked door orders
+extra() { axis "extra$1" "\"program\": \"./extra\", \"arguments\": [\"$1\"]"; }
+
+# try EXTRAS PLACE TROUBLE SECONDS. The runner is suspended during tick 1, while the extras answer
+# and the culprit, which comes after PLACE of them, makes its trouble. The runner is resumed SECONDS
+# after that tick, and tick 2 is due at 1.
+try() {
+  axes=$(winch witness)
+  for n in $(seq 0 $(($1 - 1))); do
+    if [ "$n" = "$2" ]; then axes="$axes,$(axis culprit '"program": "./culprit"')"; fi
+    axes="$axes,$(extra "$(if [ "$n" = $(($1 - 1)) ]; then echo last; else echo "$n"; fi)")"
+  done
+  cue 60000 "$axes"
+  sed -i 's/"tick_ms": 20/"tick_ms": 1000/; s/"ramp_ms": 200/"ramp_ms": 1000/' cue.json
+  rm -f witness.log
+
+  start_runner
+  : < ticked
+  sleep "$4" &
+  timer=$!
+  sleep 0.1
+  kill -STOP $runner
+  exec 3<> door
+  sleep 0.2
+  echo "$3" > orders
+  sleep 0.5
+  wait $timer
+  kill -CONT $runner
+  expect_runner_exit 1
+  exec 3>&-
+
+  test "$(grep -c '^move' witness.log)" = 1 || fail "$*: a cue position followed the trouble"
+  test "$(grep -c faulted out)" = 1 || fail "$*: expected just one fault"
+  expect_text 'culprit faulted'
+  expect_stopped witness
+}
+
+for trouble in fault afterthought nonsense exit; do
+  try 1 0 $trouble 1
+  try 100 80 $trouble 1
+  try 300 299 $trouble 1
+done
+
+for place in 0 150; do try 300 $place fault 1; done
+for seconds in 0.9 0.997 1.02 3.5; do try 300 299 fault $seconds; done
