@@ -196,9 +196,7 @@ test "wherever the runner is held up, it blames no axis and doesn't rush to catc
   with_tool(() => {
     result = run_sample()
     expect result.exit_code == 0 and not result.stdout.contains("faulted")
-
-    // A thorough look makes the first tick after a hold-up a little late. The next is on schedule.
-    for winch in 0..3 { expect stage.shortest_pause(winch) is some(99ms | 100ms) }
+    for winch in 0..3 { expect stage.shortest_pause(winch) == 100ms }
   })
 }
 

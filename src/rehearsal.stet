@@ -5,9 +5,6 @@ import ./motion { braked }
 import ./profile { Profile }
 import ./protocol { Command }
 
-// A runner that wakes this late was held up, and isn't just busy.
-const long_hold_up = 10ms
-
 pub type Rehearsal {
   pub readonly profile: Profile,
   pub readonly tick_length: Duration,
@@ -135,11 +132,11 @@ pub fn Rehearsal.wake_time(self) -> Duration? {
   times.min()
 }
 
-// Whether it's worth a delay to be sure of hearing everything: an axis is about to be found silent,
-// or the runner has been held up, and a fault may be waiting behind many answers.
-pub fn Rehearsal.needs_thorough_look(self, now: Duration) -> Bool {
+// Whether a silence window has ended with no answer, and its axis is yet to be reviewed.
+pub fn Rehearsal.has_overdue_axis(self, now: Duration) -> Bool {
+  claim result == any axis in @axes { is_overdue(axis, now) }
+
   @axes.any(axis => axis.deadline() is some(deadline) and now >= deadline)
-    or (@next_tick() is some(due) and now >= due + long_hold_up)
 }
 
 // Whether one tick takes an axis from `was` to `axis` safely, by this command.

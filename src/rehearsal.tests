@@ -121,10 +121,3 @@ test "writing a tick leaves the window of an axis that wasn't in it" {
   rehearsal.mark_written(1710ms)
   expect rehearsal.axes[1].is_stopped() and rehearsal.axes[1].deadline() == 1600ms + 450ms
 }
-
-test "the runner looks thoroughly only before it blames an axis, or after it's been held up" {
-  var rehearsal = after_ticks(1)
-  expect not rehearsal.needs_thorough_look(49ms) and rehearsal.needs_thorough_look(50ms)
-  rehearsal.answer_all(50ms)
-  expect not rehearsal.needs_thorough_look(109ms) and rehearsal.needs_thorough_look(110ms)
-}

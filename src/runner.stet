@@ -8,7 +8,7 @@ import ./rehearsal { Rehearsal }
 import ./simulators { Simulators }
 
 spec fn has_heard_no_fault() -> Bool {
-  every Simulators.collect(_, _) returned heard {
+  every Simulators.collect(_) returned heard {
     every reports in heard { not has_fault(reports) }
   }
 }
@@ -159,7 +159,7 @@ pub fn rehearse(plan: Cue, signals: SignalQueue) -> Rehearsal {
     now = Clock.monotonic() - began
     if signal is not none { run.interrupt(now) }
     spec was_clear = has_heard_no_fault()
-    heard = processes.collect(run.needs_thorough_look(now))
+    heard = processes.collect()
     for index, reports in heard {
       invariant has_sent_record(run)
       invariant every i in 0..index { not is_overdue(run.axes[i], now) }
@@ -169,6 +169,9 @@ pub fn rehearse(plan: Cue, signals: SignalQueue) -> Rehearsal {
 
       if run.review(index, reports, now) { processes.kill(index) }
     }
+
+    // If a window ended during that look, it takes another to tell whether the cue may go on.
+    if not run.is_stopping() and run.has_overdue_axis(Clock.monotonic() - began) { continue }
 
     commands = run.advance(now)
     if commands.all(command => command is none) { continue }

@@ -59,20 +59,15 @@ pub fn Simulators.send(edit self, index: Size, command: Command) {
 
 // Writes the commands that are queued, without waiting. Call `collect` first, since nothing is
 // written while there's something to collect.
-pub fn Simulators.flush(edit self) { @poll() }
-
-fn Simulators.poll(edit self, patience: Duration = 0s) {
-  tasks.limit_waits(patience, () => @processes.wait())
-}
+pub fn Simulators.flush(edit self) { tasks.limit_waits(0s, () => @processes.wait()) }
 
 pub fn Simulators.kill(edit self, index: Size) { @processes.stop(index) }
 
 // Returns when there's something to collect, or the task is canceled.
 pub fn Simulators.wait(edit self) { @processes.wait() }
 
-// Returns what each simulator has said. A quick look doesn't wait, but it can miss what came while
-// the runner was held up, and it reads at most 64 pipes. A thorough one takes a millisecond or two.
-pub fn Simulators.collect(edit self, is_thorough: Bool = false) -> List<List<Report>> {
+// Returns what each simulator has said, up to now.
+pub fn Simulators.collect(edit self) -> List<List<Report>> {
   claim result.size == @count()
 
   var reports = List.filled(@readers.size, List<Report>())
@@ -80,15 +75,21 @@ pub fn Simulators.collect(edit self, is_thorough: Bool = false) -> List<List<Rep
   // `wait` doesn't look at the pipes while it still has events from before.
   _ = @take_events(edit reports)
 
-  // This goes on while further simulators are heard, and not while there's more to read, so that
-  // one that never stops talking can't hold up the rest.
+  // One poll reads at most 64 pipes. This goes on while further simulators are heard, and not while
+  // there's more to read, so that one that never stops talking can't hold up the rest.
   var heard = Set<Size>()
   loop {
     heard_before = heard.size
-    @poll(if is_thorough { 1ms } else { 0s })
+    @poll()
     heard.add_all(@take_events(edit reports))
-    if not is_thorough or heard.size == heard_before { return reports }
+    if heard.size == heard_before { return reports }
   }
+}
+
+// The system is only asked which pipes are ready during a real wait, so this is the shortest one.
+// A time limit wouldn't do, since it could run out before the wait began.
+fn Simulators.poll(edit self) {
+  _ = tasks.race(() => @processes.wait(), () => tasks.sleep(1us))
 }
 
 // Returns the simulators that the events were from.
