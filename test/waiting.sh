@@ -79,3 +79,32 @@ done
 
 for place in 0 150; do try 300 $place fault 1; done
 for seconds in 0.9 0.997 1.02 3.5; do try 300 299 fault $seconds; done
+
+# A shell's `kill` of a suspended job sends SIGTERM and then resumes it. This axis does that between
+# two ticks. Whether the runner sees the signal or its timer first is down to chance.
+cat > operator <<'END'
+#!/bin/sh
+while read -r verb tick position; do
+  echo "$verb $tick $position" >> operator.log
+  echo "at $tick $position"
+  if [ "$tick" = 1 ]; then
+    sleep 0.05
+    runner=$(cat runner.pid)
+    kill -STOP "$runner"
+    sleep 0.6
+    kill -TERM "$runner"
+    kill -CONT "$runner"
+  fi
+done
+END
+chmod +x operator
+cue 60000 "$(axis operator '"program": "./operator"')"
+sed -i 's/"tick_ms": 20/"tick_ms": 500/; s/"ramp_ms": 200/"ramp_ms": 1000/' cue.json
+for _ in $(seq 10); do
+  rm -f operator.log
+  start_runner
+  expect_runner_exit 1
+  expect_text 'It was interrupted'
+  test "$(grep -c '^move' operator.log)" = 1 || fail "a cue position followed the signal"
+  expect_stopped operator
+done
