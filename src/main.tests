@@ -212,6 +212,23 @@ test "wherever the runner is held up, no cue position follows a fault that's wai
   })
 }
 
+test "wherever the runner is held up, no cue position follows a signal that's waiting"
+    with scenarios {
+  sim.set_max_delay(0ms)
+  Stage.plan_hold_up(each(0..60))
+  with_tool(() => {
+    process = start_command("run cue.json")
+    while Stage.awaits_hold_up() { wait(50ms) }
+    wait(1s)
+    moves = stage.count(0, "move")
+    process.signal(:term)
+    expect process.wait_for_exit(10s) == 1 and not process.stdout().contains("faulted")
+    for winch in 0..3 {
+      expect stage.count(winch, "move") == moves and stage.is_stopped(winch)
+    }
+  })
+}
+
 type Tick = Int where 0 <= it <= 45
 data Mishap { winch: WinchId, tick: Tick, trouble: Trouble }
 

@@ -13,6 +13,10 @@ spec fn has_heard_no_fault() -> Bool {
   }
 }
 
+spec fn has_had_no_signal() -> Bool {
+  every SignalQueue.next(_, _) returned signal { signal is none }
+}
+
 // Whether the simulators have been sent just the commands that `run` has on record.
 spec fn has_sent_record(run: Rehearsal) -> Bool {
   (every i, axis in run.axes { Simulators.send(index: i).calls.size == axis.sent.size })
@@ -99,6 +103,13 @@ pub fn rehearse(plan: Cue, signals: SignalQueue) -> Rehearsal {
   }
 
   claim before Simulators.send(_, _, command) { command.kind is :stop or has_heard_no_fault() }
+
+  // The same goes for signals, and looking for them comes last.
+  claim before Rehearsal.advance(_, _) {
+    after Simulators.collect(_) returned _ { SignalQueue.next returned _ }
+  }
+
+  claim before Simulators.send(_, _, command) { command.kind is :stop or has_had_no_signal() }
 
   // Once any axis has been killed, only stop commands follow, and that axis gets none.
   claim before Simulators.send(_, _, command) {

@@ -27,6 +27,7 @@ pub shared port Stage = Rig {
   plan_trouble,
   trouble,
   plan_hold_up,
+  awaits_hold_up,
   read_clock,
   receive,
   received,
@@ -51,6 +52,8 @@ fn Rig.plan_trouble(edit self, winch: WinchId, tick: Int, trouble: Trouble) {
 fn Rig.trouble(self, winch: WinchId, tick: Int) -> Trouble? { @troubles.get((winch, tick)) }
 
 fn Rig.plan_hold_up(edit self, after_readings: Int) { @readings_before_hold_up = after_readings }
+
+fn Rig.awaits_hold_up(self) -> Bool { @readings_before_hold_up is not none }
 
 // Returns true if the runner is to be held up at this reading of the clock.
 fn Rig.read_clock(edit self) -> Bool {
