@@ -27,8 +27,8 @@
   falls further and further behind is faulted too. Cue positions are still sent until the window
   ends, and a tick that comes just as it ends is a stop.
 - An axis isn't blamed for time that the runner was held up. An answer that's waiting counts.
-- The runner reads every simulator just before each tick, so a fault that's waiting makes that tick a
-  stop. If there are too many axes to read and write in one tick, the cue takes longer.
+- The runner reads every simulator just before each tick, so a fault or a signal that's waiting makes
+  that tick a stop. If there are too many axes to read and write in one tick, the cue takes longer.
 - A stop begins on the next tick. Every surviving axis gets at least one stop command, even if it's
   at rest. If one faults during the stop, it's killed, and the others carry on.
 - After a fault or a signal during startup, the stop waits for the other simulators to start up.

@@ -76,6 +76,9 @@ test "each kind of trouble kills that axis and stops the others" with scenarios 
 }
 
 test "a silence window that ends on a tick makes that tick a stop" with scenarios {
+  // A fake's calls would otherwise take 2 ms, so a window could end as the runner looks for
+  // signals.
+  sim.set_max_delay(0ms)
   (window_ms, last_move) = each((100, 15), (299, 17), (300, 17), (301, 18))
   Stage.plan_trouble(0, 15, :silence)
   with_tool(() => {

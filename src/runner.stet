@@ -161,6 +161,7 @@ pub fn rehearse(plan: Cue, signals: SignalQueue) -> Rehearsal {
     invariant has_sent_record(run)
     invariant processes.count() == run.axes.size
     invariant run.is_stopping() or has_heard_no_fault()
+    invariant run.is_stopping() or has_had_no_signal()
 
     time_left = began + wake_time - Clock.monotonic()
     (_, signal) = tasks.race(() => processes.wait(), () => signals.next(wait: time_left))
@@ -177,12 +178,16 @@ pub fn rehearse(plan: Cue, signals: SignalQueue) -> Rehearsal {
       invariant run.is_stopping() or (was_clear and every i in 0..index { not has_fault(heard[i]) })
       invariant every i, axis in run.axes { axis.is_faulted() == Simulators.kill(index: i) called }
       invariant run.is_stopping() or not Simulators.kill called
+      invariant run.is_stopping() or has_had_no_signal()
 
       if run.review(index, reports, now) { processes.kill(index) }
     }
 
     // If a window ended during that look, it takes another to tell whether the cue may go on.
     if not run.is_stopping() and run.has_overdue_axis(Clock.monotonic() - began) { continue }
+
+    // The wait can end on its timer while a signal is waiting, or one may have come since.
+    if signals.next(wait: 0s) is not none { run.interrupt(now) }
 
     commands = run.advance(now)
     if commands.all(command => command is none) { continue }
