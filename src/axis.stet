@@ -88,6 +88,10 @@ pub spec fn has_fault(reports: [Report]) -> Bool {
   any report in reports { report is :fault(_) }
 }
 
+spec fn has_answer(reports: [Report], tick: Int) -> Bool {
+  any report in reports { report is :answer(answered, _) and answered == tick }
+}
+
 // Takes in all that was heard from the axis up to `now`, and returns true if that faults it.
 pub fn Axis.review(edit self, reports: [Report], now: Duration) -> Bool {
   claim result == (@is_faulted() and not (old self).is_faulted())
@@ -97,6 +101,10 @@ pub fn Axis.review(edit self, reports: [Report], now: Duration) -> Bool {
   // No fault is overlooked, and nor is a command that has waited for the whole window.
   claim if has_fault(reports) { @failure is not none }
   claim not is_overdue(self, now)
+
+  // A command only counts as answered if the axis answered that very tick.
+  claim @answers.size >= old @answers.size
+  claim every tick in old @answers.size..@answers.size { has_answer(reports, tick) }
 
   if @is_faulted() { return false }
   fault = @first_fault(reports) else @silence(now) else return false
