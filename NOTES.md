@@ -7,10 +7,17 @@
   travel limits.
 - **Is a reported position ever a fault?** SPEC.md doesn't say so, and gives no tolerance. So the
   timeline shows it, but nothing judges it, and a stop begins from the last commanded position and
-  speed.
+  speed. So an axis that reports 99 m, with a soft limit of 1 m, still completes its cue.
 - **Is the deceleration limit per tick, or per real second?** SPEC.md says "each tick", so here it's
   per tick. If the runner is held up, the axes get no commands for that long, which a real winch would
-  feel as an abrupt halt.
+  feel as an abrupt halt. And a tick that's almost a whole tick late is followed almost at once.
+- **Should a fault after the last answer fail the cue?** Here it doesn't, since every axis is at rest
+  by then. So a simulator that answers first and checks afterward can have its last fault, or a
+  failing exit code, ignored, and the cue counts as completed. The alternative is to report whatever
+  it says in the second that it has to exit.
+- **Should Ctrl-Z and Ctrl-\ bring a controlled stop?** SPEC.md names no signals. Here Ctrl-Z holds
+  the runner up, and the cue goes on at full speed when it's resumed. Ctrl-\ kills it outright. The
+  alternative is to treat both like Ctrl-C.
 
 ## Rules that must always hold
 1. No axis is ever commanded past its soft travel limits, in the cue or in a stop.

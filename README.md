@@ -65,8 +65,9 @@ A simulator reads commands on standard input, one to a line. Positions are in mi
 | `stop TICK POSITION` | The next position of a controlled stop. The last one repeats the position before it |
 
 It answers each in order on standard output, with `at TICK POSITION`, and has to flush each line. It
-may print `fault MESSAGE` at any time. Printing anything else, or exiting before its input ends, is a
-fault too. Its standard error is passed through. This one follows perfectly:
+may print `fault MESSAGE` at any time before its last answer. Printing anything else, or exiting
+before its input ends, is a fault too. Its standard error is passed through. This one follows
+perfectly:
 
     #!/bin/sh
     while read -r command tick position; do echo "at $tick $position"; done
@@ -85,10 +86,11 @@ fault too. Its standard error is passed through. This one follows perfectly:
 - In the cue and in a stop, no tick goes out before it's due, and each is due at least a whole tick
   after the one before it was due. A tick that's due goes to every axis that has a command coming, and
   a fault or an interruption doesn't put it off.
-- Before each tick, the runner looks for faults and for commands that have gone unanswered for their
-  windows. Either makes the axis count as faulted.
-- Once a fault has been read, or an axis counts as faulted, only stop commands follow. A faulted axis
-  gets none. Just the faulted axes are killed.
+- Before each tick, the runner looks for signals, for faults, and for commands that have gone
+  unanswered for their windows. Either of the last two makes the axis count as faulted. Only a reply
+  with a command's own tick counts as its answer.
+- Once a fault or a signal has been read, or an axis counts as faulted, only stop commands follow. A
+  faulted axis gets none. Until the last command is answered, just the faulted axes are killed.
 - The runner prints nothing while a cue runs, so the timeline comes after the stop.
 
 ### Where the proofs stop
@@ -99,12 +101,13 @@ checked at run time.
 These are only tested:
 - Reading the cue file's JSON, that a safe cue is accepted, the cue's shape between its ends, and that
   `startup_ms` reaches every axis.
-- Writing each command to the right process, reading its replies, and taking any exit for a fault.
+- Writing each command's text to the right process, and taking any exit for a fault.
+- That a look finds every reply, exit and signal that's waiting. One that comes between the look and
+  the write is acted on a tick later.
 - That the runner reads the clock and sleeps rightly, so that ticks and windows keep real time.
 - That a healthy axis is never blamed, even if the runner is held up.
-- That a signal starts a stop, that a kill ends the process and all that it started, and that a
-  simulator has a second to exit.
+- That a kill ends the process and all that it started, and that a simulator has a second to exit.
 - The timeline's text, and the other exit codes.
 
-The tests use simulated winches that judge each command and its timing for themselves. test/run.sh
-uses real processes and signals, with up to 300 axes.
+The tests use simulated winches that judge each command and its timing for themselves. The scripts in
+test/ use real processes and signals, with some 300 axes at most.
