@@ -221,7 +221,11 @@ test "wherever the runner is held up, no cue position follows a signal that's wa
   Stage.plan_hold_up(each(0..60))
   with_tool(() => {
     process = start_command("run cue.json")
-    while Stage.awaits_hold_up() { wait(50ms) }
+    for _ in 0..100 {
+      if Stage.awaits_hold_up() { wait(50ms) }
+    }
+
+    expect not Stage.awaits_hold_up()
     wait(1s)
     moves = stage.count(0, "move")
     process.signal(:term)
