@@ -1,23 +1,12 @@
 # Notes
 
 ## Open questions
-- **Does the deceleration limit also bind the cue?** SPEC.md gives it only for stops. Here it binds
-  every change of speed, and a steeper cue is refused before anything starts. A cue that braked
-  harder than the limit could reach a state from which no stop keeps both that limit and the soft
-  travel limits.
-- **Is a reported position ever a fault?** SPEC.md doesn't say so, and gives no tolerance. So the
-  timeline shows it, but nothing judges it, and a stop begins from the last commanded position and
-  speed. So an axis that reports 99 m, with a soft limit of 1 m, still completes its cue.
-- **Is the deceleration limit per tick, or per real second?** SPEC.md says "each tick", so here it's
-  per tick. If the runner is held up, the axes get no commands for that long, which a real winch would
-  feel as an abrupt halt. And a tick that's almost a whole tick late is followed almost at once.
 - **Should a fault after the last answer fail the cue?** Here it doesn't, since every axis is at rest
   by then. So a simulator that answers first and checks afterward can have its last fault, or a
   failing exit code, ignored, and the cue counts as completed. The alternative is to report whatever
   it says in the second that it has to exit.
-- **Should Ctrl-Z and Ctrl-\ bring a controlled stop?** SPEC.md names no signals. Here Ctrl-Z holds
-  the runner up, and the cue goes on at full speed when it's resumed. Ctrl-\ kills it outright. The
-  alternative is to treat both like Ctrl-C.
+- **Should Ctrl-Z bring a controlled stop?** SPEC.md names no signals. Here Ctrl-Z holds the runner
+  up, and the cue goes on at full speed when it's resumed. The alternative is to treat it like Ctrl-C.
 
 ## Rules that must always hold
 1. No axis is ever commanded past its soft travel limits, in the cue or in a stop.
@@ -30,6 +19,12 @@
 7. Every other axis has had its whole stop before the runner reports the fault.
 
 ## Other rules
+- The deceleration limit binds the cue as well as a stop. A cue that braked harder could reach a state
+  from which no stop keeps both that limit and the soft travel limits.
+- That limit is per tick, and not per real second. If the runner is held up, the axes get no commands
+  for that long.
+- A reported position is shown and isn't judged, since the cue file gives no tolerance. A stop begins
+  from the last commanded position and speed.
 - The silence window runs from when an axis's oldest unanswered command was written, so an axis that
   falls further and further behind is faulted too. Cue positions are still sent until the window
   ends, and a tick that comes just as it ends is a stop.
@@ -42,8 +37,9 @@
 - If the runner is held up for a tick or more, the cue takes longer. Ticks are never skipped or sent
   in a burst. A tick that's less late than that keeps the schedule, so the next one follows it sooner.
   The timeline's times are real, and its speeds are per nominal tick.
-- A second Ctrl-C doesn't cut a stop short. If the runner is killed outright, its simulators are
-  killed with it, and get no stop.
+- A second Ctrl-C doesn't cut a stop short.
+- Ctrl-\ ends the runner at once. Then, or if it's killed outright, its simulators are killed with it,
+  and get no stop.
 - Killing a simulator also kills the processes that it started.
 - Once the last command has been answered, the simulators' input is closed, and what they say no
   longer counts. Any that's still running a second later is killed.
