@@ -25,3 +25,18 @@ kill -QUIT -$runner
 expect_runner_exit 131
 test ! -s out || fail "Ctrl-\\ waited for the report"
 test "$(grep -c '^stop' a.log)" -lt 80 || fail "Ctrl-\\ waited for the stop"
+
+# Ctrl-Z brings a controlled stop, and suspends nothing. Neither key then cuts the stop short.
+start_job
+kill -TSTP -$runner
+wait_for grep -qs '^stop ' a.log
+for signal in TSTP INT TSTP; do
+  sleep 0.25
+  kill -$signal -$runner
+done
+wait_for is_gone $runner
+expect_runner_exit 1
+expect_text 'It was interrupted'
+if grep -q faulted out; then fail "an axis was blamed"; fi
+expect_stopped a
+expect_stopped b
