@@ -158,6 +158,39 @@ test "a signal stops every axis, and a second one doesn't cut the stop short" wi
   }))
 }
 
+table Request | signal: unix.SignalKind {
+  ctrl_c      | :int
+  ctrl_z      | :tstp
+  terminate   | :term
+  hang_up     | :hup
+}
+
+type PauseMs = Int where 1 <= it <= 1300
+
+test "however and whenever a stop is asked for, no axis misses a tick until it's at rest" (
+  requests: [(PauseMs, Request); 3],
+) with scenarios {
+  sim.set_max_delay(0ms)
+  with_tool(() => always(stage.is_safe, () => {
+    process = start_command("run cue.json")
+    wait(50ms)
+    var moves = List<Int>()
+    for (pause, request) in requests {
+      wait(1ms * pause)
+      process.signal(request.signal)
+      moves.push(stage.count(0, "move"))
+    }
+
+    expect process.wait_for_exit(5s) == 1
+    expect process.stdout().contains("It was interrupted")
+      and not process.stdout().contains("fault")
+    for winch in 0..3 {
+      expect stage.count(winch, "move") == moves[0] and stage.is_stopped(winch)
+      expect stage.pauses(winch).all(pause => pause == 100ms)
+    }
+  }))
+}
+
 test "a signal during startup waits for the simulators, and then sends them only a stop"
     with scenarios {
   Stage.plan_trouble(0, 0, :slow_down)
@@ -199,7 +232,7 @@ test "wherever the runner is held up, it blames no axis and doesn't rush to catc
   with_tool(() => {
     result = run_sample()
     expect result.exit_code == 0 and not result.stdout.contains("faulted")
-    for winch in 0..3 { expect stage.shortest_pause(winch) == 100ms }
+    for winch in 0..3 { expect stage.pauses(winch).min() == 100ms }
   })
 }
 

@@ -147,10 +147,10 @@ pub fn kept_time(winch: WinchId) -> Bool {
   true
 }
 
-// The shortest time between two of a winch's ticks.
-pub fn shortest_pause(winch: WinchId) -> Duration? {
+// The times between a winch's ticks.
+pub fn pauses(winch: WinchId) -> List<Duration> {
   received = Stage.received(winch)
-  List.filled_by(received.size - 2, i => received[i + 2].at - received[i + 1].at).min()
+  List.filled_by(received.size - 2, i => received[i + 2].at - received[i + 1].at)
 }
 
 data Quit {}
