@@ -5,8 +5,6 @@
   by then. So a simulator that answers first and checks afterward can have its last fault, or a
   failing exit code, ignored, and the cue counts as completed. The alternative is to report whatever
   it says in the second that it has to exit.
-- **Should Ctrl-Z bring a controlled stop?** SPEC.md names no signals. Here Ctrl-Z holds the runner
-  up, and the cue goes on at full speed when it's resumed. The alternative is to treat it like Ctrl-C.
 
 ## Rules that must always hold
 1. No axis is ever commanded past its soft travel limits, in the cue or in a stop.
@@ -37,7 +35,8 @@
 - If the runner is held up for a tick or more, the cue takes longer. Ticks are never skipped or sent
   in a burst. A tick that's less late than that keeps the schedule, so the next one follows it sooner.
   The timeline's times are real, and its speeds are per nominal tick.
-- A second Ctrl-C doesn't cut a stop short.
+- Ctrl-Z does just what Ctrl-C does, wherever that brings a controlled stop, and doesn't suspend the
+  runner. Pressing either key again doesn't cut the stop short.
 - Ctrl-\ ends the runner at once. Then, or if it's killed outright, its simulators are killed with it,
   and get no stop.
 - Killing a simulator also kills the processes that it started.

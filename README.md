@@ -28,7 +28,7 @@ In that example the center axis is told to fault at tick 90. Here are the last r
     downstage stopped at 3000.000 mm.
 
 `--every` is the time between rows, which is 500ms by default. `--every 0s` shows every tick.
-Ctrl-C, SIGTERM or SIGHUP stops all the axes in the same controlled way.
+Ctrl-C, Ctrl-Z, SIGTERM or SIGHUP stops all the axes in the same controlled way.
 Ctrl-\ is the way out of a long stop: it ends the runner at once, with no stop and no timeline.
 
 The exit code is 0 if the cue was completed, 1 if it was stopped, 2 if it couldn't be run, and 3 if

@@ -44,7 +44,7 @@ fn run_cue(file: Path, interval: Duration) -> u8 {
   text = io.read(file) catch e { return complain(:not_run, "{e}") }
   plan = cue.read(text) catch e { return complain(:not_run, "{file.display()}: {e.message}") }
   run = sockets.receive_signals(
-    [:int, :term, :hup],
+    [:int, :tstp, :term, :hup],
     signals => runner.rehearse(plan, signals),
   ) catch e {
     return complain(:not_run, "can't start the simulator for {e.axis}: {e.reason}")
