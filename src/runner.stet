@@ -1,4 +1,5 @@
 // The event loop, which connects a Rehearsal to real simulators and a real clock.
+import children { Children }
 import sockets { SignalQueue }
 import tasks
 import ./axis { has_fault, is_overdue }
@@ -110,6 +111,10 @@ pub fn rehearse(plan: Cue, signals: SignalQueue) -> Rehearsal {
   }
 
   claim before Simulators.send(_, _, command) { command.kind is :stop or has_had_no_signal() }
+
+  // Nothing that a simulator says is thrown away, and any fault in it keeps the cue from counting.
+  claim never uses Children.next except [Simulators.collect]
+  claim if succeeds { result.is_stopping() or has_heard_no_fault() }
 
   // Once any axis has been killed, only stop commands follow, and that axis gets none.
   claim before Simulators.send(_, _, command) {

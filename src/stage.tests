@@ -21,11 +21,20 @@ const tick_length = 100ms
 pub type WinchId = Int where 0 <= it < 3
 pub type Trouble = fault | silence | exit | quit | nonsense | flood | repeat | slow_down
 
+// What a winch does once its input has ended. Unless that's to crash, it may then linger for good.
+pub type Deed = nothing | grumble | fault | nonsense | answer | mumble | flood | crash
+pub type Hundredths = Int where 0 <= it <= 120
+pub data Parting { deed: Deed = :nothing, after: Hundredths = 0, lingers: Bool = false }
+
 pub data Received { verb: Text, position: Length, step: Length, at: MonotonicTime }
 
 pub shared port Stage = Rig {
   plan_trouble,
   trouble,
+  plan_parting,
+  parting,
+  linger,
+  lingered,
   plan_hold_up,
   awaits_hold_up,
   read_clock,
@@ -38,6 +47,8 @@ pub shared port Stage = Rig {
 
 pub type Rig {
   troubles: Map<(Int, Int), Trouble> = Map(),
+  partings: [Parting; 3] = [Parting {}; 3],
+  lingerings: [Int; 3] = [0; 3],
   commands: [List<Received>; 3] = [[], [], []],
   printed: Text = "",
   readings_before_hold_up: Int? = none,
@@ -50,6 +61,13 @@ fn Rig.plan_trouble(edit self, winch: WinchId, tick: Int, trouble: Trouble) {
 }
 
 fn Rig.trouble(self, winch: WinchId, tick: Int) -> Trouble? { @troubles.get((winch, tick)) }
+
+fn Rig.plan_parting(edit self, winch: WinchId, parting: Parting) { @partings[winch] = parting }
+fn Rig.parting(self, winch: WinchId) -> Parting { @partings[winch] }
+
+// These count the hundredths of a second that a winch has outlived its input.
+fn Rig.linger(edit self, winch: WinchId) { @lingerings[winch] += 1 }
+fn Rig.lingered(self, winch: WinchId) -> Int { @lingerings[winch] }
 
 fn Rig.plan_hold_up(edit self, after_readings: Int) { @readings_before_hold_up = after_readings }
 
@@ -170,7 +188,33 @@ pub fn winch_main() -> u8 {
     return if trouble == :quit { 0 } else { 7 }
   }
 
-  0
+  leave(id, Stage.parting(id)) catch _ { 9 }
+}
+
+fn leave(id: WinchId, parting: Parting) -> u8 {
+  began = Clock.monotonic()
+  loop {
+    if Stage.lingered(id) == parting.after {
+      act_out(parting.deed)
+      if not parting.lingers { return 0 }
+    }
+
+    _ = tasks.sleep(began + 10ms * (Stage.lingered(id) + 1) - Clock.monotonic())
+    Stage.linger(id)
+  }
+}
+
+fn act_out(deed: Deed) {
+  match deed {
+    :nothing => {}
+    :grumble => io.print_error("fault in the log")
+    :fault => io.write_stdout("fault brake not set\nfault again\n")
+    :nonsense => io.write_stdout("goodbye\n")
+    :answer => io.write_stdout("at 99 0\n")
+    :mumble => io.write_stdout("fault with no line ending")
+    :flood => io.write_stdout("x".repeat(70_000))
+    :crash => fail Quit {}
+  }
 }
 
 fn answer(line: Str, trouble: Trouble?) {
