@@ -1,10 +1,9 @@
 # Notes
 
 ## Open questions
-- **Should a fault after the last answer fail the cue?** Here it doesn't, since every axis is at rest
-  by then. So a simulator that answers first and checks afterward can have its last fault, or a
-  failing exit code, ignored, and the cue counts as completed. The alternative is to report whatever
-  it says in the second that it has to exit.
+- **May a simulator exit with code 0 as soon as it has given its own last answer?** Here it has to
+  wait for its input to end, since a stop could still be coming. One that doesn't is faulted if its
+  exit is read before every axis has answered, or along with the last answer, and passes otherwise.
 
 ## Rules that must always hold
 1. No axis is ever commanded past its soft travel limits, in the cue or in a stop.
@@ -14,7 +13,10 @@
    follow.
 5. A faulted axis is killed, and is sent nothing more.
 6. An axis that doesn't answer within its silence window counts as faulted.
-7. Every other axis has had its whole stop before the runner reports the fault.
+7. Nothing is reported until every surviving axis has been commanded to rest and has answered.
+8. The cue counts as completed, with exit code 0, only if no simulator faulted at any time before it
+   exited or its second to exit was up.
+9. No axis is blamed for anything that the runner did to it.
 
 ## Other rules
 - The deceleration limit binds the cue as well as a stop. A cue that braked harder could reach a state
@@ -30,7 +32,8 @@
 - The runner reads every simulator just before each tick, so a fault or a signal that's waiting makes
   that tick a stop. If there are too many axes to read and write in one tick, the cue takes longer.
 - A stop begins on the next tick. Every surviving axis gets at least one stop command, even if it's
-  at rest. If one faults during the stop, it's killed, and the others carry on.
+  at rest, unless its input is closed already. If one faults during the stop, it's killed, and the
+  others carry on.
 - After a fault or a signal during startup, the stop waits for the other simulators to start up.
 - If the runner is held up for a tick or more, the cue takes longer. Ticks are never skipped or sent
   in a burst. A tick that's less late than that keeps the schedule, so the next one follows it sooner.
@@ -40,8 +43,13 @@
 - Ctrl-\ ends the runner at once. Then, or if it's killed outright, its simulators are killed with it,
   and get no stop.
 - Killing a simulator also kills the processes that it started.
-- Once the last command has been answered, the simulators' input is closed, and what they say no
-  longer counts. Any that's still running a second later is killed.
+- A fault in the second to exit gets the usual report, timed when it was read, even if the cue had
+  already been stopped. That simulator is killed at once, and the others keep their whole second.
+- An axis's first fault is the one that's reported.
+- A line that's still unfinished when the second is up counts as a line.
+- If the runner is held up past the end of that second, all that's waiting counts, since it can't tell
+  when that was said.
+- Ctrl-C, Ctrl-Z, SIGTERM and SIGHUP do nothing in that second, since every axis is at rest.
 - A simulator that can't be started is a mistake in the setup, with exit code 2, and not a fault.
 - `program` is found as a shell would find it, from the working folder or PATH.
 - Commands are exact to a nanometer. So a cue that needs within 1 nm per tick² of an axis's limit may

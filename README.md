@@ -66,12 +66,15 @@ A simulator reads commands on standard input, one to a line. Positions are in mi
 | `stop TICK POSITION` | The next position of a controlled stop. The last one repeats the position before it |
 
 It answers each in order on standard output, with `at TICK POSITION`, and has to flush each line. It
-may print `fault MESSAGE` at any time before its last answer. Printing anything else, or exiting
-before its input ends, is a fault too. Its standard error is passed through. This one follows
-perfectly:
+may print `fault MESSAGE` at any time. Printing anything else, or exiting before its input ends, is a
+fault too. Its standard error is passed through, and never counts. This one follows perfectly:
 
     #!/bin/sh
     while read -r command tick position; do echo "at $tick $position"; done
+
+Once every axis has given its last answer, the simulators' input is closed, and each has a second to
+exit with code 0. Any further output in that time is a fault, as is any other exit code, or being
+ended by a signal. One that says nothing and is still running is then killed, without blame.
 
 ## What's proved
 - The limits, silence windows and targets that the runner works with are the cue file's numbers.
@@ -91,7 +94,13 @@ perfectly:
   unanswered for their windows. Either of the last two makes the axis count as faulted. Only a reply
   with a command's own tick counts as its answer.
 - Once a fault or a signal has been read, or an axis counts as faulted, only stop commands follow. A
-  faulted axis gets none. Until the last command is answered, just the faulted axes are killed.
+  faulted axis gets none. A surviving axis only goes without one if the fault was read after its input
+  was closed, and nothing is sent after that.
+- A cue only counts as completed if no fault was read from any simulator, up to the runner's last look
+  at them. A fault that's read after the last answer counts against its axis, and doesn't replace an
+  earlier one.
+- Until that last look, just the faulted axes are killed. The rest are killed after it, and nothing
+  that follows counts against an axis.
 - The runner prints nothing while a cue runs, so the timeline comes after the stop.
 
 ### Where the proofs stop
@@ -102,12 +111,15 @@ checked at run time.
 These are only tested:
 - Reading the cue file's JSON, that a safe cue is accepted, the cue's shape between its ends, and that
   `startup_ms` reaches every axis.
-- Writing each command's text to the right process, and taking any exit for a fault.
+- Writing each command's text to the right process, which exits are faults, and which signals
+  bring a stop.
 - That a look finds every reply, exit and signal that's waiting. One that comes between the look and
-  the write is acted on a tick later.
+  the write is acted on a tick later. A look before a tick can also fall short if 64 or more simulators
+  have just closed their output. The last look allows for that.
 - That the runner reads the clock and sleeps rightly, so that ticks and windows keep real time.
 - That a healthy axis is never blamed, even if the runner is held up.
-- That a kill ends the process and all that it started, and that a simulator has a second to exit.
+- That a kill ends the process and all that it started, and that the last look comes when the
+  second to exit is up.
 - The timeline's text, and the other exit codes.
 
 The tests use simulated winches that judge each command and its timing for themselves. The scripts in

@@ -92,6 +92,15 @@ spec fn has_answer(reports: [Report], tick: Int) -> Bool {
   any report in reports { report is :answer(answered, _) and answered == tick }
 }
 
+// Whether `axis` differs from `was` only by further answers, or by its first fault.
+pub spec fn has_only_heard(was: Axis, axis: Axis) -> Bool {
+  axis.plan == was.plan
+    and axis.motion == was.motion
+    and axis.sent == was.sent
+    and axis.answers.size >= was.answers.size
+    and (was.failure is none or axis.failure == was.failure)
+}
+
 // Takes in all that was heard from the axis up to `now`, and returns true if that faults it.
 pub fn Axis.review(edit self, reports: [Report], now: Duration) -> Bool {
   claim result == (@is_faulted() and not (old self).is_faulted())

@@ -345,7 +345,11 @@ test "whatever the simulators do in their last second counts, however the cue en
         reason = explanation(:fault)
       } else {
         expect Stage.lingered(winch) == lifetime(parting)
-        expect if ending is :completed { Stage.received(winch).size == 41 } else { stage.is_stopped(winch) }
+        expect if ending is :completed {
+          Stage.received(winch).size == 41
+        } else {
+          stage.is_stopped(winch)
+        }
       }
 
       line = process.stdout().lines().first_where(line => line.starts_with("{name} faulted at"))

@@ -1,5 +1,5 @@
 // Decides what every axis is sent on each tick. It uses no ports, so it's told the time.
-import ./axis { Axis, Report, has_fault, is_overdue }
+import ./axis { Axis, Report, has_fault, has_only_heard, is_overdue }
 import ./cue { Cue, can_follow, is_on_cue }
 import ./motion { braked }
 import ./profile { Profile }
@@ -78,6 +78,7 @@ pub fn Rehearsal.review(edit self, index: Size, reports: [Report], now: Duration
       and @axes[i].sent == (old @axes)[i].sent
   }
 
+  claim has_only_heard((old @axes)[index], @axes[index])
   claim every i in 0..@axes.size {
     if i != index { @axes[i] == (old @axes)[i] }
   }

@@ -2,11 +2,14 @@
 import children { Children }
 import sockets { SignalQueue }
 import tasks
-import ./axis { has_fault, is_overdue }
+import ./axis { has_fault, has_only_heard, is_overdue }
 import ./cue { Cue }
 import ./protocol { Command }
 import ./rehearsal { Rehearsal }
 import ./simulators { Simulators }
+
+// How long a simulator has to exit once its input is closed.
+const exit_grace = 1s
 
 spec fn has_heard_no_fault() -> Bool {
   every Simulators.collect(_) returned heard {
@@ -56,8 +59,16 @@ spec fn unsent(command: Command?, index: Int, done: Int) -> Int {
   if index >= done and command is not none { 1 } else { 0 }
 }
 
-// Returns when every axis has finished the cue, has stopped or has been killed. Any of
-// `signals` stops the cue as a fault would.
+// Whether every surviving axis has answered the whole of a stop, or else of the cue.
+spec fn is_at_rest(run: Rehearsal) -> Bool {
+  every axis in run.axes {
+    is_done = axis.last_command().kind is :stop or axis.motion.position == axis.plan.target
+    axis.is_faulted() or (is_done and axis.motion.speed == 0 and not axis.owes_answer())
+  }
+}
+
+// Returns when every axis has finished the cue, has stopped or has been killed, and the simulators
+// are gone. Any of `signals` stops the cue as a fault would.
 pub fn rehearse(plan: Cue, signals: SignalQueue) -> Rehearsal {
   // It prints nothing, so no fault is reported until it returns.
   claim never uses Stdout
@@ -123,19 +134,27 @@ pub fn rehearse(plan: Cue, signals: SignalQueue) -> Rehearsal {
 
   claim before Simulators.send(_, axis, _) { not Simulators.kill(index: axis) called }
 
-  // Just the faulted axes are killed, and the rest have then been stopped.
+  // Just the faulted axes are killed, and the rest have then been brought to rest.
   claim if succeeds {
     every i, axis in result.axes { axis.is_faulted() == Simulators.kill(index: i) called }
   }
 
-  claim if succeeds and result.is_stopping() {
-    every axis in result.axes {
-      axis.is_faulted()
-        or (axis.last_command().kind is :stop and axis.motion.speed == 0 and not axis.owes_answer())
-    }
+  claim if succeeds { is_at_rest(result) }
+
+  // The simulators that are left at the end are killed after the last review, so without blame.
+  claim before Rehearsal.review(_, _, _, _) { not Simulators.finish called }
+
+  // A survivor only goes without a stop command if the fault came after its input was closed.
+  claim never uses Simulators.close_input except [see_out]
+  claim before see_out(run, _, _) {
+    is_untroubled = not run.is_stopping() and has_heard_no_fault()
+    is_at_rest(run)
+      and (is_untroubled or every axis in run.axes { axis.is_faulted() or axis.is_stopped() })
   }
 
-  // Otherwise every axis has been brought to rest on its target, and has answered.
+  claim before Simulators.send(_, _, _) { not Simulators.close_input called }
+
+  // In a completed cue, every axis has been brought to rest on its target, and has answered.
   claim if succeeds and not result.is_stopping() {
     every i, axis in result.axes {
       axis.motion.position == plan.axes[i].target
@@ -151,6 +170,11 @@ pub fn rehearse(plan: Cue, signals: SignalQueue) -> Rehearsal {
     processes.send(index, axis.last_command())
   }
 
+  prove every i, axis in run.axes {
+    Simulators.send(index: i).calls.size == 1 and axis.sent.size == 1
+  }
+
+  prove has_sent_record(run)
   processes.flush()
   began = Clock.monotonic()
 
@@ -194,7 +218,9 @@ pub fn rehearse(plan: Cue, signals: SignalQueue) -> Rehearsal {
     // The wait can end on its timer while a signal is waiting, or one may have come since.
     if signals.next(wait: 0s) is not none { run.interrupt(now) }
 
+    prove has_sent_record(run)
     commands = run.advance(now)
+    prove has_sent_part_of_tick(run, commands, 0)
     if commands.all(command => command is none) { continue }
     for index, command in commands {
       invariant has_sent_part_of_tick(run, commands, index)
@@ -208,6 +234,71 @@ pub fn rehearse(plan: Cue, signals: SignalQueue) -> Rehearsal {
     run.mark_written(Clock.monotonic() - began)
   }
 
-  processes.finish()
+  see_out(edit run, edit processes, began)
   run
+}
+
+// Whether `run` differs from `was` only by what's been heard, with each axis's first fault kept.
+spec fn has_only_listened(was: Rehearsal, run: Rehearsal) -> Bool {
+  run.interrupted_at == was.interrupted_at
+    and run.axes.size == was.axes.size
+    and every i, axis in run.axes { has_only_heard(was.axes[i], axis) }
+}
+
+spec fn has_blamed_faults(run: Rehearsal) -> Bool {
+  every Simulators.collect(_) returned heard {
+    heard.size == run.axes.size
+      and every i, reports in heard { run.axes[i].is_faulted() or not has_fault(reports) }
+  }
+}
+
+spec fn has_killed_new_faults(was: Rehearsal, run: Rehearsal) -> Bool {
+  run.axes.size == was.axes.size and every i, axis in run.axes {
+    Simulators.kill(index: i) called == (axis.is_faulted() and not was.axes[i].is_faulted())
+  }
+}
+
+// Closes the simulators' input, and takes in what they say until they've exited or their time is
+// up. Any that's still running is then killed.
+fn see_out(edit run: Rehearsal, edit processes: Simulators, began: MonotonicTime) {
+  proved require processes.count() == run.axes.size
+  claim has_only_listened(old run, run)
+
+  // Every fault that's heard is put down to its axis, which is killed.
+  claim has_blamed_faults(run)
+  claim has_killed_new_faults(old run, run)
+
+  // The rest are only killed after the last look.
+  claim before Simulators.finish(_) {
+    last Simulators.are_gone returned true or Simulators.collect(is_last: true) returned _
+  }
+
+  processes.close_input()
+  time_up = Clock.monotonic() + exit_grace
+  var is_time_up = false
+  while not is_time_up and not processes.are_gone() {
+    invariant processes.count() == run.axes.size and has_only_listened(old run, run)
+    invariant has_blamed_faults(run) and has_killed_new_faults(old run, run)
+    invariant not is_time_up or Simulators.collect(is_last: true) returned _
+
+    time_left = time_up - Clock.monotonic()
+    _ = tasks.race(() => processes.wait(), () => tasks.sleep(time_left))
+
+    // The clock is read first, so that the last look finds all that was said in time.
+    now = Clock.monotonic()
+    is_time_up = now >= time_up
+    spec earlier = run
+    heard = processes.collect(is_last: is_time_up)
+    for index, reports in heard {
+      invariant has_only_listened(old run, run) and has_killed_new_faults(old run, run)
+      invariant every i, axis in run.axes {
+        axis.is_faulted()
+          or not (earlier.axes[i].is_faulted() or (i < index and has_fault(heard[i])))
+      }
+
+      if run.review(index, reports, now - began) { processes.kill(index) }
+    }
+  }
+
+  processes.finish()
 }

@@ -11,12 +11,16 @@ import ./protocol { Command }
 // No reply comes near this. It keeps a broken simulator from filling the runner's memory.
 const max_line_bytes = 65_536
 
-// How long a simulator has to exit once its input is closed.
-const exit_grace = 1s
+// The most that the runtime reads in one poll.
+const pipes_per_poll = 64
 
 pub data CannotStart { axis: Text, reason: Text }
 
-pub type Simulators { processes: Children<Size>, readers: List<LineReader> }
+pub type Simulators {
+  processes: Children<Size>,
+  readers: List<LineReader>,
+  is_input_closed: Bool = false,
+}
   claim every pub method { @count() == (old self).count() }
 
 pub fn Simulators.count(self) -> Size { @readers.size }
@@ -66,8 +70,8 @@ pub fn Simulators.kill(edit self, index: Size) { @processes.stop(index) }
 // Returns when there's something to collect, or the task is canceled.
 pub fn Simulators.wait(edit self) { @processes.wait() }
 
-// Returns what each simulator has said, up to now.
-pub fn Simulators.collect(edit self) -> List<List<Report>> {
+// Returns what each simulator has said, up to now. The last look takes in unfinished lines too.
+pub fn Simulators.collect(edit self, is_last: Bool = false) -> List<List<Report>> {
   claim result.size == @count()
 
   var reports = List.filled(@readers.size, List<Report>())
@@ -75,15 +79,29 @@ pub fn Simulators.collect(edit self) -> List<List<Report>> {
   // `wait` doesn't look at the pipes while it still has events from before.
   _ = @take_events(edit reports)
 
-  // One poll reads at most 64 pipes. This goes on while further simulators are heard, and not while
-  // there's more to read, so that one that never stops talking can't hold up the rest.
+  // One poll may not read every pipe. This goes on while further simulators are heard, and not
+  // while there's more to read, so that one that never stops talking can't hold up the rest.
   var heard = Set<Size>()
+
+  // A poll can be used up by pipes that have only closed. Nothing comes after the last look, so it
+  // has enough polls to spare for all three of each simulator's descriptors.
+  var spare_polls = if is_last { 3 * @count() / pipes_per_poll } else { 0 }
   loop {
     heard_before = heard.size
     @poll()
     heard.add_all(@take_events(edit reports))
-    if heard.size == heard_before { return reports }
+    if heard.size > heard_before { continue }
+    if spare_polls == 0 { break }
+    spare_polls -= 1
   }
+
+  if is_last {
+    for index, edit reader in @readers {
+      reports[index].append(read_reports(edit reader, [], true))
+    }
+  }
+
+  reports
 }
 
 // The system is only asked which pipes are ready during a real wait, so this is the shortest one.
@@ -104,6 +122,7 @@ fn Simulators.take_events(edit self, edit reports: List<List<Report>>) -> Set<Si
       :exited(index, ending) => {
         heard.add(index)
         reports[index].append(read_reports(edit @readers[index], [], true))
+        if @is_input_closed and ending.status is :exited(0) { continue }
         reports[index].push(:fault(:exited(describe(ending.status))))
       }
       :error(_, _) | :writable(_) => {}
@@ -139,15 +158,18 @@ fn describe(status: exec.ExitStatus) -> Text {
   }
 }
 
-// Asks the simulators to exit by closing their input, and kills any that don't.
-pub fn Simulators.finish(edit self) {
-  for index in 0..@readers.size {
-    @processes.close(index)
-    @processes.set_time_limit(index, exit_grace)
-  }
+// Asks the simulators to exit. From then on, doing so with code 0 isn't a fault.
+pub fn Simulators.close_input(edit self) {
+  @is_input_closed = true
+  for index in 0..@readers.size { @processes.close(index) }
+  @flush()
+}
 
-  while not @processes.is_empty() {
-    @processes.wait()
-    while @processes.next() is not none {}
-  }
+// Whether they have all exited, and there's nothing left to collect.
+pub fn Simulators.are_gone(self) -> Bool { @processes.is_empty() }
+
+// Kills those that are still running. What that makes them say is never heard.
+pub fn Simulators.finish(edit self) {
+  for index in 0..@readers.size { @processes.stop(index) }
+  @processes.stop_all()
 }

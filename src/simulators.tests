@@ -62,7 +62,7 @@ test "a reply may come in pieces, and end in CR LF" {
   expect reports_of(Script { steps }) == [:answer(0, 5_000_000), :answer(1, 6_000_000)]
 }
 
-test "any exit is a fault, which comes after the simulator's last words" {
+test "until the input is closed, any exit is a fault, which comes after the simulator's last words" {
   code = each(0, 1, 255)
   expect reports_of(Script { code, steps: [:stdout("fault slack")] })
     == [:fault(:reported("slack")), :fault(:exited("exited with code {code}"))]
@@ -79,18 +79,6 @@ test "a kill ends just that simulator at once, even if it ignores signals" {
   simulators.kill(1)
   be_held_up(1ms)
   expect simulators.collect() == [[], [:fault(:exited("was stopped"))], []]
-}
-
-test "at the end, a simulator has a second to exit once its input is closed" {
-  // A simulated timer wakes a millisecond after it's due.
-  (lingering, expected) = each((0s, 0s), (990ms, 990ms), (2h, 1001ms))
-  var simulators =
-    start_with(Script { steps: [:read_to_end, :sleep(lingering)], ignores_signals: true })
-  be_held_up(1m)
-  began = Clock.monotonic()
-  simulators.finish()
-  expect Clock.monotonic() - began == expected and simulators.processes.is_empty()
-  expect Exec.signals.has(:kill) == (lingering > 1s)
 }
 
 test "flush writes each command to its own simulator, even just after a kill" {
