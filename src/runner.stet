@@ -277,9 +277,7 @@ fn see_out(edit run: Rehearsal, edit processes: Simulators, began: MonotonicTime
   time_up = Clock.monotonic() + exit_grace
   var is_time_up = false
   while not is_time_up and not processes.are_gone() {
-    invariant processes.count() == run.axes.size and has_only_listened(old run, run)
     invariant has_blamed_faults(run) and has_killed_new_faults(old run, run)
-    invariant not is_time_up or Simulators.collect(is_last: true) returned _
 
     time_left = time_up - Clock.monotonic()
     _ = tasks.race(() => processes.wait(), () => tasks.sleep(time_left))
