@@ -1,9 +1,7 @@
 # Notes
 
 ## Open questions
-- **May a simulator exit with code 0 as soon as it has given its own last answer?** Here it has to
-  wait for its input to end, since a stop could still be coming. One that doesn't is faulted if its
-  exit is read before every axis has answered, or along with the last answer, and passes otherwise.
+None.
 
 ## Rules that must always hold
 1. No axis is ever commanded past its soft travel limits, in the cue or in a stop.
@@ -17,14 +15,29 @@
 8. The cue counts as completed, with exit code 0, only if no simulator faulted at any time before it
    exited or its second to exit was up.
 9. No axis is blamed for anything that the runner did to it.
+10. Once an answer has been read that's beyond its axis's tolerance, or two answers to the same `start`
+    or `move` tick that put a piece beyond its own, only stop commands follow, and the cue doesn't
+    count as completed.
+11. No axis or piece is reported as breaking a tolerance that it kept, in whatever order the answers
+    come.
 
 ## Other rules
 - The deceleration limit binds the cue as well as a stop. A cue that braked harder could reach a state
   from which no stop keeps both that limit and the soft travel limits.
 - That limit is per tick, and not per real second. If the runner is held up, the axes get no commands
   for that long.
-- A reported position is shown and isn't judged, since the cue file gives no tolerance. A stop begins
-  from the last commanded position and speed.
+- A reported position is only judged if its axis has a tolerance or is in a piece. Either way, a stop
+  begins from the last commanded position and speed, and "stopped at" gives the last command.
+- A reported position with more than six places is rounded to a nanometer as it's read, since a
+  simulator may work in floats. It's compared exactly from then on. The report rounds to three places,
+  so a distance that's just beyond a tolerance can print as equal to it.
+- A piece is judged as soon as any two of its axes have answered a tick. The answers that an axis gave
+  up to its fault still count. If a late answer shows that a piece was out of line at a lower tick, the
+  closing line gives that tick, and the `OUT OF LINE` row keeps its time.
+- Each piece that goes out of line gets its own row and closing line. Those lines are in the file's
+  order, after any line about an interruption.
+- A piece's figure covers every tick that any of its axes was sent, even if none of them answered.
+- A piece with a blank name or a malformed field is named by its place, as in `pieces[0].name`.
 - The silence window runs from when an axis's oldest unanswered command was written, so an axis that
   falls further and further behind is faulted too. Cue positions are still sent until the window
   ends, and a tick that comes just as it ends is a stop.
@@ -34,7 +47,8 @@
 - A stop begins on the next tick. Every surviving axis gets at least one stop command, even if it's
   at rest, unless its input is closed already. If one faults during the stop, it's killed, and the
   others carry on.
-- After a fault or a signal during startup, the stop waits for the other simulators to start up.
+- After a fault, a signal or a piece going out of line during startup, the stop waits for the other
+  simulators to start up.
 - If the runner is held up for a tick or more, the cue takes longer. Ticks are never skipped or sent
   in a burst. A tick that's less late than that keeps the schedule, so the next one follows it sooner.
   The timeline's times are real, and its speeds are per nominal tick.
@@ -43,6 +57,9 @@
 - Ctrl-\ ends the runner at once. Then, or if it's killed outright, its simulators are killed with it,
   and get no stop.
 - Killing a simulator also kills the processes that it started.
+- A simulator has to wait for its input to end, even after its own last answer, since a stop could
+  still be coming. One that exits with code 0 sooner is faulted if that's read before every axis has
+  answered, or along with the last answer.
 - A fault in the second to exit gets the usual report, timed when it was read, even if the cue had
   already been stopped. That simulator is killed at once, and the others keep their whole second.
 - An axis's first fault is the one that's reported.
