@@ -50,7 +50,7 @@ as you would a script.**
 | `min_mm`, `max_mm` | Its soft travel limits |
 | `deceleration_mm_s2` | Its deceleration limit, in whole mm/s² |
 | `silence_ms` | How long a command may go unanswered |
-| `program`, `arguments` | Its simulator. Without `program` it gets the built-in one, whose arguments may be `--fault-at TICK` or `--silent-at TICK` |
+| `program`, `arguments` | Its simulator. Without `program` it gets the built-in one, whose arguments may be `--fault-at TICK`, `--silent-at TICK` or `--jam-at TICK`. A jammed one follows up to and including that tick, and then keeps reporting the same position, unless it's told to fault or go silent |
 
 The axes start and finish together, and have always covered the same share of their distances. A cue
 that would take an axis past a soft limit, or change its speed faster than its deceleration limit, is

@@ -1,5 +1,5 @@
 // cue-runner run CUE [--every DURATION]
-// cue-runner simulate [--fault-at TICK] [--silent-at TICK]
+// cue-runner simulate [--fault-at TICK] [--silent-at TICK] [--jam-at TICK]
 import cli
 import io
 import sockets

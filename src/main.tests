@@ -43,6 +43,23 @@ test "the built-in simulator follows its commands until it's told to fail" with 
   })
 }
 
+test "a jammed simulator keeps its position, unless it's told to fault or go silent"
+    with scenarios {
+  input = "start 0 0\nmove 1 10\nmove 2 30.5\nmove 3 50\nstop 4 60\nstop 5 60\n"
+  (options, stdout) = each(
+    (
+      "--jam-at 2 --fault-at 5",
+      "at 1 10\nat 2 30.5\nat 3 30.5\nat 4 30.5\nfault rehearsed fault\n",
+    ),
+    ("--jam-at 1 --silent-at 3", "at 1 10\nat 2 10\n"),
+    ("--jam-at 0", "at 1 0\nat 2 0\nat 3 0\nat 4 0\nat 5 0\n"),
+  )
+
+  with_tool(() => {
+    expect run_command("simulate {options}", input) == CommandResult { stdout: "at 0 0\n{stdout}" }
+  })
+}
+
 test "a cue with no trouble takes every axis to its target" with scenarios {
   with_tool(() => {
     result = run_sample()
