@@ -50,6 +50,7 @@ as you would a script.**
 | `min_mm`, `max_mm` | Its soft travel limits |
 | `deceleration_mm_s2` | Its deceleration limit, in whole mm/s² |
 | `silence_ms` | How long a command may go unanswered |
+| `tolerance_mm` | Optional. How far an answer may be from the command of its own tick, either way. Any further is a fault |
 | `program`, `arguments` | Its simulator. Without `program` it gets the built-in one, whose arguments may be `--fault-at TICK`, `--silent-at TICK` or `--jam-at TICK`. A jammed one follows up to and including that tick, and then keeps reporting the same position, unless it's told to fault or go silent |
 
 The axes start and finish together, and have always covered the same share of their distances. A cue

@@ -12,6 +12,7 @@ pub type Fault =
   | unreadable(line: Text)
   | line_too_long
   | unexpected_answer(tick: Size)
+  | strayed(command: Command, position: Position)
 
 // Something that was heard from a simulator.
 pub type Report = answer(tick: Size, position: Position) | fault(Fault)
@@ -64,6 +65,13 @@ pub fn Axis.owes_answer(self) -> Bool { @answers.size < @sent.size }
 
 // An axis that was already at rest still gets one stop command, so that it knows of the stop.
 pub fn Axis.is_stopped(self) -> Bool { @last_command().kind is :stop and @motion.speed == 0 }
+
+// Its answer to a tick, less the command of that same tick.
+pub fn Axis.following_error(self, tick: Size) -> Int {
+  require tick < @answers.size
+
+  @answers[tick] - @sent[tick].command.position
+}
 
 fn Axis.window(self) -> Duration {
   if @is_ready() { @plan.silence_window } else { @startup_window }
@@ -121,12 +129,16 @@ pub fn Axis.review(edit self, reports: [Report], now: Duration) -> Bool {
   true
 }
 
-// Records the answers that come before the first fault.
+// Records the answers up to the first fault, including one that's beyond the axis's tolerance.
 fn Axis.first_fault(edit self, reports: [Report]) -> Fault? {
   for report in reports {
     match report {
-      :answer(tick, position) if @owes_answer() and @sent[@answers.size].command.tick == tick =>
+      :answer(tick, position) if @owes_answer() and @sent[@answers.size].command.tick == tick => {
         @answers.push(position)
+        if @plan.tolerance is some(tolerance) and @following_error(tick).abs() > tolerance {
+          return :strayed(@sent[tick].command, position)
+        }
+      }
       :answer(tick, _) => return :unexpected_answer(tick)
       :fault(fault) => return fault
     }

@@ -1,9 +1,10 @@
+import ./motion { Deviation }
 import ./samples { sample_cue }
 
 // The left axis, whose window is 250 ms, after it's been sent ticks 1 and 2 at 100 and 200 ms.
-fn moving_axis() -> Axis {
+fn moving_axis(tolerance: Deviation? = none) -> Axis {
   sample = sample_cue()
-  var axis = Axis.new(sample.axes[0], sample.startup_window)
+  var axis = Axis.new(AxisPlan { ..sample.axes[0], tolerance }, sample.startup_window)
   expect not axis.review([:answer(0, 0)], 0s)
   for tick in 1..=2 { _ = axis.follow(sample.profile, tick, 100ms * tick) }
   axis
@@ -49,4 +50,28 @@ test "a stop carries on from the last commanded position and speed" {
   expect axis.brake(3, 300ms).position == 40_000_000 and not axis.is_stopped()
   expect axis.brake(4, 400ms) == Command { kind: :stop, tick: 4, position: 40_000_000 }
   expect axis.is_stopped()
+}
+
+test "an answer may be just its tolerance from the command of its own tick, either way" {
+  (tolerance, error) = (each(0, 500_000), each(-500_001, -500_000, -1, 0, 1, 500_000, 500_001))
+  var axis = moving_axis(tolerance)
+  expect axis.review([:answer(1, 10_000_000 + error)], 200ms) == (error.abs() > tolerance)
+}
+
+test "an answer that's beyond the tolerance is kept, and later ones don't count" {
+  var axis = moving_axis(5)
+  expect axis.review([:answer(1, 7), :answer(2, 30_000_000), :fault(:line_too_long)], 200ms)
+  command = Command { kind: :move, tick: 1, position: 10_000_000 }
+  expect axis.answers == [0, 7]
+  expect axis.failure == Failure { fault: :strayed(command, 7), at: 200ms }
+}
+
+test "the tolerance binds the answers to start and stop too" {
+  var starting = Axis.new(moving_axis(5).plan, 2s)
+  expect starting.review([:answer(0, -6)], 0s)
+
+  var stopping = moving_axis(5)
+  _ = stopping.brake(3, 300ms)
+  expect not stopping.review([:answer(1, 10_000_000), :answer(2, 30_000_000)], 300ms)
+  expect stopping.review([:answer(3, 30_000_000)], 300ms)
 }

@@ -1,11 +1,12 @@
 // Reads a cue file, and refuses a cue that any of its axes couldn't follow safely.
 import json { Json }
-import ./motion { Limits, Motion, Position, Refusal, is_safe_move }
+import ./motion { Deviation, Limits, Motion, Position, Refusal, is_safe_move }
 import ./profile { Profile }
 import ./units { Millimeters, MmPerSecondSquared, TickMs }
 
 type Milliseconds = Int where 1 <= it <= 86_400_000
 type Place = Millimeters where -1_000_000 <= it <= 1_000_000
+type Tolerance = Millimeters where 0 <= it <= 1_000_000
 type Name = Text where not it.is_blank(), "can't be blank"
 
 data CueFile is Json {
@@ -24,6 +25,7 @@ data AxisEntry is Json {
   max_mm: Place,
   deceleration_mm_s2: MmPerSecondSquared,
   silence_ms: Milliseconds,
+  tolerance_mm: Tolerance? = none,
   program: Name? = none,
   arguments: List<Text> = [],
 }
@@ -36,6 +38,7 @@ pub data AxisPlan {
   start: Motion,
   target: Position,
   silence_window: Duration,
+  tolerance: Deviation?,
   program: Text?,
   arguments: List<Text>,
 } where start.speed == 0
@@ -91,6 +94,7 @@ spec fn is_plan_for(plan: AxisPlan, entry: AxisEntry, tick_ms: Int) -> Bool {
     and plan.start.position == entry.from_mm.units
     and plan.target == entry.to_mm.units
     and plan.silence_window == 1ms * entry.silence_ms
+    and plan.tolerance == entry.tolerance_mm?.units
     and plan.name == entry.name
     and plan.program == entry.program
     and plan.arguments == entry.arguments
@@ -160,6 +164,7 @@ fn AxisEntry.plan(self, shape: Profile, tick_ms: TickMs) -> AxisPlan {
     start,
     target: end.position,
     silence_window: Duration.from_ms(@silence_ms),
+    tolerance: @tolerance_mm?.units,
     program: @program,
     arguments: @arguments,
   }

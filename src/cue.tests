@@ -50,6 +50,20 @@ test "a misspelled field or a number out of range is refused" {
   expect refusal_after(`s2": 1000`, `s2": 0`).contains("deceleration_mm_s2")
 }
 
+test "an axis's tolerance runs from 0 to 1,000,000, with six places at most" {
+  (tolerance, is_valid) = each(
+    ("0", true),
+    ("0.000001", true),
+    ("1000000", true),
+    ("-0.000001", false),
+    ("0.0000001", false),
+    ("1000000.000001", false),
+  )
+
+  outcome = refusal_after(`"name"`, "\"tolerance_mm\": {tolerance}, \"name\"")
+  expect if is_valid { outcome == "accepted" } else { outcome.contains("axes[0].tolerance_mm") }
+}
+
 type Tenths = Int where 1 <= it <= 20
 type Distance = Int where -3000 <= it <= 3000
 

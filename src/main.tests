@@ -3,7 +3,7 @@ import exec
 import sim
 import unix
 import server/scenarios { CommandResult, run_command, start_command, wait, write_file }
-import ./samples
+import ./samples { short_axis, short_cue }
 import ./stage { Deed, Parting, Stage, Trouble, WinchId }
 
 with Stage = stage.new_rig()
@@ -283,6 +283,29 @@ test "wherever the runner is held up, no cue position follows a signal that's wa
     for winch in 0..3 {
       expect stage.count(winch, "move") == moves and stage.is_stopped(winch)
     }
+  })
+}
+
+// Runs a cue that has to be stopped, and returns what's printed.
+fn run_to_a_stop(cue_text: Str) -> Text {
+  // A fake's calls would otherwise take 2 ms, which would show in the times.
+  sim.set_max_delay(0ms)
+  write_file("short.json", cue_text)
+  result = run_command("run short.json")
+  expect result.exit_code == 1 and result.stderr == ""
+  result.stdout
+}
+
+test "a jammed axis faults once it's beyond its tolerance" with scenarios {
+  axes = [short_axis("a", `"tolerance_mm": 45, "arguments": ["--jam-at", "2"]`), short_axis("b")]
+  with_tool(() => {
+    expect run_to_a_stop(short_cue(axes)).ends_with("""
+      The cue was stopped.
+      a faulted at 0.401 s and was killed: it reported 30.000 mm at tick 5, when sent to 90.000 mm.
+      b stopped at 100.000 mm.
+
+      """)
+    expect Exec.signals == [:kill] and Exec.stdin_of(0).ends_with("move 5 90\n")
   })
 }
 

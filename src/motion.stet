@@ -3,6 +3,7 @@
 
 // These ranges keep the arithmetic from overflowing. They allow a kilometer in each direction.
 pub type Position = Int where -1_000_000_000_000 <= it <= 1_000_000_000_000
+pub type Deviation = Int where 0 <= it <= 4_000_000_000_000
 pub type Speed = Int where -2_000_000_000_000 <= it <= 2_000_000_000_000
 pub type Deceleration = Int where 1 <= it <= 1_000_000_000_000
 

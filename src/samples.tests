@@ -13,3 +13,18 @@ pub const cue_text = """
   """
 
 pub fn sample_cue() -> Cue { cue.read(cue_text) }
+
+// An axis for `short_cue`, on the built-in simulator. It cruises at 200 mm/s, and is sent to 10,
+// 30, 50, 70 and 90 mm on the first five ticks.
+pub fn short_axis(name: Str, fields: Str = `"arguments": []`, deceleration: Int = 1000) -> Text {
+  """
+    \{"name": "{name}", "from_mm": 0, "to_mm": 160, "min_mm": 0, "max_mm": 160,
+     "deceleration_mm_s2": {deceleration}, "silence_ms": 1050, {fields}}
+    """
+}
+
+pub fn short_cue(axes: [Text]) -> Text {
+  """
+    \{"tick_ms": 100, "duration_ms": 1000, "ramp_ms": 200, "axes": [{axes.join(", ")}]}
+    """
+}

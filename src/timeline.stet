@@ -102,6 +102,7 @@ fn explain(fault: Fault) -> Text {
     :unreadable(line) => "it sent \"{line}\", which isn't a reply."
     :line_too_long => "it sent a line that's too long."
     :unexpected_answer(tick) => "it answered tick {tick} out of turn."
+    :strayed(command, position) => "it reported {millimeters(position)} mm at tick {command.tick}, when sent to {millimeters(command.position)} mm."
   }
 }
 
