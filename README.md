@@ -52,6 +52,12 @@ as you would a script.**
 | `silence_ms` | How long a command may go unanswered |
 | `tolerance_mm` | Optional. How far an answer may be from the command of its own tick, either way. Any further is a fault |
 | `program`, `arguments` | Its simulator. Without `program` it gets the built-in one, whose arguments may be `--fault-at TICK`, `--silent-at TICK` or `--jam-at TICK`. A jammed one follows up to and including that tick, and then keeps reporting the same position, unless it's told to fault or go silent |
+| `pieces` | Optional. Scenery that hangs from several axes, each piece with the fields below |
+| `name` | Its name, which no axis or other piece may have |
+| `axes` | The names of two or more axes. An axis can be in one piece at most |
+| `tolerance_mm` | How far out of line it may be |
+
+Tolerances run from 0 to 1,000,000, with six places at most. Exactly the tolerance passes.
 
 The axes start and finish together, and have always covered the same share of their distances. A cue
 that would take an axis past a soft limit, or change its speed faster than its deceleration limit, is

@@ -15,6 +15,7 @@ data CueFile is Json {
   ramp_ms: Milliseconds,
   startup_ms: Milliseconds = 5000,
   axes: List<AxisEntry>,
+  pieces: List<PieceEntry> = [],
 }
 
 data AxisEntry is Json {
@@ -30,6 +31,8 @@ data AxisEntry is Json {
   arguments: List<Text> = [],
 }
 
+data PieceEntry is Json { name: Name, axes: List<Text>, tolerance_mm: Tolerance }
+
 pub data Invalid { message: Text }
 
 // One axis's part in the cue. `program` is none for the built-in simulator.
@@ -43,12 +46,16 @@ pub data AxisPlan {
   arguments: List<Text>,
 } where start.speed == 0
 
+// Scenery that hangs from several axes, which are given by their indexes in the cue.
+pub data PiecePlan { name: Text, axes: List<Size>, tolerance: Deviation }
+
 // Only `read` makes a Cue, so every axis is known to be able to follow it.
 pub type Cue {
   pub readonly tick_ms: TickMs,
   pub readonly profile: Profile,
   pub readonly startup_window: Duration,
   pub readonly axes: List<AxisPlan>,
+  pub readonly pieces: List<PiecePlan>,
 }
   claim every plan in @axes { can_follow(plan, @profile) }
 
@@ -131,8 +138,35 @@ fn check(file: CueFile) -> Cue {
     profile: shape,
     startup_window: Duration.from_ms(file.startup_ms),
     axes,
+    pieces: file.piece_plans(),
   }
 }
+
+fn CueFile.piece_plans(self) -> List<PiecePlan> {
+  var names = Set.of(@axes.map(axis => axis.name)), listed = Set<Text>(), pieces = List<PiecePlan>()
+  for entry in @pieces {
+    if not names.add(entry.name) { fail entry.refusal("an axis or another piece has that name") }
+    pieces.push(entry.plan(@axes, edit listed))
+  }
+
+  pieces
+}
+
+// `listed` has the axes that are in a piece so far.
+fn PieceEntry.plan(self, axes: [AxisEntry], edit listed: Set<Text>) -> PiecePlan {
+  if @axes.size < 2 { fail @refusal("a piece needs two or more axes") }
+
+  var indexes = List<Size>()
+  for name in @axes {
+    index = axes.find_where(axis => axis.name == name) else fail @refusal("no axis is named {name}")
+    if not listed.add(name) { fail @refusal("{name} is already listed in a piece") }
+    indexes.push(index)
+  }
+
+  PiecePlan { name: @name, axes: indexes, tolerance: @tolerance_mm.units }
+}
+
+fn PieceEntry.refusal(self, reason: Str) -> Invalid { Invalid { message: "{@name}: {reason}" } }
 
 fn CueFile.profile(self) -> Profile {
   if @duration_ms % @tick_ms != 0 or @ramp_ms % @tick_ms != 0 {

@@ -1,3 +1,5 @@
+import ./samples { piece, short_axis, short_cue }
+
 // A meter in 2 s, with ramps of 1 s, needs exactly 1000 mm/s².
 const sample = """
   \{"tick_ms": 20, "duration_ms": 2000, "ramp_ms": 1000, "axes": [
@@ -50,7 +52,40 @@ test "a misspelled field or a number out of range is refused" {
   expect refusal_after(`s2": 1000`, `s2": 0`).contains("deceleration_mm_s2")
 }
 
-test "an axis's tolerance runs from 0 to 1,000,000, with six places at most" {
+fn read_pieces(pieces: [Text]) -> List<PiecePlan> {
+  read(short_cue(["a", "b", "c", "d"].map(name => short_axis(name)), pieces)).pieces
+}
+
+fn refusal_of(pieces: [Text]) -> Text {
+  _ = read_pieces(pieces) catch e { return e.message }
+  "accepted"
+}
+
+test "pieces keep the file's order" {
+  expect read_pieces([piece("wall", "d b", "0.5"), piece("truss", "a c", "0")]) == [
+    PiecePlan { name: "wall", axes: [3, 1], tolerance: 500_000 },
+    PiecePlan { name: "truss", axes: [0, 2], tolerance: 0 },
+  ]
+}
+
+test "a piece needs a name of its own" {
+  expect refusal_of([piece(" ", "a b")]) == `"pieces[0].name": can't be blank`
+  expect refusal_of([piece("d", "a b")]) == "d: an axis or another piece has that name"
+  expect refusal_of([piece("truss", "a b"), piece("truss", "c d")])
+    == "truss: an axis or another piece has that name"
+}
+
+test "a piece needs two or more of the cue's axes, which no piece has listed already" {
+  expect refusal_of([piece("truss", each("", "a"))]) == "truss: a piece needs two or more axes"
+  expect refusal_of([piece("truss", "a e")]) == "truss: no axis is named e"
+  expect refusal_of([piece("truss", "a b a")]) == "truss: a is already listed in a piece"
+  expect refusal_of([piece("truss", "a b"), piece("wall", "c b")])
+    == "wall: b is already listed in a piece"
+  expect refusal_of([piece("truss", "a b"), piece("wall", "c truss")])
+    == "wall: no axis is named truss"
+}
+
+test "a tolerance runs from 0 to 1,000,000, with six places at most" {
   (tolerance, is_valid) = each(
     ("0", true),
     ("0.000001", true),
@@ -62,6 +97,12 @@ test "an axis's tolerance runs from 0 to 1,000,000, with six places at most" {
 
   outcome = refusal_after(`"name"`, "\"tolerance_mm\": {tolerance}, \"name\"")
   expect if is_valid { outcome == "accepted" } else { outcome.contains("axes[0].tolerance_mm") }
+  for_piece = refusal_of([piece("truss", "a b", tolerance)])
+  expect if is_valid {
+    for_piece == "accepted"
+  } else {
+    for_piece.contains("pieces[0].tolerance_mm")
+  }
 }
 
 type Tenths = Int where 1 <= it <= 20

@@ -3,7 +3,7 @@ import exec
 import sim
 import unix
 import server/scenarios { CommandResult, run_command, start_command, wait, write_file }
-import ./samples { short_axis, short_cue }
+import ./samples { piece, short_axis, short_cue }
 import ./stage { Deed, Parting, Stage, Trouble, WinchId }
 
 with Stage = stage.new_rig()
@@ -146,6 +146,10 @@ test "a cue that can't be run starts no motion" with scenarios {
       exit_code: 2,
       stderr: "cue-runner: bad.json: right: from_mm and to_mm must be between min_mm and max_mm\n",
     }
+
+    write_file("bad.json", short_cue([short_axis("a"), short_axis("b")], [piece("truss", "a c")]))
+    expect run_command("run bad.json")
+      == CommandResult { exit_code: 2, stderr: "cue-runner: bad.json: truss: no axis is named c\n" }
 
     expect Exec.calls.is_empty()
 

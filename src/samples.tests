@@ -23,8 +23,15 @@ pub fn short_axis(name: Str, fields: Str = `"arguments": []`, deceleration: Int 
     """
 }
 
-pub fn short_cue(axes: [Text]) -> Text {
+// `axes` are names with spaces between them.
+pub fn piece(name: Str, axes: Str, tolerance: Str = "5") -> Text {
+  names = axes.words().map(axis => "\"{axis}\"").join(", ")
+  "\{\"name\": \"{name}\", \"axes\": [{names}], \"tolerance_mm\": {tolerance}}"
+}
+
+pub fn short_cue(axes: [Text], pieces: [Text] = []) -> Text {
   """
-    \{"tick_ms": 100, "duration_ms": 1000, "ramp_ms": 200, "axes": [{axes.join(", ")}]}
+    \{"tick_ms": 100, "duration_ms": 1000, "ramp_ms": 200,
+     "axes": [{axes.join(", ")}], "pieces": [{pieces.join(", ")}]}
     """
 }
