@@ -63,6 +63,12 @@ The axes start and finish together, and have always covered the same share of th
 that would take an axis past a soft limit, or change its speed faster than its deceleration limit, is
 refused before any simulator starts.
 
+An axis's offset at a tick is its reported position minus the cue's position for that tick. A piece
+is out of line by its largest offset minus its smallest, so axes that lag equally are in line. Once
+two answers to the same `start` or `move` tick put a piece beyond its tolerance, every axis gets the
+usual stop, and none is killed or blamed. The timeline has an `OUT OF LINE` row, and a closing line
+gives the lowest such tick. Answers to `stop` never do this.
+
 ## Writing a simulator
 A simulator reads commands on standard input, one to a line. Positions are in millimeters.
 

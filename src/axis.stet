@@ -73,6 +73,12 @@ pub fn Axis.following_error(self, tick: Size) -> Int {
   @answers[tick] - @sent[tick].command.position
 }
 
+// Returns none unless the tick was a `start` or a `move`, and has been answered.
+pub fn Axis.cue_offset(self, tick: Size) -> Int? {
+  if tick >= @answers.size or @sent[tick].command.kind is :stop { return none }
+  @following_error(tick)
+}
+
 fn Axis.window(self) -> Duration {
   if @is_ready() { @plan.silence_window } else { @startup_window }
 }

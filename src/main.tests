@@ -313,6 +313,28 @@ test "a jammed axis faults once it's beyond its tolerance" with scenarios {
   })
 }
 
+test "a piece that goes out of line stops every axis, and kills none" with scenarios {
+  axes = [short_axis("a", `"arguments": ["--jam-at", "2"]`), short_axis("b")]
+  with_tool(() => {
+    timeline = run_to_a_stop(short_cue(axes, [piece("truss", "a b", "45")]))
+    expect timeline.lines().filter(line => line.contains("OUT OF LINE"))
+      == [" 0.401        truss                                                 OUT OF LINE"]
+    expect timeline.ends_with("""
+       0.501     6  a      stop         100.000     100.000       30.000  stop begins
+       0.501     6  b      stop         100.000     100.000      100.000  stop begins
+       0.601     7  a      stop         100.000       0.000       30.000  stopped
+       0.601     7  b      stop         100.000       0.000      100.000  stopped
+
+      The cue was stopped.
+      truss went out of line at tick 5.
+      a stopped at 100.000 mm.
+      b stopped at 100.000 mm.
+
+      """)
+    expect Exec.signals.is_empty()
+  })
+}
+
 type Tick = Int where 0 <= it <= 45
 data Mishap { winch: WinchId, tick: Tick, trouble: Trouble }
 

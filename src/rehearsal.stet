@@ -2,6 +2,7 @@
 import ./axis { Axis, Report, has_fault, has_only_heard, is_overdue }
 import ./cue { Cue, can_follow, is_on_cue }
 import ./motion { braked }
+import ./piece { Piece }
 import ./profile { Profile }
 import ./protocol { Command }
 
@@ -9,6 +10,7 @@ pub type Rehearsal {
   pub readonly profile: Profile,
   pub readonly tick_length: Duration,
   pub readonly axes: List<Axis>,
+  pub readonly pieces: List<Piece>,
   pub readonly interrupted_at: Duration? = none,
   tick: Size = 0,
   next_tick_at: Duration = 0s,
@@ -22,7 +24,7 @@ pub type Rehearsal {
   }
 
   // Until the cue is called off, they're all at the same tick of it.
-  claim is_called_off(@interrupted_at, @axes) or every axis in @axes {
+  claim is_called_off(@interrupted_at, @axes, @pieces) or every axis in @axes {
     axis.last_command().kind is not :stop and is_on_cue(axis.motion, axis.plan, @profile, @tick)
   }
 
@@ -33,8 +35,10 @@ pub type Rehearsal {
     @next_tick_at >= old @next_tick_at and @tick_length == old @tick_length
   }
 
-spec fn is_called_off(interrupted_at: Duration?, axes: [Axis]) -> Bool {
-  interrupted_at is not none or any axis in axes { axis.failure is not none }
+spec fn is_called_off(interrupted_at: Duration?, axes: [Axis], pieces: [Piece]) -> Bool {
+  interrupted_at is not none
+    or (any axis in axes { axis.failure is not none })
+    or any piece in pieces { piece.misalignment is not none }
 }
 
 pub fn Rehearsal.new(plan: Cue) -> Rehearsal {
@@ -44,13 +48,16 @@ pub fn Rehearsal.new(plan: Cue) -> Rehearsal {
     profile: plan.profile,
     tick_length: Duration.from_ms(plan.tick_ms),
     axes: plan.axes.map(axis => Axis.new(axis, plan.startup_window)),
+    pieces: plan.pieces.map(piece => Piece.new(piece)),
   }
 }
 
 pub fn Rehearsal.is_stopping(self) -> Bool {
-  claim result == is_called_off(@interrupted_at, @axes)
+  claim result == is_called_off(@interrupted_at, @axes, @pieces)
 
-  @interrupted_at is not none or @axes.any(axis => axis.is_faulted())
+  @interrupted_at is not none
+    or @axes.any(axis => axis.is_faulted())
+    or @pieces.any(piece => piece.is_out_of_line())
 }
 
 // Stops every axis, at the operator's request.
@@ -83,7 +90,13 @@ pub fn Rehearsal.review(edit self, index: Size, reports: [Report], now: Duration
     if i != index { @axes[i] == (old @axes)[i] }
   }
 
-  @axes[index].review(reports, now)
+  answered = @axes[index].answers.size
+  has_faulted = @axes[index].review(reports, now)
+  if @axes[index].answers.size > answered {
+    for edit piece in @pieces { piece.review(@axes, index, answered, now) }
+  }
+
+  has_faulted
 }
 
 fn Rehearsal.has_commands_left(self) -> Bool {

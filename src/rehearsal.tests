@@ -1,4 +1,6 @@
-import ./samples { sample_cue }
+import ./cue
+import ./piece { Misalignment }
+import ./samples { sample_cue, short_axis, short_cue }
 
 // Has every axis answer all that it's been sent.
 fn Rehearsal.answer_all(edit self, now: Duration) {
@@ -120,4 +122,63 @@ test "writing a tick leaves the window of an axis that wasn't in it" {
   _ = rehearsal.advance(1700ms)
   rehearsal.mark_written(1710ms)
   expect rehearsal.axes[1].is_stopped() and rehearsal.axes[1].deadline() == 1600ms + 450ms
+}
+
+// A truss with a tolerance of 5 mm hangs from a, b and c, and a has a tolerance of 20 mm. They've
+// been sent this many ticks, and have only answered `start`.
+fn truss_after(ticks: Int) -> Rehearsal {
+  axes = [short_axis("a", `"tolerance_mm": 20`), short_axis("b"), short_axis("c")]
+  var rehearsal = Rehearsal.new(cue.read(short_cue(axes, [samples.piece("truss", "a b c")])))
+  rehearsal.answer_all(0s)
+  for tick in 0..ticks { _ = rehearsal.advance(100ms * tick) }
+  rehearsal
+}
+
+// Has an axis answer its next ticks, this many millimeters from its commands.
+fn Rehearsal.answer_off(edit self, index: Size, offsets: [Int], now: Duration) {
+  waiting = @axes[index].sent[@axes[index].answers.size..]
+  answers = List.filled_by(offsets.size, i => {
+    Report.answer(waiting[i].command.tick, waiting[i].command.position + offsets[i] * 1_000_000)
+  })
+
+  _ = @review(index, answers, now)
+}
+
+test "axes that lag equally are in line, however late their answers are" {
+  var rehearsal = truss_after(3)
+  for index in 0..3 { rehearsal.answer_off(index, [-6, -12, -18], 210ms) }
+  expect not rehearsal.is_stopping()
+}
+
+test "two answers are enough to stop every axis, and none is blamed" {
+  var rehearsal = truss_after(2)
+  rehearsal.answer_off(0, [2, 3], 110ms)
+  rehearsal.answer_off(2, [-3, -3], 120ms)
+  expect rehearsal.pieces[0].misalignment == Misalignment { tick: 2, at: 120ms }
+  expect rehearsal.advance(200ms).all(command => command?.kind == :stop)
+}
+
+test "a late answer lowers the tick at which a piece went out of line, and leaves the time" {
+  var rehearsal = truss_after(3)
+  rehearsal.answer_off(0, [0, 0, 0], 210ms)
+  rehearsal.answer_off(1, [0, 0, 6], 220ms)
+  _ = rehearsal.advance(300ms)
+  rehearsal.answer_off(2, [0, 6, 6], 310ms)
+  expect rehearsal.pieces[0].misalignment == Misalignment { tick: 2, at: 220ms }
+}
+
+test "an answer that faults its axis puts the piece out of line too, whichever comes first" {
+  var rehearsal = truss_after(1)
+  for index in each([0, 1], [1, 0]) { rehearsal.answer_off(index, [[21, 0][index]], 10ms) }
+  expect rehearsal.axes[0].is_faulted() and rehearsal.pieces[0].misalignment?.tick == 1
+}
+
+test "in a stop, only the answers to the cue's own ticks put a piece out of line" {
+  var rehearsal = truss_after(1)
+  rehearsal.interrupt(10ms)
+  _ = rehearsal.advance(100ms)
+  offset = each(0, 6)
+  rehearsal.answer_off(0, [0, 0], 110ms)
+  rehearsal.answer_off(1, [offset, 50], 110ms)
+  expect rehearsal.pieces[0].misalignment?.tick == if offset == 6 { 1 } else { none }
 }

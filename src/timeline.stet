@@ -29,6 +29,12 @@ pub fn render(run: Rehearsal, interval: Duration) -> Text {
 fn event_rows(run: Rehearsal) -> List<Row> {
   var rows = List<Row>()
   if run.interrupted_at is some(at) { rows.push(event_row(at, "", "INTERRUPTED")) }
+  for piece in run.pieces {
+    if piece.misalignment is some(found) {
+      rows.push(event_row(found.at, piece.plan.name, "OUT OF LINE"))
+    }
+  }
+
   for axis in run.axes {
     if axis.failure is some(failure) {
       rows.push(event_row(failure.at, axis.plan.name, "FAULT, killed"))
@@ -83,6 +89,12 @@ fn outcome(run: Rehearsal) -> Text {
   if not run.is_stopping() { return "The cue was completed.\n" }
   var lines: List<Text> = ["The cue was stopped."]
   if run.interrupted_at is some(at) { lines.push("It was interrupted at {seconds(at)} s.") }
+  for piece in run.pieces {
+    if piece.misalignment is some(found) {
+      lines.push("{piece.plan.name} went out of line at tick {found.tick}.")
+    }
+  }
+
   for axis in run.axes {
     lines.push(match axis.failure {
       some(failure) => "{axis.plan.name} faulted at {seconds(failure.at)} s and was killed: {explain(failure.fault)}"
