@@ -63,11 +63,27 @@ The axes start and finish together, and have always covered the same share of th
 that would take an axis past a soft limit, or change its speed faster than its deceleration limit, is
 refused before any simulator starts.
 
+## Pieces and the closing figures
 An axis's offset at a tick is its reported position minus the cue's position for that tick. A piece
 is out of line by its largest offset minus its smallest, so axes that lag equally are in line. Once
 two answers to the same `start` or `move` tick put a piece beyond its tolerance, every axis gets the
 usual stop, and none is killed or blamed. The timeline has an `OUT OF LINE` row, and a closing line
 gives the lowest such tick. Answers to `stop` never do this.
+
+Completed or stopped, the report ends with a line for each axis that has a tolerance or is in a piece,
+unless it never answered, and then one for each piece. A tie goes to the earliest tick.
+
+    The cue was stopped.
+    truss went out of line at tick 5.
+    a stopped at 100.000 mm.
+    b stopped at 100.000 mm.
+    a was at most 70.000 mm from its commands, at tick 6, and last reported 30.000 mm.
+    b was at most 0.000 mm from its commands, at tick 0, and last reported 100.000 mm.
+    truss was at most 70.000 mm out of line, at tick 6.
+
+A piece's figure includes the stop, so it can be beyond the tolerance with no `OUT OF LINE`. In a stop,
+an offset is from the axis's last cue position. For this figure alone, an axis with no answer for a
+tick is where it last reported, or else at `from_mm`.
 
 ## Writing a simulator
 A simulator reads commands on standard input, one to a line. Positions are in millimeters.

@@ -307,6 +307,7 @@ test "a jammed axis faults once it's beyond its tolerance" with scenarios {
       The cue was stopped.
       a faulted at 0.401 s and was killed: it reported 30.000 mm at tick 5, when sent to 90.000 mm.
       b stopped at 100.000 mm.
+      a was at most 60.000 mm from its commands, at tick 5, and last reported 30.000 mm.
 
       """)
     expect Exec.signals == [:kill] and Exec.stdin_of(0).ends_with("move 5 90\n")
@@ -329,9 +330,47 @@ test "a piece that goes out of line stops every axis, and kills none" with scena
       truss went out of line at tick 5.
       a stopped at 100.000 mm.
       b stopped at 100.000 mm.
+      a was at most 70.000 mm from its commands, at tick 6, and last reported 30.000 mm.
+      b was at most 0.000 mm from its commands, at tick 0, and last reported 100.000 mm.
+      truss was at most 70.000 mm out of line, at tick 6.
 
       """)
     expect Exec.signals.is_empty()
+  })
+}
+
+test "a piece's figure includes the stop, which doesn't put it out of line" with scenarios {
+  axes = [
+    short_axis("a"),
+    short_axis("b", deceleration: 2000),
+    short_axis("c", `"arguments": ["--fault-at", "5"]`),
+  ]
+
+  with_tool(() => {
+    timeline = run_to_a_stop(short_cue(axes, [piece("truss", "a b c")]))
+    expect not timeline.contains("OUT OF LINE") and timeline.ends_with("""
+      The cue was stopped.
+      a stopped at 100.000 mm.
+      b stopped at 90.000 mm.
+      c faulted at 0.401 s and was killed: it reported "rehearsed fault".
+      a was at most 0.000 mm from its commands, at tick 0, and last reported 100.000 mm.
+      b was at most 0.000 mm from its commands, at tick 0, and last reported 90.000 mm.
+      c was at most 0.000 mm from its commands, at tick 0, and last reported 70.000 mm.
+      truss was at most 30.000 mm out of line, at tick 6.
+
+      """)
+  })
+}
+
+test "an axis that never answered has no figure, and its piece has it at from_mm" with scenarios {
+  axes = [short_axis("a", `"tolerance_mm": 1, "arguments": ["--fault-at", "0"]`), short_axis("b")]
+  with_tool(() => {
+    expect run_to_a_stop(short_cue(axes, [piece("truss", "a b")])).ends_with("""
+      b stopped at 0.000 mm.
+      b was at most 0.000 mm from its commands, at tick 0, and last reported 0.000 mm.
+      truss was at most 0.000 mm out of line, at tick 0.
+
+      """)
   })
 }
 

@@ -1,8 +1,10 @@
-// Describes a finished rehearsal: a table of what happened when, and then how it ended.
+// Describes a finished rehearsal: a table of what happened when, how it ended, and how closely
+// the axes and pieces followed.
 import printf
 import unicode
 import ./axis { Axis, Fault }
-import ./motion { Position, Speed }
+import ./motion { Speed }
+import ./peaks
 import ./rehearsal { Rehearsal }
 
 type Thousandths = Decimal(3)
@@ -23,7 +25,8 @@ pub fn render(run: Rehearsal, interval: Duration) -> Text {
 
   for row in rows { cells.push([seconds(row.at)] + row.cells) }
   alignments: [unicode.Align] = [:right, :right, :left, :left, :right, :right, :right]
-  "{unicode.format_table(cells, alignments)}\n{outcome(run)}"
+  closing = (outcome(run) + figures(run)).map(line => "{printf.replace_control_chars(line)}\n")
+  "{unicode.format_table(cells, alignments)}\n{closing.join("")}"
 }
 
 fn event_rows(run: Rehearsal) -> List<Row> {
@@ -85,8 +88,8 @@ fn milestone(axis: Axis, index: Size) -> Str? {
   }
 }
 
-fn outcome(run: Rehearsal) -> Text {
-  if not run.is_stopping() { return "The cue was completed.\n" }
+fn outcome(run: Rehearsal) -> List<Text> {
+  if not run.is_stopping() { return ["The cue was completed."] }
   var lines: List<Text> = ["The cue was stopped."]
   if run.interrupted_at is some(at) { lines.push("It was interrupted at {seconds(at)} s.") }
   for piece in run.pieces {
@@ -102,7 +105,30 @@ fn outcome(run: Rehearsal) -> Text {
     })
   }
 
-  lines.map(line => "{printf.replace_control_chars(line)}\n").join("")
+  lines
+}
+
+fn figures(run: Rehearsal) -> List<Text> {
+  var lines = List<Text>()
+  in_pieces = Set.of(run.pieces.flat_map(piece => piece.plan.axes))
+  for index, axis in run.axes {
+    if axis.plan.tolerance is none and not in_pieces.has(index) { continue }
+    peak = peaks.of_axis(axis) else continue
+    last = axis.answers[axis.answers.size - 1]
+    lines.push(
+      "{axis.plan.name} was at most {millimeters(peak.deviation)} mm from its commands, "
+        + "at tick {peak.tick}, and last reported {millimeters(last)} mm."
+    )
+  }
+
+  for piece in run.pieces {
+    peak = peaks.of_piece(piece.plan, run.axes)
+    lines.push(
+      "{piece.plan.name} was at most {millimeters(peak.deviation)} mm out of line, at tick {peak.tick}."
+    )
+  }
+
+  lines
 }
 
 fn explain(fault: Fault) -> Text {
@@ -120,7 +146,7 @@ fn explain(fault: Fault) -> Text {
 
 fn seconds(time: Duration) -> Text { Thousandths.units(time.ms()).text() }
 
-fn millimeters(position: Position) -> Text { thousandths(position, 1_000_000) }
+fn millimeters(nanometers: Int) -> Text { thousandths(nanometers, 1_000_000) }
 
 // A nanometer per microsecond is a millimeter per second.
 fn millimeters_per_second(speed: Speed, tick_length: Duration) -> Text {

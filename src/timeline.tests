@@ -1,5 +1,6 @@
 import ./axis { Report }
-import ./samples { sample_cue }
+import ./cue
+import ./samples { piece, sample_cue, short_axis, short_cue }
 
 // Plays the sample cue. Its axes report 1 mm high, and the left one sends `trouble` at tick 15.
 fn rehearse(trouble: Fault?) -> Rehearsal {
@@ -70,4 +71,21 @@ test "a simulator's message can't control the terminal" {
 
 test "a fault needs no message" {
   expect render(rehearse(:reported("")), 1s).contains("was killed: it reported a fault.\n")
+}
+
+test "the figures can be as large as positions allow, and a piece's name can't control the terminal" {
+  axes = [
+    short_axis("a").replace(": 0,", ": -1000000,").replace(": 160,", ": -1000000,"),
+    short_axis("b").replace(": 0,", ": 1000000,").replace(": 160,", ": 1000000,"),
+  ]
+
+  var run = Rehearsal.new(cue.read(short_cue(axes, [piece(`t\u001b`, "a b", "1000000")])))
+  _ = run.review(0, [:answer(0, 1_000_000_000_000)], 0s)
+  _ = run.review(1, [:answer(0, -1_000_000_000_000)], 0s)
+  timeline = render(run, 1s)
+  expect not timeline.contains("\u{1b}") and timeline.ends_with("""
+    b was at most 2000000.000 mm from its commands, at tick 0, and last reported -1000000.000 mm.
+    t\u{fffd} was at most 4000000.000 mm out of line, at tick 0.
+
+    """)
 }
