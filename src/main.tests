@@ -411,6 +411,40 @@ test "whatever goes wrong with however many axes, the rest are stopped safely" (
   })
 }
 
+// The sample cue, with its three axes in a truss whose tolerance is 2 mm. Left's own is 3 mm.
+fn truss_cue() -> Text {
+  samples.cue_text
+    .replace(`"name": "left",`, `"name": "left", "tolerance_mm": 3,`)
+    .replace("]}]}", "]}], \"pieces\": [{piece("truss", "left middle right", "2")}]}")
+}
+
+type CueTick = Int where 0 <= it <= 40
+type Slip = Int where -4 <= it <= 4
+
+test "however the winches slip at once, a broken tolerance makes the next tick a stop" (
+  tick: CueTick,
+  slips: [Slip; 3],
+) with scenarios {
+  for winch, slip in slips {
+    Stage.plan_slip(winch, tick, stage.Length.units(slip * 1_000_000))
+  }
+
+  is_out_of_line = slips.any(one => slips.any(other => one - other > 2))
+  has_strayed = slips[0].abs() > 3
+  is_stopped = is_out_of_line or has_strayed
+  with_tool(() => {
+    write_file("cue.json", truss_cue())
+    result = run_sample()
+    expect result.exit_code == if is_stopped { 1 } else { 0 }
+    expect result.stdout.contains("truss went out of line at tick {tick}.") == is_out_of_line
+    expect result.stdout.count("faulted") == if has_strayed { 1 } else { 0 }
+    for winch in 0..3 {
+      expect stage.count(winch, "move") == if is_stopped { tick } else { 40 }
+      expect stage.is_stopped(winch) == (is_stopped and not (winch == 0 and has_strayed))
+    }
+  })
+}
+
 table late_explanation(deed: Deed) -> Str? {
   :nothing or :grumble => none
   :fault               => `it reported "brake not set".`

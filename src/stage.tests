@@ -31,6 +31,8 @@ pub data Received { verb: Text, position: Length, step: Length, at: MonotonicTim
 pub shared port Stage = Rig {
   plan_trouble,
   trouble,
+  plan_slip,
+  slip,
   plan_parting,
   parting,
   linger,
@@ -47,6 +49,7 @@ pub shared port Stage = Rig {
 
 pub type Rig {
   troubles: Map<(Int, Int), Trouble> = Map(),
+  slips: Map<(Int, Int), Length> = Map(),
   partings: [Parting; 3] = [Parting {}; 3],
   lingerings: [Int; 3] = [0; 3],
   commands: [List<Received>; 3] = [[], [], []],
@@ -61,6 +64,13 @@ fn Rig.plan_trouble(edit self, winch: WinchId, tick: Int, trouble: Trouble) {
 }
 
 fn Rig.trouble(self, winch: WinchId, tick: Int) -> Trouble? { @troubles.get((winch, tick)) }
+
+// A winch that slips at a tick reports that much more than it was sent.
+fn Rig.plan_slip(edit self, winch: WinchId, tick: Int, slip: Length) {
+  @slips[(winch, tick)] = slip
+}
+
+fn Rig.slip(self, winch: WinchId, tick: Int) -> Length { @slips.get((winch, tick)) else 0 }
 
 fn Rig.plan_parting(edit self, winch: WinchId, parting: Parting) { @partings[winch] = parting }
 fn Rig.parting(self, winch: WinchId) -> Parting { @partings[winch] }
@@ -182,8 +192,9 @@ pub fn winch_main() -> u8 {
     place = Length.read(position) else panic("that isn't a position")
     step = Stage.receive(id, verb, place, Clock.monotonic())
     if verb == "stop" and step == 0 { Stage.come_to_rest(id) }
-    trouble = trouble else Stage.trouble(id, tick.to_int() else panic("that isn't a tick"))
-    answer("at {tick} {position}\n", trouble)
+    number = tick.to_int() else panic("that isn't a tick")
+    trouble = trouble else Stage.trouble(id, number)
+    answer("at {tick} {place + Stage.slip(id, number)}\n", trouble)
   }) catch _ {
     return if trouble == :quit { 0 } else { 7 }
   }

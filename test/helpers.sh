@@ -3,6 +3,12 @@
 fail() { cat out; echo "$*"; exit 1; }
 expect_text() { grep -qF -- "$1" out || fail "expected '$1'"; }
 
+# Checks the lines that follow the table, in which each time is written as T.
+expect_ending() {
+  ending=$(sed -n '/^The cue was/,$ { s/at [0-9.]* s/at T s/; p; }' out)
+  [ "$ending" = "$(printf '%s\n' "$@")" ] || fail "expected it to end with: $*"
+}
+
 # Runs a command, saves what it prints in the file out, and checks its exit code.
 expect_exit() {
   expected=$1

@@ -13,11 +13,6 @@ try() {
   expect_exit "$1" timeout -s KILL 20 "$PROGRAM" run cue.json
 }
 
-expect_ending() {
-  ending=$(sed -n '/^The cue was/,$ { s/at [0-9.]* s/at T s/; p; }' out)
-  [ "$ending" = "$(printf '%s\n' "$@")" ] || fail "expected it to end with: $*"
-}
-
 # expect_fault SCRIPT REASON
 expect_fault() {
   try 1 "$1"
