@@ -1,7 +1,7 @@
 // What the runner knows of one axis: what it was sent, what it answered, and whether it has
 // faulted. Times are counted from the start of the rehearsal.
 import ./cue { AxisPlan, can_follow, is_on_cue }
-import ./motion { Motion, Position, Speed, braked }
+import ./motion { Deviation, Motion, Position, Speed, braked }
 import ./profile { Profile }
 import ./protocol { Command, Kind }
 
@@ -14,8 +14,9 @@ pub type Fault =
   | unexpected_answer(tick: Size)
   | strayed(command: Command, position: Position)
 
-// Something that was heard from a simulator.
-pub type Report = answer(tick: Size, position: Position) | fault(Fault)
+// Something that was heard from a simulator. Only the runner can find that an axis has strayed.
+pub type Report = answer(tick: Size, position: Position) | fault(HeardFault)
+pub type HeardFault = Fault where it is not :strayed(_, _)
 
 pub data Sent { command: Command, speed: Speed, at: Duration }
 pub data Failure { fault: Fault, at: Duration }
@@ -41,6 +42,26 @@ pub type Axis {
 
   claim @sent[@sent.size - 1].command.position == @motion.position
   claim @sent[@sent.size - 1].speed == @motion.speed
+
+  // It's faulted for straying just when an answer was beyond its tolerance, and that was its last.
+  claim is_judged(@answers, @sent, @plan.tolerance, @failure?.fault)
+
+pub spec fn is_within(tolerance: Deviation?, position: Int, wanted: Int) -> Bool {
+  if tolerance is some(most) { wanted - most <= position <= wanted + most }
+}
+
+spec fn is_judged(answers: [Position], sent: [Sent], tolerance: Deviation?, fault: Fault?) -> Bool {
+  last = answers.size - 1
+  has_strayed = fault is some(:strayed(_, _))
+  answers.size <= sent.size
+    and (every tick, answer in answers {
+      is_within(tolerance, answer, sent[tick].command.position)
+        == not (has_strayed and tick == last)
+    })
+    and if fault is some(:strayed(command, position)) {
+      last >= 0 and command == sent[last].command and position == answers[last]
+    }
+}
 
 spec fn is_safe_step(previous: Sent, next: Sent, deceleration: Int) -> Bool {
   next.speed == next.command.position - previous.command.position
@@ -102,8 +123,24 @@ pub spec fn has_fault(reports: [Report]) -> Bool {
   any report in reports { report is :fault(_) }
 }
 
-spec fn has_answer(reports: [Report], tick: Int) -> Bool {
-  any report in reports { report is :answer(answered, _) and answered == tick }
+spec fn has_answer(reports: [Report], tick: Int, position: Int) -> Bool {
+  any report in reports {
+    report is :answer(answered, at) and answered == tick and at == position
+  }
+}
+
+// Whether `answers` has every answer that's in `reports`.
+pub spec fn has_kept(answers: [Position], reports: [Report]) -> Bool {
+  every report in reports {
+    if report is :answer(tick, position) { tick < answers.size and answers[tick] == position }
+  }
+}
+
+// Whether `answers` is `earlier` and then more, each of which is in `reports` with its own tick.
+pub spec fn has_grown_by(earlier: [Position], answers: [Position], reports: [Report]) -> Bool {
+  answers.size >= earlier.size
+    and (every tick, answer in earlier { answers[tick] == answer })
+    and every tick in earlier.size..answers.size { has_answer(reports, tick, answers[tick]) }
 }
 
 // Whether `axis` differs from `was` only by further answers, or by its first fault.
@@ -125,24 +162,34 @@ pub fn Axis.review(edit self, reports: [Report], now: Duration) -> Bool {
   claim if has_fault(reports) { @failure is not none }
   claim not is_overdue(self, now)
 
-  // A command only counts as answered if the axis answered that very tick.
-  claim @answers.size >= old @answers.size
-  claim every tick in old @answers.size..@answers.size { has_answer(reports, tick) }
+  // A command only counts as answered if the axis answered that very tick. What's kept is what it
+  // said, and no answer is dropped unless it has faulted.
+  claim has_grown_by(old @answers, @answers, reports)
+  claim @is_faulted() or has_kept(@answers, reports)
 
   if @is_faulted() { return false }
-  fault = @first_fault(reports) else @silence(now) else return false
-  @failure = Failure { fault, at: now }
-  true
+  if first_fault(edit @answers, @sent, @plan.tolerance, reports) is some(fault) {
+    @failure = Failure { fault, at: now }
+  } else if @silence(now) is some(fault) {
+    @failure = Failure { fault, at: now }
+  }
+
+  @is_faulted()
 }
 
-// Records the answers up to the first fault, including one that's beyond the axis's tolerance.
-fn Axis.first_fault(edit self, reports: [Report]) -> Fault? {
+// Records the answers up to the first fault, including one that's beyond the tolerance.
+fn first_fault(
+  edit answers: List<Position>,
+  sent: [Sent],
+  tolerance: Deviation?,
+  reports: [Report],
+) -> Fault? {
   for report in reports {
     match report {
-      :answer(tick, position) if @owes_answer() and @sent[@answers.size].command.tick == tick => {
-        @answers.push(position)
-        if @plan.tolerance is some(tolerance) and @following_error(tick).abs() > tolerance {
-          return :strayed(@sent[tick].command, position)
+      :answer(tick, position) if tick == answers.size and sent.get(tick) is some(entry) => {
+        answers.push(position)
+        if tolerance is some(most) and (position - entry.command.position).abs() > most {
+          return :strayed(entry.command, position)
         }
       }
       :answer(tick, _) => return :unexpected_answer(tick)

@@ -58,6 +58,9 @@ pub type Cue {
   pub readonly pieces: List<PiecePlan>,
 }
   claim every plan in @axes { can_follow(plan, @profile) }
+  claim every piece in @pieces {
+    every index in piece.axes { index < @axes.size }
+  }
 
 spec fn planned_speed(plan: AxisPlan, shape: Profile, tick: Int) -> Int {
   if tick == 0 { 0 } else { plan.position(shape, tick) - plan.position(shape, tick - 1) }
@@ -107,6 +110,19 @@ spec fn is_plan_for(plan: AxisPlan, entry: AxisEntry, tick_ms: Int) -> Bool {
     and plan.arguments == entry.arguments
 }
 
+// Whether a plan has the entry's own name and tolerance, and the axes that it names.
+spec fn is_piece_for(plan: PiecePlan, entry: PieceEntry, axes: [AxisEntry]) -> Bool {
+  plan.name == entry.name
+    and plan.tolerance == entry.tolerance_mm.units
+    and plan.axes.size == entry.axes.size
+    and every i, index in plan.axes { index < axes.size and axes[index].name == entry.axes[i] }
+}
+
+spec fn are_pieces_for(plans: [PiecePlan], file: CueFile) -> Bool {
+  plans.size == file.pieces.size
+    and every i, plan in plans { is_piece_for(plan, file.pieces[i], file.axes) }
+}
+
 fn check(file: CueFile) -> Cue {
   claim if succeeds {
     result.tick_ms == file.tick_ms
@@ -119,6 +135,8 @@ fn check(file: CueFile) -> Cue {
     result.axes.size == file.axes.size
       and every i, plan in result.axes { is_plan_for(plan, file.axes[i], file.tick_ms) }
   }
+
+  claim if succeeds { are_pieces_for(result.pieces, file) }
 
   shape = file.profile()
   if file.axes.is_empty() { fail Invalid { message: "there are no axes" } }
@@ -143,6 +161,8 @@ fn check(file: CueFile) -> Cue {
 }
 
 fn CueFile.piece_plans(self) -> List<PiecePlan> {
+  claim if succeeds { are_pieces_for(result, self) }
+
   var names = Set.of(@axes.map(axis => axis.name)), listed = Set<Text>(), pieces = List<PiecePlan>()
   for entry in @pieces {
     if not names.add(entry.name) { fail entry.refusal("an axis or another piece has that name") }
@@ -154,6 +174,8 @@ fn CueFile.piece_plans(self) -> List<PiecePlan> {
 
 // `listed` has the axes that are in a piece so far.
 fn PieceEntry.plan(self, axes: [AxisEntry], edit listed: Set<Text>) -> PiecePlan {
+  claim if succeeds { is_piece_for(result, self, axes) }
+
   if @axes.size < 2 { fail @refusal("a piece needs two or more axes") }
 
   var indexes = List<Size>()

@@ -7,6 +7,100 @@ pub data Misalignment { tick: Size, at: Duration }
 
 pub type Piece { pub readonly plan: PiecePlan, pub readonly misalignment: Misalignment? = none }
 
+pub spec fn has_cue_answer(axis: Axis, tick: Int) -> Bool {
+  0 <= tick < axis.answers.size and axis.sent[tick].command.kind is not :stop
+}
+
+// Whether two axes' answers to the same `start` or `move` have offsets that are too far apart.
+pub spec fn are_apart(one: Axis, other: Axis, tick: Int, tolerance: Int) -> Bool {
+  has_cue_answer(one, tick) and has_cue_answer(other, tick) and {
+    offset = one.answers[tick] - one.sent[tick].command.position
+    other_offset = other.answers[tick] - other.sent[tick].command.position
+    offset > other_offset + tolerance or other_offset > offset + tolerance
+  }
+}
+
+pub spec fn is_broken_at(plan: PiecePlan, axes: [Axis], tick: Int) -> Bool {
+  any i in plan.axes {
+    any j in plan.axes {
+      i < axes.size and j < axes.size and are_apart(axes[i], axes[j], tick, plan.tolerance)
+    }
+  }
+}
+
+// Whether the piece counts as out of line just if the answers show that it is, at their lowest
+// tick.
+pub spec fn matches_answers(piece: Piece, axes: [Axis]) -> Bool {
+  opaque
+
+  (every index in piece.plan.axes { index < axes.size })
+    and (if piece.misalignment is some(found) { is_broken_at(piece.plan, axes, found.tick) })
+    and every tick: Size {
+      if is_broken_at(piece.plan, axes, tick) {
+        piece.misalignment is some(found) and found.tick <= tick
+      }
+    }
+}
+
+// Whether `axis` has the answers that `was` has, to the same commands.
+pub spec fn keeps_answers(was: Axis, axis: Axis) -> Bool {
+  axis.answers.size >= was.answers.size and every tick, answer in was.answers {
+    axis.answers[tick] == answer and axis.sent[tick].command == was.sent[tick].command
+  }
+}
+
+// Whether `axes` has the answers that `was` has, and only the axis at `index` has more.
+pub spec fn has_more_from(was: [Axis], axes: [Axis], index: Int) -> Bool {
+  axes.size == was.size and every i, axis in axes {
+    keeps_answers(was[i], axis) and (i == index or axis.answers.size == was[i].answers.size)
+  }
+}
+
+// Whether one of the axis's answers to this tick is too far from another axis's.
+spec fn is_broken_by(plan: PiecePlan, axes: [Axis], index: Size, tick: Int) -> Bool {
+  index < axes.size and plan.axes.has(index) and any j in plan.axes {
+    j < axes.size and are_apart(axes[index], axes[j], tick, plan.tolerance)
+  }
+}
+
+// Whether `piece` is `was`, with the answers of one axis taken in from `first_tick` on.
+pub spec fn is_reviewed(
+  was: Piece,
+  piece: Piece,
+  axes: [Axis],
+  index: Size,
+  first_tick: Int,
+) -> Bool {
+  piece.plan == was.plan
+    and (piece.misalignment == was.misalignment
+      or (piece.misalignment is some(found) and is_broken_by(was.plan, axes, index, found.tick)))
+    and (if was.misalignment is some(known) {
+      piece.misalignment is some(found) and found.tick <= known.tick and found.at == known.at
+    })
+    and every tick: Size {
+      if tick >= first_tick and is_broken_by(was.plan, axes, index, tick) {
+        piece.misalignment is some(found) and found.tick <= tick
+      }
+    }
+}
+
+pub proof fn new_answers_are_enough(
+  was: Piece,
+  piece: Piece,
+  earlier: [Axis],
+  axes: [Axis],
+  index: Size,
+) {
+  require index < axes.size, has_more_from(earlier, axes, index), matches_answers(was, earlier)
+  require is_reviewed(was, piece, axes, index, earlier[index].answers.size)
+  claim matches_answers(piece, axes)
+}
+
+pub proof fn only_answers_matter(piece: Piece, earlier: [Axis], axes: [Axis]) {
+  require has_more_from(earlier, axes, -1), matches_answers(piece, earlier)
+  claim matches_answers(piece, axes)
+}
+
 pub fn Piece.new(plan: PiecePlan) -> Piece { Piece { plan } }
 
 pub fn Piece.is_out_of_line(self) -> Bool { @misalignment is not none }
@@ -14,6 +108,8 @@ pub fn Piece.is_out_of_line(self) -> Bool { @misalignment is not none }
 // Judges the new answers of the axis at `index`, which begin at `first_tick`. Each is compared with
 // the others' answers to that same tick, so a pair is judged when its second answer comes.
 pub fn Piece.review(edit self, axes: [Axis], index: Size, first_tick: Size, now: Duration) {
+  claim is_reviewed(old self, self, axes, index, first_tick)
+
   if not @plan.axes.has(index) { return }
   for tick in first_tick..axes[index].answers.size {
     if @misalignment is some(known) and known.tick <= tick { return }
@@ -25,6 +121,8 @@ pub fn Piece.review(edit self, axes: [Axis], index: Size, first_tick: Size, now:
 }
 
 fn Piece.are_too_far_apart(self, one: Axis, other: Axis, tick: Size) -> Bool {
+  claim result == are_apart(one, other, tick, @plan.tolerance)
+
   one.cue_offset(tick) is some(a)
     and other.cue_offset(tick) is some(b)
     and (a - b).abs() > @plan.tolerance

@@ -1,8 +1,10 @@
 // Decides what every axis is sent on each tick. It uses no ports, so it's told the time.
-import ./axis { Axis, Report, has_fault, has_only_heard, is_overdue }
+import ./axis { Axis, Report, has_fault, has_grown_by, has_kept, has_only_heard, is_overdue }
 import ./cue { Cue, can_follow, is_on_cue }
 import ./motion { braked }
-import ./piece { Piece }
+import ./piece {
+  Piece, has_more_from, is_reviewed, matches_answers, new_answers_are_enough, only_answers_matter,
+}
 import ./profile { Profile }
 import ./protocol { Command }
 
@@ -29,6 +31,9 @@ pub type Rehearsal {
   }
 
   claim every axis in @axes { can_follow(axis.plan, @profile) }
+
+  // A piece is out of line just when the answers so far show it, whatever order they came in.
+  claim every piece in @pieces { matches_answers(piece, @axes) }
 
   // Nothing brings a tick forward.
   claim every pub method {
@@ -86,14 +91,22 @@ pub fn Rehearsal.review(edit self, index: Size, reports: [Report], now: Duration
   }
 
   claim has_only_heard((old @axes)[index], @axes[index])
+  claim has_grown_by((old @axes)[index].answers, @axes[index].answers, reports)
+  claim @axes[index].is_faulted() or has_kept(@axes[index].answers, reports)
   claim every i in 0..@axes.size {
     if i != index { @axes[i] == (old @axes)[i] }
   }
 
   answered = @axes[index].answers.size
   has_faulted = @axes[index].review(reports, now)
+  prove has_more_from(old @axes, @axes, index)
   if @axes[index].answers.size > answered {
     for edit piece in @pieces { piece.review(@axes, index, answered, now) }
+  }
+
+  prove every i, piece in @pieces { is_reviewed((old @pieces)[i], piece, @axes, index, answered) }
+  prove every i in 0..@pieces.size { matches_answers(@pieces[i], @axes) } by {
+    new_answers_are_enough((old @pieces)[i], @pieces[i], old @axes, @axes, index)
   }
 
   has_faulted
@@ -224,6 +237,11 @@ pub fn Rehearsal.advance(edit self, now: Duration) -> List<Command?> {
     }
   }
 
+  prove has_more_from(old @axes, @axes, -1)
+  prove every piece in @pieces { matches_answers(piece, @axes) } by {
+    only_answers_matter(piece, old @axes, @axes)
+  }
+
   commands
 }
 
@@ -252,5 +270,10 @@ pub fn Rehearsal.mark_written(edit self, now: Duration) {
   if now >= @next_tick_at { @next_tick_at = now + @tick_length }
   for edit axis in @axes {
     if axis.last_command().tick == @tick { axis.mark_written(now) }
+  }
+
+  prove has_more_from(old @axes, @axes, -1)
+  prove every piece in @pieces { matches_answers(piece, @axes) } by {
+    only_answers_matter(piece, old @axes, @axes)
   }
 }
