@@ -32,6 +32,9 @@ pub type Rehearsal {
 
   claim every axis in @axes { can_follow(axis.plan, @profile) }
 
+  // Every command but a stop is the cue's own position for its tick.
+  claim every axis in @axes { has_followed(axis, @profile) }
+
   // A piece is out of line just when the answers so far show it, whatever order they came in.
   claim every piece in @pieces { matches_answers(piece, @axes) }
 
@@ -39,6 +42,16 @@ pub type Rehearsal {
   claim every pub method {
     @next_tick_at >= old @next_tick_at and @tick_length == old @tick_length
   }
+
+spec fn has_followed(axis: Axis, shape: Profile) -> Bool {
+  every tick, entry in axis.sent {
+    if entry.command.kind is :stop {
+      axis.last_command().kind is :stop
+    } else {
+      tick <= shape.ticks and entry.command.position == axis.plan.position(shape, tick)
+    }
+  }
+}
 
 spec fn is_called_off(interrupted_at: Duration?, axes: [Axis], pieces: [Piece]) -> Bool {
   interrupted_at is not none
@@ -90,6 +103,8 @@ pub fn Rehearsal.review(edit self, index: Size, reports: [Report], now: Duration
       and @axes[i].sent == (old @axes)[i].sent
   }
 
+  claim @pieces.size == old @pieces.size
+  claim every i, piece in @pieces { piece.plan == (old @pieces)[i].plan }
   claim has_only_heard((old @axes)[index], @axes[index])
   claim has_grown_by((old @axes)[index].answers, @axes[index].answers, reports)
   claim @axes[index].is_faulted() or has_kept(@axes[index].answers, reports)
@@ -195,6 +210,7 @@ pub fn Rehearsal.advance(edit self, now: Duration) -> List<Command?> {
 
   claim result.size == @axes.size == old @axes.size
   claim @interrupted_at == old @interrupted_at
+  claim every i, was in old @axes { @axes[i].answers == was.answers }
   claim every i in 0..@axes.size {
     is_safe_tick((old @axes)[i], result[i], @axes[i], (old self).is_stopping())
   }

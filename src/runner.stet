@@ -2,11 +2,12 @@
 import children { Children }
 import sockets { SignalQueue }
 import tasks
-import ./axis { has_fault, has_only_heard, is_overdue }
+import ./axis { has_fault, has_kept, has_only_heard, is_overdue }
 import ./cue { Cue }
 import ./protocol { Command }
 import ./rehearsal { Rehearsal }
 import ./simulators { Simulators }
+import ./tolerances { is_on_record, is_run_of, keep_tolerances }
 
 // How long a simulator has to exit once its input is closed.
 const exit_grace = 1s
@@ -14,6 +15,16 @@ const exit_grace = 1s
 spec fn has_heard_no_fault() -> Bool {
   every Simulators.collect(_) returned heard {
     every reports in heard { not has_fault(reports) }
+  }
+}
+
+spec fn has_kept_all_heard(run: Rehearsal) -> Bool {
+  every Simulators.collect(_) returned heard { is_on_record(heard, run) }
+}
+
+spec fn has_heard_no_breach(plan: Cue) -> Bool {
+  every Simulators.collect(_) returned heard {
+    every Simulators.collect(_) returned also_heard { keep_tolerances(plan, heard, also_heard) }
   }
 }
 
@@ -127,6 +138,11 @@ pub fn rehearse(plan: Cue, signals: SignalQueue) -> Rehearsal {
   claim never uses Children.next except [Simulators.collect]
   claim if succeeds { result.is_stopping() or has_heard_no_fault() }
 
+  // Once answers have been read that break a tolerance, only stop commands follow, and the cue
+  // doesn't count as completed.
+  claim before Simulators.send(_, _, command) { command.kind is :stop or has_heard_no_breach(plan) }
+  claim if succeeds { result.is_stopping() or has_heard_no_breach(plan) }
+
   // Once any axis has been killed, only stop commands follow, and that axis gets none.
   claim before Simulators.send(_, _, command) {
     command.kind is :stop or not Simulators.kill called
@@ -189,6 +205,8 @@ pub fn rehearse(plan: Cue, signals: SignalQueue) -> Rehearsal {
     // All that was decided on has been sent, and all that was heard has been taken in.
     invariant has_sent_record(run)
     invariant processes.count() == run.axes.size
+    invariant is_run_of(run, plan)
+    invariant run.is_stopping() or has_kept_all_heard(run)
     invariant run.is_stopping() or has_heard_no_fault()
     invariant run.is_stopping() or has_had_no_signal()
 
@@ -200,8 +218,12 @@ pub fn rehearse(plan: Cue, signals: SignalQueue) -> Rehearsal {
     now = Clock.monotonic() - began
     if signal is not none { run.interrupt(now) }
     spec was_clear = has_heard_no_fault()
+    spec earlier = run
     heard = processes.collect()
     for index, reports in heard {
+      invariant is_run_of(run, plan)
+      invariant has_only_added(earlier, run)
+      invariant run.is_stopping() or every i in 0..index { has_kept(run.axes[i].answers, heard[i]) }
       invariant has_sent_record(run)
       invariant every i in 0..index { not is_overdue(run.axes[i], now) }
       invariant run.is_stopping() or (was_clear and every i in 0..index { not has_fault(heard[i]) })
@@ -218,6 +240,9 @@ pub fn rehearse(plan: Cue, signals: SignalQueue) -> Rehearsal {
     // The wait can end on its timer while a signal is waiting, or one may have come since.
     if signals.next(wait: 0s) is not none { run.interrupt(now) }
 
+    prove run.is_stopping() or has_kept_all_heard(run)
+    prove is_run_of(run, plan)
+    prove run.is_stopping() or has_heard_no_breach(plan)
     prove has_sent_record(run)
     commands = run.advance(now)
     prove has_sent_part_of_tick(run, commands, 0)
@@ -235,12 +260,27 @@ pub fn rehearse(plan: Cue, signals: SignalQueue) -> Rehearsal {
   }
 
   see_out(edit run, edit processes, began)
+  prove run.is_stopping() or has_kept_all_heard(run)
+  prove is_run_of(run, plan)
   run
+}
+
+// Whether `run` has all of the answers that `was` has, and is stopping if that was.
+spec fn has_only_added(was: Rehearsal, run: Rehearsal) -> Bool {
+  (run.is_stopping() or not was.is_stopping())
+    and run.axes.size == was.axes.size
+    and every i, axis in run.axes {
+      axis.answers.size >= was.axes[i].answers.size
+        and every tick, answer in was.axes[i].answers { axis.answers[tick] == answer }
+    }
 }
 
 // Whether `run` differs from `was` only by what's been heard, with each axis's first fault kept.
 spec fn has_only_listened(was: Rehearsal, run: Rehearsal) -> Bool {
   run.interrupted_at == was.interrupted_at
+    and run.profile == was.profile
+    and run.pieces.size == was.pieces.size
+    and (every i, piece in run.pieces { piece.plan == was.pieces[i].plan })
     and run.axes.size == was.axes.size
     and every i, axis in run.axes { has_only_heard(was.axes[i], axis) }
 }
@@ -263,6 +303,8 @@ spec fn has_killed_new_faults(was: Rehearsal, run: Rehearsal) -> Bool {
 fn see_out(edit run: Rehearsal, edit processes: Simulators, began: MonotonicTime) {
   proved require processes.count() == run.axes.size
   claim has_only_listened(old run, run)
+  claim has_only_added(old run, run)
+  claim run.is_stopping() or has_kept_all_heard(run)
 
   // Every fault that's heard is put down to its axis, which is killed.
   claim has_blamed_faults(run)
@@ -278,6 +320,8 @@ fn see_out(edit run: Rehearsal, edit processes: Simulators, began: MonotonicTime
   var is_time_up = false
   while not is_time_up and not processes.are_gone() {
     invariant has_blamed_faults(run) and has_killed_new_faults(old run, run)
+    invariant has_only_added(old run, run)
+    invariant run.is_stopping() or has_kept_all_heard(run)
 
     time_left = time_up - Clock.monotonic()
     _ = tasks.race(() => processes.wait(), () => tasks.sleep(time_left))
@@ -289,6 +333,8 @@ fn see_out(edit run: Rehearsal, edit processes: Simulators, began: MonotonicTime
     heard = processes.collect(is_last: is_time_up)
     for index, reports in heard {
       invariant has_only_listened(old run, run) and has_killed_new_faults(old run, run)
+      invariant has_only_added(earlier, run)
+      invariant run.is_stopping() or every i in 0..index { has_kept(run.axes[i].answers, heard[i]) }
       invariant every i, axis in run.axes {
         axis.is_faulted()
           or not (earlier.axes[i].is_faulted() or (i < index and has_fault(heard[i])))
