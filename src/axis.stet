@@ -123,7 +123,7 @@ pub spec fn has_fault(reports: [Report]) -> Bool {
   any report in reports { report is :fault(_) }
 }
 
-spec fn has_answer(reports: [Report], tick: Int, position: Int) -> Bool {
+pub spec fn has_answer(reports: [Report], tick: Int, position: Int) -> Bool {
   any report in reports {
     report is :answer(answered, at) and answered == tick and at == position
   }

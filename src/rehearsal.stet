@@ -107,6 +107,7 @@ pub fn Rehearsal.review(edit self, index: Size, reports: [Report], now: Duration
   claim every i, piece in @pieces { piece.plan == (old @pieces)[i].plan }
   claim has_only_heard((old @axes)[index], @axes[index])
   claim has_grown_by((old @axes)[index].answers, @axes[index].answers, reports)
+  claim if (old @axes)[index].is_faulted() { @axes[index].answers == (old @axes)[index].answers }
   claim @axes[index].is_faulted() or has_kept(@axes[index].answers, reports)
   claim every i in 0..@axes.size {
     if i != index { @axes[i] == (old @axes)[i] }

@@ -2,7 +2,7 @@
 import children { Children }
 import sockets { SignalQueue }
 import tasks
-import ./axis { has_fault, has_kept, has_only_heard, is_overdue }
+import ./axis { has_answer, has_fault, has_kept, has_only_heard, is_overdue }
 import ./cue { Cue }
 import ./protocol { Command }
 import ./rehearsal { Rehearsal }
@@ -20,6 +20,16 @@ spec fn has_heard_no_fault() -> Bool {
 
 spec fn has_kept_all_heard(run: Rehearsal) -> Bool {
   every Simulators.collect(_) returned heard { is_on_record(heard, run) }
+}
+
+spec fn has_heard_all_kept(run: Rehearsal) -> Bool {
+  every i, axis in run.axes {
+    every tick, answer in axis.answers {
+      any Simulators.collect(_) returned heard {
+        i < heard.size and has_answer(heard[i], tick, answer)
+      }
+    }
+  }
 }
 
 spec fn has_heard_no_breach(plan: Cue) -> Bool {
@@ -143,6 +153,9 @@ pub fn rehearse(plan: Cue, signals: SignalQueue) -> Rehearsal {
   claim before Simulators.send(_, _, command) { command.kind is :stop or has_heard_no_breach(plan) }
   claim if succeeds { result.is_stopping() or has_heard_no_breach(plan) }
 
+  // Axes and pieces are judged by the cue's own tolerances, and by answers that were really given.
+  claim if succeeds { is_run_of(result, plan) and has_heard_all_kept(result) }
+
   // Once any axis has been killed, only stop commands follow, and that axis gets none.
   claim before Simulators.send(_, _, command) {
     command.kind is :stop or not Simulators.kill called
@@ -207,6 +220,7 @@ pub fn rehearse(plan: Cue, signals: SignalQueue) -> Rehearsal {
     invariant processes.count() == run.axes.size
     invariant is_run_of(run, plan)
     invariant run.is_stopping() or has_kept_all_heard(run)
+    invariant has_heard_all_kept(run)
     invariant run.is_stopping() or has_heard_no_fault()
     invariant run.is_stopping() or has_had_no_signal()
 
@@ -222,6 +236,7 @@ pub fn rehearse(plan: Cue, signals: SignalQueue) -> Rehearsal {
     heard = processes.collect()
     for index, reports in heard {
       invariant is_run_of(run, plan)
+      invariant has_heard_all_kept(run)
       invariant has_only_added(earlier, run)
       invariant run.is_stopping() or every i in 0..index { has_kept(run.axes[i].answers, heard[i]) }
       invariant has_sent_record(run)
@@ -285,6 +300,11 @@ spec fn has_only_listened(was: Rehearsal, run: Rehearsal) -> Bool {
     and every i, axis in run.axes { has_only_heard(was.axes[i], axis) }
 }
 
+spec fn has_same_answers(was: Rehearsal, run: Rehearsal) -> Bool {
+  run.axes.size == was.axes.size
+    and every i, axis in run.axes { axis.answers == was.axes[i].answers }
+}
+
 spec fn has_blamed_faults(run: Rehearsal) -> Bool {
   every Simulators.collect(_) returned heard {
     heard.size == run.axes.size
@@ -302,8 +322,10 @@ spec fn has_killed_new_faults(was: Rehearsal, run: Rehearsal) -> Bool {
 // up. Any that's still running is then killed.
 fn see_out(edit run: Rehearsal, edit processes: Simulators, began: MonotonicTime) {
   proved require processes.count() == run.axes.size
+  proved require every axis in run.axes { axis.is_faulted() or not axis.owes_answer() }
   claim has_only_listened(old run, run)
   claim has_only_added(old run, run)
+  claim has_same_answers(old run, run)
   claim run.is_stopping() or has_kept_all_heard(run)
 
   // Every fault that's heard is put down to its axis, which is killed.
@@ -320,7 +342,7 @@ fn see_out(edit run: Rehearsal, edit processes: Simulators, began: MonotonicTime
   var is_time_up = false
   while not is_time_up and not processes.are_gone() {
     invariant has_blamed_faults(run) and has_killed_new_faults(old run, run)
-    invariant has_only_added(old run, run)
+    invariant has_only_added(old run, run) and has_same_answers(old run, run)
     invariant run.is_stopping() or has_kept_all_heard(run)
 
     time_left = time_up - Clock.monotonic()
@@ -333,6 +355,7 @@ fn see_out(edit run: Rehearsal, edit processes: Simulators, began: MonotonicTime
     heard = processes.collect(is_last: is_time_up)
     for index, reports in heard {
       invariant has_only_listened(old run, run) and has_killed_new_faults(old run, run)
+      invariant has_same_answers(old run, run)
       invariant has_only_added(earlier, run)
       invariant run.is_stopping() or every i in 0..index { has_kept(run.axes[i].answers, heard[i]) }
       invariant every i, axis in run.axes {
