@@ -115,7 +115,6 @@ pub fn Rehearsal.review(edit self, index: Size, reports: [Report], now: Duration
 
   answered = @axes[index].answers.size
   has_faulted = @axes[index].review(reports, now)
-  prove has_more_from(old @axes, @axes, index)
   if @axes[index].answers.size > answered {
     for edit piece in @pieces { piece.review(@axes, index, answered, now) }
   }

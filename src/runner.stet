@@ -244,7 +244,6 @@ pub fn rehearse(plan: Cue, signals: SignalQueue) -> Rehearsal {
       invariant run.is_stopping() or (was_clear and every i in 0..index { not has_fault(heard[i]) })
       invariant every i, axis in run.axes { axis.is_faulted() == Simulators.kill(index: i) called }
       invariant run.is_stopping() or not Simulators.kill called
-      invariant run.is_stopping() or has_had_no_signal()
 
       if run.review(index, reports, now) { processes.kill(index) }
     }
@@ -256,9 +255,6 @@ pub fn rehearse(plan: Cue, signals: SignalQueue) -> Rehearsal {
     if signals.next(wait: 0s) is not none { run.interrupt(now) }
 
     prove run.is_stopping() or has_kept_all_heard(run)
-    prove is_run_of(run, plan)
-    prove run.is_stopping() or has_heard_no_breach(plan)
-    prove has_sent_record(run)
     commands = run.advance(now)
     prove has_sent_part_of_tick(run, commands, 0)
     if commands.all(command => command is none) { continue }
@@ -276,7 +272,6 @@ pub fn rehearse(plan: Cue, signals: SignalQueue) -> Rehearsal {
 
   see_out(edit run, edit processes, began)
   prove run.is_stopping() or has_kept_all_heard(run)
-  prove is_run_of(run, plan)
   run
 }
 

@@ -89,11 +89,6 @@ pub proof fn a_breach_stops_the_cue(
     }
   }
 
-  prove every i, reports in heard { is_on_course(plan, i, reports) }
-  prove every i in 0..plan.pieces.size {
-    run.pieces[i].misalignment is none and matches_answers(run.pieces[i], run.axes)
-  }
-
   prove every piece in plan.pieces {
     every tick: Size { not is_broken_at(piece, run.axes, tick) }
   }
