@@ -7,6 +7,35 @@ pub data Misalignment { tick: Size, at: Duration }
 
 pub type Piece { pub readonly plan: PiecePlan, pub readonly misalignment: Misalignment? = none }
 
+pub fn Piece.new(plan: PiecePlan) -> Piece { Piece { plan } }
+
+pub fn Piece.is_out_of_line(self) -> Bool { @misalignment is not none }
+
+// Judges the new answers of the axis at `index`, which begin at `first_tick`. Each is compared with
+// the others' answers to that same tick, so a pair is judged when its second answer comes.
+pub fn Piece.review(edit self, axes: [Axis], index: Size, first_tick: Size, now: Duration) {
+  claim is_reviewed(old self, self, axes, index, first_tick)
+
+  if not @plan.axes.has(index) { return }
+  for tick in first_tick..axes[index].answers.size {
+    if @misalignment is some(known) and known.tick <= tick { return }
+    if @plan.axes.any(other => @are_too_far_apart(axes[index], axes[other], tick)) {
+      @misalignment = Misalignment { tick, at: @misalignment?.at else now }
+      return
+    }
+  }
+}
+
+fn Piece.are_too_far_apart(self, one: Axis, other: Axis, tick: Size) -> Bool {
+  claim result == are_apart(one, other, tick, @plan.tolerance)
+
+  one.cue_offset(tick) is some(a)
+    and other.cue_offset(tick) is some(b)
+    and (a - b).abs() > @plan.tolerance
+}
+
+// The rest is for proofs.
+
 pub spec fn has_cue_answer(axis: Axis, tick: Int) -> Bool {
   0 <= tick < axis.answers.size and axis.sent[tick].command.kind is not :stop
 }
@@ -99,31 +128,4 @@ pub proof fn new_answers_are_enough(
 pub proof fn only_answers_matter(piece: Piece, earlier: [Axis], axes: [Axis]) {
   require has_more_from(earlier, axes, -1), matches_answers(piece, earlier)
   claim matches_answers(piece, axes)
-}
-
-pub fn Piece.new(plan: PiecePlan) -> Piece { Piece { plan } }
-
-pub fn Piece.is_out_of_line(self) -> Bool { @misalignment is not none }
-
-// Judges the new answers of the axis at `index`, which begin at `first_tick`. Each is compared with
-// the others' answers to that same tick, so a pair is judged when its second answer comes.
-pub fn Piece.review(edit self, axes: [Axis], index: Size, first_tick: Size, now: Duration) {
-  claim is_reviewed(old self, self, axes, index, first_tick)
-
-  if not @plan.axes.has(index) { return }
-  for tick in first_tick..axes[index].answers.size {
-    if @misalignment is some(known) and known.tick <= tick { return }
-    if @plan.axes.any(other => @are_too_far_apart(axes[index], axes[other], tick)) {
-      @misalignment = Misalignment { tick, at: @misalignment?.at else now }
-      return
-    }
-  }
-}
-
-fn Piece.are_too_far_apart(self, one: Axis, other: Axis, tick: Size) -> Bool {
-  claim result == are_apart(one, other, tick, @plan.tolerance)
-
-  one.cue_offset(tick) is some(a)
-    and other.cue_offset(tick) is some(b)
-    and (a - b).abs() > @plan.tolerance
 }

@@ -284,7 +284,12 @@ pub fn Rehearsal.mark_written(edit self, now: Duration) {
   claim every i, was in old @axes { is_retimed(was, @axes[i], @tick, now) }
 
   if now >= @next_tick_at { @next_tick_at = now + @tick_length }
-  for edit axis in @axes {
+  for index, edit axis in @axes {
+    // Without this, the proof takes a long search.
+    invariant every i, was in old @axes {
+      if i < index { is_retimed(was, @axes[i], @tick, now) } else { @axes[i] == was }
+    }
+
     if axis.last_command().tick == @tick { axis.mark_written(now) }
   }
 

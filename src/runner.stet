@@ -18,6 +18,7 @@ spec fn has_heard_no_fault() -> Bool {
   }
 }
 
+// Whether every answer that was read is on record, and then the other way around.
 spec fn has_kept_all_heard(run: Rehearsal) -> Bool {
   every Simulators.collect(_) returned heard { is_on_record(heard, run) }
 }

@@ -68,6 +68,7 @@ pub spec fn is_on_record(heard: [List<Report>], run: Rehearsal) -> Bool {
     and every i, reports in heard { has_kept(run.axes[i].answers, reports) }
 }
 
+// `about` has the prover apply this wherever the runner's claims need it.
 pub proof fn a_breach_stops_the_cue(
   run: Rehearsal,
   plan: Cue,
