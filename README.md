@@ -2,7 +2,8 @@
 
 Rehearses a cue in which several flown scenery axes travel together. Each axis's simulator runs as a
 child process, and is sent its next position on every tick. If one faults or goes silent, it's
-killed, and every other axis is brought to a stop at its own deceleration limit. Then the runner
+killed, and every other axis is brought to a stop at its own deceleration limit. Straying from its
+commands can count as a fault, and scenery that goes out of line can stop the cue too. Then the runner
 prints a timeline. It runs on Linux.
 
     stet release -o out/cue-runner
@@ -106,7 +107,8 @@ exit with code 0. Any further output in that time is a fault, as is any other ex
 ended by a signal. One that says nothing and is still running is then killed, without blame.
 
 ## What's proved
-- The limits, silence windows and targets that the runner works with are the cue file's numbers.
+- The limits, silence windows, targets and tolerances that the runner works with are the cue file's
+  numbers, and each piece has the axes that the file names.
 - No axis is commanded past its soft limits, and no tick changes its speed by more than its
   deceleration limit. For a stop, that follows from how it's worked out. For the cue, a dry run checks
   every position, along with there being room left to stop. A cue that passes is never found to be
@@ -125,6 +127,13 @@ ended by a signal. One that says nothing and is still running is then killed, wi
 - Once a fault or a signal has been read, or an axis counts as faulted, only stop commands follow. A
   faulted axis gets none. A surviving axis only goes without one if the fault was read after its input
   was closed, and nothing is sent after that.
+- Once an answer has been read that's beyond its axis's tolerance, or two answers to the same tick of
+  the cue that put a piece beyond its own, only stop commands follow, and the cue doesn't count as
+  completed.
+- An axis is faulted for straying just when an answer that counts, even to a stop, is beyond its
+  tolerance. That answer is the last that's kept. A piece counts as out of line just when two kept
+  answers to the same `start` or `move` show it, and at the lowest such tick, whatever order they came
+  in. Every kept answer is one that the axis gave for that tick.
 - A cue only counts as completed if no fault was read from any simulator, up to the runner's last look
   at them. A fault that's read after the last answer counts against its axis, and doesn't replace an
   earlier one.
@@ -140,6 +149,8 @@ checked at run time.
 These are only tested:
 - Reading the cue file's JSON, that a safe cue is accepted, the cue's shape between its ends, and that
   `startup_ms` reaches every axis.
+- Which pieces are refused, and reading a reported position from its text.
+- That answers which come during a stop, or just before their axis's fault, are all kept for judging.
 - Writing each command's text to the right process, which exits are faults, and which signals
   bring a stop.
 - That a look finds every reply, exit and signal that's waiting. One that comes between the look and
@@ -149,7 +160,9 @@ These are only tested:
 - That a healthy axis is never blamed, even if the runner is held up.
 - That a kill ends the process and all that it started, and that the last look comes when the
   second to exit is up.
-- The timeline's text, and the other exit codes.
+- The timeline's text, the time of an `OUT OF LINE` row, the closing figures, the built-in simulator,
+  and the other exit codes.
 
-The tests use simulated winches that judge each command and its timing for themselves. The scripts in
-test/ use real processes and signals, with some 300 axes at most.
+The tests use simulated winches that judge each command and its timing for themselves. A slow model
+checks the tolerances and the figures, on answers in any order. The scripts in test/ use real processes
+and signals, with some 300 axes at most.
