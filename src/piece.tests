@@ -41,7 +41,8 @@ fn rehearsal_of(rigging: Rigging) -> Rehearsal {
   })
 
   // The windows are so long that no axis goes silent.
-  Rehearsal.new(cue.read(short_cue(axes, pieces).replace("1050", "86400000")))
+  text = short_cue(axes, pieces).replace("1050", "86400000")
+  Rehearsal.new(cue.read(text.replace(`"tick_ms"`, `"startup_ms": 86400000, "tick_ms"`)))
 }
 
 fn cue_position(id: Int, tick: Int) -> Int {
