@@ -1,7 +1,11 @@
 # Notes
 
 ## Open questions
-None.
+- **What should happen when `stop_ms` can't be kept safely?** Too short a stop breaks a deceleration
+  limit, and too long a one runs past a soft limit. Rules 1 and 2 outrank `stop_ms`, so for now just
+  those stops take the nearest time that's safe, as the first lines of "Other rules" say. Only the
+  timeline's rows show it. Would you rather have a line in the report, or have such a cue refused?
+  Refusing would rule out nearly every `stop_ms` for a cue that ends on a soft limit.
 
 ## Rules that must always hold
 1. No axis is ever commanded past its soft travel limits, in the cue or in a stop.
@@ -20,8 +24,18 @@ None.
     count as completed.
 11. No axis or piece is reported as breaking a tolerance that it kept, in whatever order the answers
     come.
+12. With `stop_ms`, surviving axes that had the same speed move the same distance on each tick of the
+    stop, unless rules 1 and 2 leave no way for them all to.
 
 ## Other rules
+- If an even stop over `stop_ms` would break any surviving axis's deceleration limit or soft limits,
+  they all slow evenly over the nearest number of ticks that breaks none. That's settled on the
+  stop's first tick, so an axis that faults later still counts, and one that faulted earlier doesn't.
+- Rounding can leave no such number, when a steep cue is ending within nanometers of a soft limit.
+  Then each axis brakes at the lowest deceleration limit among the surviving axes that have its
+  speed, or at its own if that one would take it past a soft limit.
+- Axes have the same speed if they moved equally far on their last cue tick, in either direction.
+- A `stop_ms` of `null` is refused.
 - The deceleration limit binds the cue as well as a stop. A cue that braked harder could reach a state
   from which no stop keeps both that limit and the soft travel limits.
 - That limit is per tick, and not per real second. If the runner is held up, the axes get no commands
