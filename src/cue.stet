@@ -1,7 +1,7 @@
 // Reads a cue file, and refuses a cue that any of its axes couldn't follow safely.
 import json { Json }
 import ./motion { Deviation, Limits, Motion, Position, Refusal, is_safe_move }
-import ./profile { Profile }
+import ./profile { Profile, Ticks }
 import ./units { Millimeters, MmPerSecondSquared, TickMs }
 
 type Milliseconds = Int where 1 <= it <= 86_400_000
@@ -9,14 +9,17 @@ type Place = Millimeters where -1_000_000 <= it <= 1_000_000
 type Tolerance = Millimeters where 0 <= it <= 1_000_000
 type Name = Text where not it.is_blank(), "can't be blank"
 
-data CueFile is Json {
+data CueFile {
   tick_ms: TickMs,
   duration_ms: Milliseconds,
   ramp_ms: Milliseconds,
   startup_ms: Milliseconds = 5000,
+  stop_ms: Milliseconds? = none,
   axes: List<AxisEntry>,
   pieces: List<PieceEntry> = [],
 }
+
+CueFile is Json { null_is_none = false }
 
 data AxisEntry is Json {
   name: Name,
@@ -54,6 +57,7 @@ pub type Cue {
   pub readonly tick_ms: TickMs,
   pub readonly profile: Profile,
   pub readonly startup_window: Duration,
+  pub readonly stop_ticks: Ticks?,
   pub readonly axes: List<AxisPlan>,
   pub readonly pieces: List<PiecePlan>,
 }
@@ -132,6 +136,13 @@ fn check(file: CueFile) -> Cue {
   }
 
   claim if succeeds {
+    match result.stop_ticks {
+      some(ticks) => file.stop_ms is some(stop_ms) and ticks * file.tick_ms == stop_ms
+      none => file.stop_ms is none
+    }
+  }
+
+  claim if succeeds {
     result.axes.size == file.axes.size
       and every i, plan in result.axes { is_plan_for(plan, file.axes[i], file.tick_ms) }
   }
@@ -155,6 +166,7 @@ fn check(file: CueFile) -> Cue {
     tick_ms: file.tick_ms,
     profile: shape,
     startup_window: Duration.from_ms(file.startup_ms),
+    stop_ticks: file.stop_ticks(),
     axes,
     pieces: file.piece_plans(),
   }
@@ -200,6 +212,15 @@ fn CueFile.profile(self) -> Profile {
   }
 
   Profile { ticks: @duration_ms / @tick_ms, ramp_ticks: @ramp_ms / @tick_ms }
+}
+
+fn CueFile.stop_ticks(self) -> Ticks? {
+  stop_ms = try @stop_ms
+  if stop_ms % @tick_ms != 0 {
+    fail Invalid { message: "stop_ms must be a multiple of tick_ms" }
+  }
+
+  stop_ms / @tick_ms
 }
 
 fn AxisEntry.plan(self, shape: Profile, tick_ms: TickMs) -> AxisPlan {

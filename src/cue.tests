@@ -1,4 +1,4 @@
-import ./samples { piece, short_axis, short_cue }
+import ./samples { piece, short_axis, short_cue, with_stop_ms }
 
 // A meter in 2 s, with ramps of 1 s, needs exactly 1000 mm/s².
 const sample = """
@@ -36,6 +36,17 @@ test "the times have to fit together" {
   expect refusal_after("2000", "2010") == "duration_ms and ramp_ms must be multiples of tick_ms"
   expect refusal_after(`"ramp_ms": 1000`, `"ramp_ms": 10`).ends_with("multiples of tick_ms")
   expect refusal_after("2000", "1980") == "ramp_ms can be at most half of duration_ms"
+}
+
+test "stop_ms is optional, and runs from one tick to a day" {
+  expect read(sample).stop_ticks is none
+  expect read(with_stop_ms(sample, "20")).stop_ticks == 1
+  expect read(with_stop_ms(sample, "86400000")).stop_ticks == 4_320_000
+}
+
+test "any other stop_ms is refused by name" {
+  stop_ms = each("0", "-20", "10", "450", "20.5", "86400020", "1e99", `"400"`, "null", "true")
+  expect refusal_after(sample, with_stop_ms(sample, stop_ms)).contains("stop_ms")
 }
 
 test "a cue needs axes, with names of their own" {

@@ -14,6 +14,10 @@ pub const cue_text = """
 
 pub fn sample_cue() -> Cue { cue.read(cue_text) }
 
+pub fn with_stop_ms(text: Str, stop_ms: Str) -> Text {
+  text.replace(`"tick_ms"`, "\"stop_ms\": {stop_ms}, \"tick_ms\"")
+}
+
 // An axis for `short_cue`, on the built-in simulator. It cruises at 200 mm/s, and is sent to 10,
 // 30, 50, 70 and 90 mm on the first five ticks.
 pub fn short_axis(name: Str, fields: Str = `"arguments": []`, deceleration: Int = 1000) -> Text {
