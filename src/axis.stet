@@ -4,6 +4,7 @@ import ./cue { AxisPlan, can_follow, is_on_cue }
 import ./motion { Deviation, Motion, Position, Speed, braked }
 import ./profile { Profile }
 import ./protocol { Command, Kind }
+import ./stop { Pace, Stop }
 
 pub type Fault =
   | reported(message: Text)
@@ -29,6 +30,8 @@ pub type Axis {
   // The position that it reported for each command that it has answered, in order.
   pub readonly answers: List<Position> = [],
   pub readonly failure: Failure? = none,
+  // This is none until its stop begins, and in a stop at its own limit.
+  pub readonly stop: Stop? = none,
 }
   claim @sent.size >= 1 and @answers.size <= @sent.size
   claim @motion.limits == @plan.start.limits
@@ -37,7 +40,7 @@ pub type Axis {
   claim every tick, entry in @sent { entry.command.tick == tick }
   claim @sent[0].speed == 0
   claim every tick in 1..@sent.size {
-    is_safe_step(@sent[tick - 1], @sent[tick], @plan.start.limits.deceleration)
+    is_safe_step(@sent[tick - 1], @sent[tick], @plan.start.limits.deceleration, @stop)
   }
 
   claim @sent[@sent.size - 1].command.position == @motion.position
@@ -63,13 +66,13 @@ spec fn is_judged(answers: [Position], sent: [Sent], tolerance: Deviation?, faul
     }
 }
 
-spec fn is_safe_step(previous: Sent, next: Sent, deceleration: Int) -> Bool {
+spec fn is_safe_step(previous: Sent, next: Sent, deceleration: Int, stop: Stop?) -> Bool {
   next.speed == next.command.position - previous.command.position
     and (next.speed - previous.speed).abs() <= deceleration
     and match next.command.kind {
       :start => false
       :move => previous.command.kind is not :stop
-      :stop => next.speed == braked(previous.speed, deceleration)
+      :stop => stop is not none or next.speed == braked(previous.speed, deceleration)
     }
 }
 
@@ -83,6 +86,9 @@ pub fn Axis.last_command(self) -> Command { @sent[@sent.size - 1].command }
 pub fn Axis.is_faulted(self) -> Bool { @failure is not none }
 pub fn Axis.is_ready(self) -> Bool { not @answers.is_empty() }
 pub fn Axis.owes_answer(self) -> Bool { @answers.size < @sent.size }
+
+// Whether its next stop command would be its first.
+pub fn Axis.awaits_stop(self) -> Bool { not @is_faulted() and @last_command().kind is not :stop }
 
 // An axis that was already at rest still gets one stop command, so that it knows of the stop.
 pub fn Axis.is_stopped(self) -> Bool { @last_command().kind is :stop and @motion.speed == 0 }
@@ -222,11 +228,22 @@ pub fn Axis.follow(edit self, shape: Profile, tick: Size, now: Duration) -> Comm
   record(edit @sent, @motion, :move, tick, now)
 }
 
-// Returns the command for this tick of a stop.
-pub fn Axis.brake(edit self, tick: Size, now: Duration) -> Command {
+// Returns the command for this tick of a stop. Only a stop's first tick is given a `pace`, and
+// without one, the axis brakes at its own limit.
+pub fn Axis.brake(edit self, tick: Size, now: Duration, pace: Pace? = none) -> Command {
   proved require tick == @sent.size
 
-  @motion.brake()
+  if pace is some(chosen) {
+    @stop = Stop { pace: chosen, tick: tick - 1, speed: @motion.speed }
+  }
+
+  match @stop {
+    none => @motion.brake()
+    some(stop) => @motion.move_to(@motion.position + stop.step(tick)) catch _ {
+      panic("the whole stop was known to be safe when it began")
+    }
+  }
+
   record(edit @sent, @motion, :stop, tick, now)
 }
 

@@ -3,7 +3,7 @@ import exec
 import sim
 import unix
 import server/scenarios { CommandResult, run_command, start_command, wait, write_file }
-import ./samples { piece, short_axis, short_cue }
+import ./samples { piece, short_axis, short_cue, with_stop_ms }
 import ./stage { Deed, Parting, Stage, Trouble, WinchId }
 
 with Stage = stage.new_rig()
@@ -372,6 +372,114 @@ test "an axis that never answered has no figure, and its piece has it at from_mm
 
       """)
   })
+}
+
+// Like `short_cue`, with a `stop_ms` and a meter of travel each way.
+fn timed_cue(stop_ms: Int, axes: [Text], pieces: [Text] = []) -> Text {
+  with_stop_ms(short_cue(axes, pieces), "{stop_ms}")
+    .replace(`"min_mm": 0, "max_mm": 160`, `"min_mm": -1000, "max_mm": 1000`)
+}
+
+fn faulting_axis(name: Str, tick: Int) -> Text {
+  short_axis(name, "\"arguments\": [\"--fault-at\", \"{tick}\"]")
+}
+
+fn rerouted(axis: Text, from: Int, to: Int) -> Text {
+  axis.replace(`"from_mm": 0, "to_mm": 160`, "\"from_mm\": {from}, \"to_mm\": {to}")
+}
+
+// The stop commands that a simulator got, each as its tick and its position.
+fn stops_in(input: Str) -> Text {
+  input.lines().filter_map(line => line.strip_prefix("stop ")).join(", ")
+}
+
+test "with stop_ms, winches of different makes come to rest together" with scenarios {
+  axes = [short_axis("a"), short_axis("b", deceleration: 2000), faulting_axis("c", 5)]
+  with_tool(() => {
+    expect run_to_a_stop(timed_cue(400, axes, [piece("truss", "a b")])).ends_with("""
+      The cue was stopped.
+      a stopped at 120.000 mm.
+      b stopped at 120.000 mm.
+      c faulted at 0.401 s and was killed: it reported "rehearsed fault".
+      a was at most 0.000 mm from its commands, at tick 0, and last reported 120.000 mm.
+      b was at most 0.000 mm from its commands, at tick 0, and last reported 120.000 mm.
+      truss was at most 0.000 mm out of line, at tick 0.
+
+      """)
+    for index in 0..2 {
+      expect stops_in(Exec.stdin_of(index)) == "6 105, 7 115, 8 120, 9 120"
+    }
+  })
+}
+
+test "an even stop's steps are rounded toward zero, to a nanometer" with scenarios {
+  axes = [faulting_axis("a", 5), rerouted(short_axis("b", deceleration: 2000), 500, 180)]
+  with_tool(() => {
+    _ = run_to_a_stop(timed_cue(300, axes))
+    expect stops_in(Exec.stdin_of(1)) == "6 293.333334, 7 280.000001, 8 280.000001"
+  })
+}
+
+test "a fault during an even stop doesn't begin the count again" with scenarios {
+  with_tool(() => {
+    _ = run_to_a_stop(timed_cue(400, [
+      faulting_axis("a", 1),
+      short_axis("b"),
+      faulting_axis("c", 3),
+    ]))
+    expect stops_in(Exec.stdin_of(1)) == "2 17.5, 3 22.5, 4 25, 5 25"
+      and stops_in(Exec.stdin_of(2)) == "2 17.5, 3 22.5"
+  })
+}
+
+test "with stop_ms, an axis that's at rest still gets one stop command" with scenarios {
+  axes = [faulting_axis("a", 5), rerouted(short_axis("b"), 50, 50), short_axis("c")]
+  with_tool(() => {
+    _ = run_to_a_stop(timed_cue(400, axes))
+    expect stops_in(Exec.stdin_of(1)) == "6 50"
+      and stops_in(Exec.stdin_of(2)) == "6 105, 7 115, 8 120, 9 120"
+  })
+}
+
+test "a piece that goes out of line brings an even stop" with scenarios {
+  axes = [short_axis("a", `"arguments": ["--jam-at", "2"]`), short_axis("b")]
+  with_tool(() => {
+    _ = run_to_a_stop(timed_cue(500, axes, [piece("truss", "a b", "45")]))
+    for index in 0..2 {
+      expect stops_in(Exec.stdin_of(index)) == "6 106, 7 118, 8 126, 9 130, 10 130"
+    }
+  })
+}
+
+test "stop_ms doesn't touch a cue that's completed, and a bad one starts nothing" with scenarios {
+  axes = [short_axis("a"), short_axis("b")]
+  with_tool(() => {
+    for stop_ms in [450, 0] {
+      write_file("bad.json", timed_cue(stop_ms, axes))
+      result = run_command("run bad.json")
+      expect result.exit_code == 2 and result.stdout == "" and result.stderr.contains("stop_ms")
+    }
+
+    expect Exec.calls.is_empty()
+    write_file("cue.json", timed_cue(400, axes))
+    expect run_command("run cue.json").exit_code == 0 and stops_in(Exec.stdin_of(1)) == ""
+  })
+}
+
+test "silence or a signal brings an even stop, which keeps time" with scenarios {
+  is_silent = each(true, false)
+  if is_silent { Stage.plan_trouble(0, 13, :silence) }
+  with_tool(() => always(stage.is_safe, () => {
+    write_file("cue.json", with_stop_ms(samples.cue_text, "2000"))
+    process = start_command("run cue.json")
+    wait(1450ms)
+    if not is_silent { process.signal(:int) }
+    expect process.wait_for_exit(5s) == 1
+    for winch in 1..3 {
+      expect stage.count(winch, "move") == 15 and stage.count(winch, "stop") == 20
+      expect stage.is_stopped(winch) and stage.kept_time(winch)
+    }
+  }))
 }
 
 type Tick = Int where 0 <= it <= 45

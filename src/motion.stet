@@ -77,7 +77,12 @@ pub fn Motion.at_rest(limits: Limits, position: Position) -> Motion {
   Motion { limits, position, speed: 0 }
 }
 
-// Moves to a cue's next position, unless that would be unsafe.
+// How far it is to the soft limit that's ahead.
+pub fn Motion.room(self) -> Int {
+  if @speed > 0 { @limits.high - @position } else { @position - @limits.low }
+}
+
+// Moves to the next position, unless that would be unsafe.
 pub fn Motion.move_to(edit self, position: Position) {
   claim @limits == old @limits
   claim if fails { self == old self }
@@ -96,7 +101,7 @@ pub fn Motion.move_to(edit self, position: Position) {
   @speed = speed
 }
 
-// Takes one tick of a stop. There's always room for it.
+// Takes one tick of a stop at the axis's own limit. There's always room for it.
 pub fn Motion.brake(edit self) {
   claim never panics
   claim @limits == old @limits

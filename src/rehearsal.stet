@@ -5,12 +5,14 @@ import ./motion { braked }
 import ./piece {
   Piece, has_more_from, is_reviewed, matches_answers, new_answers_are_enough, only_answers_matter,
 }
-import ./profile { Profile }
+import ./profile { Profile, Ticks }
 import ./protocol { Command }
+import ./stop { Pace }
 
 pub type Rehearsal {
   pub readonly profile: Profile,
   pub readonly tick_length: Duration,
+  pub readonly stop_ticks: Ticks?,
   pub readonly axes: List<Axis>,
   pub readonly pieces: List<Piece>,
   pub readonly interrupted_at: Duration? = none,
@@ -65,6 +67,7 @@ pub fn Rehearsal.new(plan: Cue) -> Rehearsal {
   Rehearsal {
     profile: plan.profile,
     tick_length: Duration.from_ms(plan.tick_ms),
+    stop_ticks: plan.stop_ticks,
     axes: plan.axes.map(axis => Axis.new(axis, plan.startup_window)),
     pieces: plan.pieces.map(piece => Piece.new(piece)),
   }
@@ -181,6 +184,15 @@ pub fn Rehearsal.has_overdue_axis(self, now: Duration) -> Bool {
   @axes.any(axis => axis.deadline() is some(deadline) and now >= deadline)
 }
 
+// Returns the pace of each axis whose stop is about to begin, if the cue has a `stop_ms`.
+fn Rehearsal.new_paces(self) -> List<Pace?> {
+  if @stop_ticks is some(wanted) and @is_stopping() {
+    stop.paces(@axes.map(axis => if axis.awaits_stop() { axis.motion } else { none }), wanted)
+  } else {
+    List.filled(@axes.size, none)
+  }
+}
+
 // Whether one tick takes an axis from `was` to `axis` safely, by this command.
 spec fn is_safe_tick(was: Axis, command: Command?, axis: Axis, is_stopping: Bool) -> Bool {
   next = command else return axis == was
@@ -197,7 +209,8 @@ spec fn is_safe_tick(was: Axis, command: Command?, axis: Axis, is_stopping: Bool
     and limits.low <= next.position <= limits.high
     and (speed - was.motion.speed).abs() <= limits.deceleration
     and if is_stopping {
-      next.kind is :stop and speed == braked(was.motion.speed, limits.deceleration)
+      next.kind is :stop
+        and (axis.stop is not none or speed == braked(was.motion.speed, limits.deceleration))
     } else {
       next.kind is :move
     }
@@ -239,6 +252,7 @@ pub fn Rehearsal.advance(edit self, now: Duration) -> List<Command?> {
   due = @next_tick() else return commands
   if now < due { return commands }
   is_stopping = @is_stopping()
+  paces = @new_paces()
 
   // Ticks keep to the schedule that the first one sets. But if the runner has been held up for a
   // whole tick, the schedule slips, since catching up would rush the axes.
@@ -249,7 +263,7 @@ pub fn Rehearsal.advance(edit self, now: Duration) -> List<Command?> {
     if not is_stopping {
       commands[index] = axis.follow(@profile, @tick, now)
     } else if needs_braking(axis) {
-      commands[index] = axis.brake(@tick, now)
+      commands[index] = axis.brake(@tick, now, paces[index])
     }
   }
 

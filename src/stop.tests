@@ -1,0 +1,55 @@
+import ./motion { Deceleration, Limits }
+
+// An axis that's moving at `speed`, with `room` left before its soft limit. Returns none if it
+// couldn't stop there even at its own limit.
+fn moving(speed: Int, deceleration: Deceleration, room: Int) -> Motion? {
+  var steps = List<Int>(), step = 0
+  while step != speed {
+    step += (speed - step).clamp(-deceleration, deceleration)
+    steps.push(step)
+  }
+
+  (low, high) = if speed > 0 { (-1_000_000, room) } else { (-room, 1_000_000) }
+  var motion = Motion.at_rest(Limits { low, high, deceleration }, -steps.sum())
+  for next in steps {
+    motion.move_to(motion.position + next) catch _ { return none }
+  }
+
+  motion
+}
+
+fn even_steps(speed: Speed, ticks: Ticks) -> List<Int> {
+  stop = Stop { pace: :even(ticks), tick: 5, speed }
+  List.filled_by(ticks, k => stop.step(6 + k))
+}
+
+test "each step of an even stop is rounded toward zero" {
+  expect even_steps(20, 4) == [15, 10, 5, 0] and even_steps(20, 1) == [0]
+  expect even_steps(40, 3) == [26, 13, 0] and even_steps(-40, 3) == [-26, -13, 0]
+}
+
+test "an even stop's distance is the sum of its steps" {
+  for speed in 0..=40 {
+    for ticks in 1..=40 {
+      expect even_distance(speed, ticks) == even_steps(speed, ticks).sum()
+    }
+  }
+}
+
+test "the highest speed and the longest stop don't overflow" {
+  stop = Stop { pace: :even(86_400_000), tick: 0, speed: -2_000_000_000_000 }
+  expect stop.step(1) == -1_999_999_976_851
+  expect even_distance(2_000_000_000_000, 86_400_000) > Int.max_value()
+}
+
+test "an even stop may use all of an axis's deceleration, and all of its room" {
+  sign = each(1, -1)
+  expect paces([moving(sign * 40, 10, 60)], 4) == [:even(4)]
+  expect paces([moving(sign * 40, 20, 39)], 3) == [:even(3)]
+}
+
+test "one axis that would break a limit keeps them all from slowing evenly" {
+  sign = each(1, -1)
+  expect paces([moving(sign * 41, 10, 999), moving(5, 10, 999)], 4) == [none, none]
+  expect paces([moving(sign * 40, 20, 38), moving(5, 10, 999)], 3) == [none, none]
+}
