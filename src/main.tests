@@ -482,7 +482,31 @@ test "silence or a signal brings an even stop, which keeps time" with scenarios 
   }))
 }
 
+test "a stop_ms that would break a limit gives way to the nearest that doesn't" with scenarios {
+  // Axis a needs two ticks to stop from 20 mm a tick, and there's room for eight.
+  (stop_ms, stops) = each(
+    ("100", "6 100, 7 100"),
+    ("86400000", "6 107.5, 7 122.5, 8 135, 9 145, 10 152.5, 11 157.5, 12 160, 13 160"),
+  )
+
+  axes = [short_axis("a"), short_axis("b", deceleration: 2000), faulting_axis("c", 5)]
+  with_tool(() => {
+    _ = run_to_a_stop(with_stop_ms(short_cue(axes), stop_ms))
+    for index in 0..2 { expect stops_in(Exec.stdin_of(index)) == stops }
+  })
+}
+
+test "only the axes that survive to the stop's first tick can change its length" with scenarios {
+  (tick, stops) = each((5, "6 90"), (6, "6 100, 7 100"))
+  axes = [faulting_axis("a", tick), short_axis("b", deceleration: 2000), faulting_axis("c", 5)]
+  with_tool(() => {
+    _ = run_to_a_stop(timed_cue(100, axes))
+    expect stops_in(Exec.stdin_of(1)) == stops
+  })
+}
+
 type Tick = Int where 0 <= it <= 45
+type StopLength = Int where 1 <= it <= 30
 data Mishap { winch: WinchId, tick: Tick, trouble: Trouble }
 
 // Checks what the winches received against how the runner says that the run ended.
@@ -502,12 +526,17 @@ fn expect_orderly_end(result: CommandResult) {
 
 test "whatever goes wrong with however many axes, the rest are stopped safely" (
   mishaps: [Mishap; 3],
+  stop_ticks: StopLength?,
 ) with scenarios {
   for mishap in mishaps {
     Stage.plan_trouble(mishap.winch, mishap.tick, mishap.trouble)
   }
 
   with_tool(() => {
+    if stop_ticks is some(ticks) {
+      write_file("cue.json", with_stop_ms(samples.cue_text, "{ticks * 100}"))
+    }
+
     result = run_sample()
     expect_orderly_end(result)
     expect (result.exit_code == 1) == mishaps.any(mishap => mishap.tick <= 40)

@@ -2,8 +2,11 @@
 import ./motion { Motion, Speed }
 import ./profile { Ticks }
 
+// The fastest axis, at the lowest deceleration, would need this many.
+type StopTicks = Int where 1 <= it <= 2_000_000_000_000
+
 // Over how many ticks an axis slows evenly.
-pub type Pace = even(Ticks)
+pub type Pace = even(StopTicks)
 
 // One axis's stop. `tick` is its last tick of the cue, on which it moved by `speed`.
 pub data Stop { pace: Pace, tick: Size, speed: Speed }
@@ -19,21 +22,46 @@ pub fn Stop.step(self, tick: Size) -> Speed {
 // How far an even stop goes. A stop may have millions of ticks, and there's no time to add them up.
 // The k-th step from the start and the k-th from the end add up to `speed`, less the nanometer that
 // rounding takes, which it does from all but gcd - 1 of those pairs.
-fn even_distance(speed: Speed, ticks: Ticks) -> i128 {
+fn even_distance(speed: Speed, ticks: StopTicks) -> i128 {
   require speed >= 0
 
   (i128(speed - 1) * i128(ticks - 1) + i128(speed.gcd(ticks) - 1)) / 2
 }
 
-fn can_stop_evenly(motion: Motion, ticks: Ticks) -> Bool {
-  speed = motion.speed.abs()
-  speed.ceil_div(motion.limits.deceleration) <= ticks
-    and even_distance(speed, ticks) <= motion.room()
+fn have_room(motions: [Motion], ticks: StopTicks) -> Bool {
+  motions.all(motion => even_distance(motion.speed.abs(), ticks) <= motion.room())
+}
+
+// The shortest even stop that keeps every deceleration limit.
+fn fewest_ticks(motions: [Motion]) -> StopTicks {
+  var ticks: StopTicks = 1
+  for motion in motions {
+    ticks = max(ticks, motion.speed.abs().ceil_div(motion.limits.deceleration))
+  }
+
+  ticks
+}
+
+// The even stop that's nearest to the wanted one, of those that keep every axis's limits.
+fn nearest_safe_ticks(motions: [Motion], wanted: Ticks) -> StopTicks? {
+  var low = fewest_ticks(motions), high = max(low, wanted)
+  if not have_room(motions, low) { return none }
+
+  // A longer stop never takes less room.
+  while low < high {
+    middle = (low + high + 1) / 2
+    if have_room(motions, middle) { low = middle } else { high = middle - 1 }
+  }
+
+  low
 }
 
 // Returns each surviving axis's pace, or none if it has to brake at its own limit.
 pub fn paces(survivors: [Motion?], wanted: Ticks) -> List<Pace?> {
-  motions = survivors.filter_map(motion => motion)
-  fits = motions.all(motion => can_stop_evenly(motion, wanted))
-  survivors.map(motion => if fits and motion is not none { Pace.even(wanted) } else { none })
+  even = nearest_safe_ticks(survivors.filter_map(motion => motion), wanted)
+  survivors.map(motion => if motion is not none and even is some(ticks) {
+    Pace.even(ticks)
+  } else {
+    none
+  })
 }
