@@ -239,7 +239,7 @@ pub fn Axis.brake(edit self, tick: Size, now: Duration, pace: Pace? = none) -> C
 
   match @stop {
     none => @motion.brake()
-    some(stop) => @motion.move_to(@motion.position + stop.step(tick)) catch _ {
+    some(stop) => @motion.move_to(@motion.position + stop.step(tick, @motion.speed)) catch _ {
       panic("the whole stop was known to be safe when it began")
     }
   }

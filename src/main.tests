@@ -496,6 +496,18 @@ test "a stop_ms that would break a limit gives way to the nearest that doesn't" 
   })
 }
 
+test "axes stay together when every even stop would end past a soft limit" with scenarios {
+  // Axis a needs three ticks, and that would end at 143.000001 mm.
+  axes = [short_axis("a"), short_axis("b", deceleration: 2000), faulting_axis("c", 7)]
+  steep = short_cue(axes).replace("160", "143").replace(`"ramp_ms": 200`, `"ramp_ms": 300`)
+  with_tool(() => {
+    _ = run_to_a_stop(with_stop_ms(steep, "300"))
+    for index in 0..2 {
+      expect stops_in(Exec.stdin_of(index)) == "8 133.000001, 9 133.428573, 10 133.428573"
+    }
+  })
+}
+
 test "only the axes that survive to the stop's first tick can change its length" with scenarios {
   (tick, stops) = each((5, "6 90"), (6, "6 100, 7 100"))
   axes = [faulting_axis("a", tick), short_axis("b", deceleration: 2000), faulting_axis("c", 5)]

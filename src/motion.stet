@@ -58,7 +58,7 @@ proof fn travel_is_a_series(speed: Int, deceleration: Deceleration, ticks: Int) 
   }
 }
 
-fn stopping_distance(speed: Speed, deceleration: Deceleration) -> i128 {
+pub fn stopping_distance(speed: Speed, deceleration: Deceleration) -> i128 {
   require speed >= 0
   claim result == travel(speed, deceleration)
 

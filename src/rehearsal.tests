@@ -1,6 +1,6 @@
 import ./cue
 import ./piece { Misalignment }
-import ./samples { sample_cue, short_axis, short_cue }
+import ./samples { sample_cue, short_axis, short_cue, with_stop_ms }
 
 // Has every axis answer all that it's been sent.
 fn Rehearsal.answer_all(edit self, now: Duration) {
@@ -181,4 +181,37 @@ test "in a stop, only the answers to the cue's own ticks put a piece out of line
   rehearsal.answer_off(0, [0, 0], 110ms)
   rehearsal.answer_off(1, [offset, 50], 110ms)
   expect rehearsal.pieces[0].misalignment?.tick == if offset == 6 { 1 } else { none }
+}
+
+type Distance = Int where -210 <= it <= 210
+type StopLength = Int where 1 <= it <= 12
+
+test "wherever a steep cue is stopped, winches that go equally far keep level and in their limits" (
+  distance: Distance,
+  stop_length: StopLength,
+) {
+  axes = [short_axis("a"), short_axis("b", deceleration: 3000)]
+  (low, high) = (min(distance, 0), max(distance, 0))
+  text = with_stop_ms(short_cue(axes), "{stop_length * 100}")
+    .replace(`"ramp_ms": 200`, `"ramp_ms": 300`)
+    .replace(`160, "min_mm": 0, "max_mm": 160`, "{distance}, \"min_mm\": {low}, \"max_mm\": {high}")
+
+  for ticks in 0..=10 {
+    var rehearsal = Rehearsal.new(cue.read(text))
+    _ = rehearsal.play(ticks)
+    rehearsal.interrupt(0s)
+    _ = rehearsal.play(100)
+
+    commands = rehearsal.axes[0].sent.map(sent => sent.command)
+    expect rehearsal.axes[1].sent.map(sent => sent.command) == commands
+    var step = 0
+    for tick in 1..commands.size {
+      next = commands[tick].position - commands[tick - 1].position
+      expect (next - step).abs() <= 10_000_000
+      expect low * 1_000_000 <= commands[tick].position <= high * 1_000_000
+      step = next
+    }
+
+    expect step == 0 and commands.last()?.kind == :stop
+  }
 }

@@ -1,21 +1,22 @@
 // How the axes slow when a cue says how long its stop takes. Units are as in src/motion.stet.
-import ./motion { Motion, Speed }
+import ./motion { Deceleration, Motion, Speed, stopping_distance }
 import ./profile { Ticks }
 
 // The fastest axis, at the lowest deceleration, would need this many.
 type StopTicks = Int where 1 <= it <= 2_000_000_000_000
 
-// Over how many ticks an axis slows evenly.
-pub type Pace = even(StopTicks)
+// An axis slows evenly over some ticks, or else sheds the same speed on each until none is left.
+pub type Pace = even(StopTicks) | steady(Deceleration)
 
 // One axis's stop. `tick` is its last tick of the cue, on which it moved by `speed`.
 pub data Stop { pace: Pace, tick: Size, speed: Speed }
 
-// How far the axis moves on this tick.
-pub fn Stop.step(self, tick: Size) -> Speed {
+// How far the axis moves on this tick, having moved by `previous` on the one before.
+pub fn Stop.step(self, tick: Size, previous: Speed) -> Speed {
   match @pace {
     :even(ticks) => @speed.mul_div(ticks - (tick - @tick), ticks, :down)
       else panic("a part of the speed is no larger than all of it")
+    :steady(deceleration) => previous - previous.clamp(-deceleration, deceleration)
   }
 }
 
@@ -56,12 +57,25 @@ fn nearest_safe_ticks(motions: [Motion], wanted: Ticks) -> StopTicks? {
   low
 }
 
+// With no safe even stop, axes that have the same speed still stay together, by all braking at the
+// lowest of their limits. Returns none if this one has no room for that.
+fn shared_pace(motion: Motion, motions: [Motion]) -> Pace? {
+  speed = motion.speed.abs()
+  var lowest = motion.limits.deceleration
+  for other in motions {
+    if other.speed.abs() == speed { lowest = min(lowest, other.limits.deceleration) }
+  }
+
+  if stopping_distance(speed, lowest) > motion.room() { return none }
+  :steady(lowest)
+}
+
 // Returns each surviving axis's pace, or none if it has to brake at its own limit.
 pub fn paces(survivors: [Motion?], wanted: Ticks) -> List<Pace?> {
-  even = nearest_safe_ticks(survivors.filter_map(motion => motion), wanted)
-  survivors.map(motion => if motion is not none and even is some(ticks) {
-    Pace.even(ticks)
-  } else {
-    none
+  motions = survivors.filter_map(motion => motion)
+  even = nearest_safe_ticks(motions, wanted)
+  survivors.map(survivor => {
+    motion = try survivor
+    if even is some(ticks) { Pace.even(ticks) } else { shared_pace(motion, motions) }
   })
 }

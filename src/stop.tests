@@ -18,9 +18,11 @@ fn moving(speed: Int, deceleration: Deceleration, room: Int) -> Motion? {
   motion
 }
 
-fn even_steps(speed: Speed, ticks: Ticks) -> List<Int> {
+fn even_steps(speed: Speed, ticks: Ticks) -> List<Speed> {
   stop = Stop { pace: :even(ticks), tick: 5, speed }
-  List.filled_by(ticks, k => stop.step(6 + k))
+  var steps = List<Speed>()
+  for k in 1..=ticks { steps.push(stop.step(5 + k, steps.last() else speed)) }
+  steps
 }
 
 test "each step of an even stop is rounded toward zero" {
@@ -38,7 +40,7 @@ test "an even stop's distance is the sum of its steps" {
 
 test "the highest speed and the longest stop don't overflow" {
   stop = Stop { pace: :even(86_400_000), tick: 0, speed: -2_000_000_000_000 }
-  expect stop.step(1) == -1_999_999_976_851
+  expect stop.step(1, stop.speed) == -1_999_999_976_851
   expect even_distance(2_000_000_000_000, 86_400_000) > Int.max_value()
 }
 
@@ -58,6 +60,12 @@ test "a stop that's too long for one axis's room is shortened for them all" {
   sign = each(1, -1)
   expect paces([moving(sign * 40, 20, 38), moving(5, 10, 999)], each(3, 86_400_000))
     == [:even(2), :even(2)]
+}
+
+test "with no safe even stop, axes of the same speed share their lowest limit, if they have room" {
+  // An even stop needs three ticks, and so 21 of room.
+  axes = [moving(21, 10, 12), moving(-21, 20, 12), moving(20, 15, 999), moving(21, 20, 11)]
+  expect paces(axes, 4) == [:steady(10), :steady(10), :steady(15), none]
 }
 
 // Whether an even stop keeps the axis's limits, found by taking each of its steps.
