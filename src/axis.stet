@@ -4,7 +4,7 @@ import ./cue { AxisPlan, can_follow, is_on_cue }
 import ./motion { Deviation, Motion, Position, Speed, braked }
 import ./profile { Profile }
 import ./protocol { Command, Kind }
-import ./stop { Pace, Stop }
+import ./stop { Pace, Stop, a_safe_pace_can_finish, can_finish, is_safe_pace, wanted_step }
 
 pub type Fault =
   | reported(message: Text)
@@ -46,6 +46,11 @@ pub type Axis {
   claim @sent[@sent.size - 1].command.position == @motion.position
   claim @sent[@sent.size - 1].speed == @motion.speed
 
+  // A stop's pace counts from its last cue tick, and keeps the limits to the end.
+  claim if @stop is some(stop) {
+    has_begun(stop, @sent) and can_finish(stop, @motion, @sent.size - 1)
+  }
+
   // It's faulted for straying just when an answer was beyond its tolerance, and that was its last.
   claim is_judged(@answers, @sent, @plan.tolerance, @failure?.fault)
 
@@ -66,13 +71,31 @@ spec fn is_judged(answers: [Position], sent: [Sent], tolerance: Deviation?, faul
     }
 }
 
+spec fn has_begun(stop: Stop, sent: [Sent]) -> Bool {
+  stop.tick + 1 < sent.size
+    and sent[stop.tick].speed == stop.speed
+    and sent[stop.tick].command.kind is not :stop
+    and sent[stop.tick + 1].command.kind is :stop
+    and sent[sent.size - 1].command.kind is :stop
+}
+
+// How far a stop command moves an axis that moved by `previous` on the tick before.
+pub spec fn stop_step(stop: Stop?, tick: Int, previous: Int, deceleration: Int) -> Int {
+  if stop is some(paced) and tick > paced.tick {
+    wanted_step(paced, tick, previous)
+  } else {
+    braked(previous, deceleration)
+  }
+}
+
 spec fn is_safe_step(previous: Sent, next: Sent, deceleration: Int, stop: Stop?) -> Bool {
   next.speed == next.command.position - previous.command.position
     and (next.speed - previous.speed).abs() <= deceleration
     and match next.command.kind {
       :start => false
       :move => previous.command.kind is not :stop
-      :stop => stop is not none or next.speed == braked(previous.speed, deceleration)
+      :stop => next.speed == stop_step(stop, next.command.tick, previous.speed, deceleration)
+        and min(previous.speed, 0) <= next.speed <= max(previous.speed, 0)
     }
 }
 
@@ -154,6 +177,7 @@ pub spec fn has_only_heard(was: Axis, axis: Axis) -> Bool {
   axis.plan == was.plan
     and axis.motion == was.motion
     and axis.sent == was.sent
+    and axis.stop == was.stop
     and axis.answers.size >= was.answers.size
     and (was.failure is none or axis.failure == was.failure)
 }
@@ -162,7 +186,7 @@ pub spec fn has_only_heard(was: Axis, axis: Axis) -> Bool {
 pub fn Axis.review(edit self, reports: [Report], now: Duration) -> Bool {
   claim result == (@is_faulted() and not (old self).is_faulted())
   claim if (old self).is_faulted() { self == old self }
-  claim @plan == old @plan and @motion == old @motion and @sent == old @sent
+  claim @plan == old @plan and @motion == old @motion and @sent == old @sent and @stop == old @stop
 
   // No fault is overlooked, and nor is a command that has waited for the whole window.
   claim if has_fault(reports) { @failure is not none }
@@ -231,17 +255,18 @@ pub fn Axis.follow(edit self, shape: Profile, tick: Size, now: Duration) -> Comm
 // Returns the command for this tick of a stop. Only a stop's first tick is given a `pace`, and
 // without one, the axis brakes at its own limit.
 pub fn Axis.brake(edit self, tick: Size, now: Duration, pace: Pace? = none) -> Command {
-  proved require tick == @sent.size
+  proved require tick == @sent.size and not @is_stopped()
+  proved require if pace is some(chosen) { @awaits_stop() and is_safe_pace(chosen, @motion) }
 
   if pace is some(chosen) {
-    @stop = Stop { pace: chosen, tick: tick - 1, speed: @motion.speed }
+    stop = Stop { pace: chosen, tick: tick - 1, speed: @motion.speed }
+    proof a_safe_pace_can_finish(stop, @motion)
+    @stop = stop
   }
 
   match @stop {
     none => @motion.brake()
-    some(stop) => @motion.move_to(@motion.position + stop.step(tick, @motion.speed)) catch _ {
-      panic("the whole stop was known to be safe when it began")
-    }
+    some(stop) => stop.slow(edit @motion, tick)
   }
 
   record(edit @sent, @motion, :stop, tick, now)

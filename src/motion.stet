@@ -27,14 +27,14 @@ pub spec fn braked(speed: Int, deceleration: Int) -> Int {
 }
 
 // How far a stop goes, added up a tick at a time.
-spec fn travel(speed: Int, deceleration: Deceleration) -> Int {
+pub spec fn travel(speed: Int, deceleration: Deceleration) -> Int {
   claim result >= 0
 
   if speed <= deceleration { return 0 }
   speed - deceleration + travel(speed - deceleration, deceleration)
 }
 
-spec fn resting_place(position: Int, speed: Int, deceleration: Deceleration) -> Int {
+pub spec fn resting_place(position: Int, speed: Int, deceleration: Deceleration) -> Int {
   if speed > 0 {
     position + travel(speed, deceleration)
   } else {

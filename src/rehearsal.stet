@@ -1,13 +1,15 @@
 // Decides what every axis is sent on each tick. It uses no ports, so it's told the time.
-import ./axis { Axis, Report, has_fault, has_grown_by, has_kept, has_only_heard, is_overdue }
+import ./axis {
+  Axis, Report, has_fault, has_grown_by, has_kept, has_only_heard, is_overdue, stop_step,
+}
 import ./cue { Cue, can_follow, is_on_cue }
-import ./motion { braked }
+import ./motion { Motion }
 import ./piece {
   Piece, has_more_from, is_reviewed, matches_answers, new_answers_are_enough, only_answers_matter,
 }
 import ./profile { Profile, Ticks }
 import ./protocol { Command }
-import ./stop { Pace }
+import ./stop { Pace, are_nearest, are_safe, keep_together }
 
 pub type Rehearsal {
   pub readonly profile: Profile,
@@ -37,6 +39,9 @@ pub type Rehearsal {
   // Every command but a stop is the cue's own position for its tick.
   claim every axis in @axes { has_followed(axis, @profile) }
 
+  // Without `stop_ms`, every stop is at the axis's own limit.
+  claim @stop_ticks is not none or every axis in @axes { axis.stop is none }
+
   // A piece is out of line just when the answers so far show it, whatever order they came in.
   claim every piece in @pieces { matches_answers(piece, @axes) }
 
@@ -62,7 +67,7 @@ spec fn is_called_off(interrupted_at: Duration?, axes: [Axis], pieces: [Piece]) 
 }
 
 pub fn Rehearsal.new(plan: Cue) -> Rehearsal {
-  claim result.tick_length == 1ms * plan.tick_ms
+  claim result.tick_length == 1ms * plan.tick_ms and result.stop_ticks == plan.stop_ticks
 
   Rehearsal {
     profile: plan.profile,
@@ -104,6 +109,7 @@ pub fn Rehearsal.review(edit self, index: Size, reports: [Report], now: Duration
     @axes[i].plan == (old @axes)[i].plan
       and @axes[i].motion == (old @axes)[i].motion
       and @axes[i].sent == (old @axes)[i].sent
+      and @axes[i].stop == (old @axes)[i].stop
   }
 
   claim @pieces.size == old @pieces.size
@@ -184,10 +190,28 @@ pub fn Rehearsal.has_overdue_axis(self, now: Duration) -> Bool {
   @axes.any(axis => axis.deadline() is some(deadline) and now >= deadline)
 }
 
+// The motion of each axis whose stop is yet to begin.
+fn Rehearsal.survivors(self) -> List<Motion?> {
+  claim result.size == @axes.size
+  claim every i, axis in @axes {
+    is_left_out = axis.failure is not none or axis.last_command().kind is :stop
+    if is_left_out { result[i] is none } else { result[i] == axis.motion }
+  }
+
+  @axes.map(axis => if axis.awaits_stop() { axis.motion } else { none })
+}
+
 // Returns the pace of each axis whose stop is about to begin, if the cue has a `stop_ms`.
 fn Rehearsal.new_paces(self) -> List<Pace?> {
+  claim are_safe(result, @survivors())
+  claim if @stop_ticks is some(wanted) and @is_stopping() {
+    are_nearest(result, @survivors(), wanted) and keep_together(result, @survivors())
+  } else {
+    every pace in result { pace is none }
+  }
+
   if @stop_ticks is some(wanted) and @is_stopping() {
-    stop.paces(@axes.map(axis => if axis.awaits_stop() { axis.motion } else { none }), wanted)
+    stop.paces(@survivors(), wanted)
   } else {
     List.filled(@axes.size, none)
   }
@@ -210,7 +234,7 @@ spec fn is_safe_tick(was: Axis, command: Command?, axis: Axis, is_stopping: Bool
     and (speed - was.motion.speed).abs() <= limits.deceleration
     and if is_stopping {
       next.kind is :stop
-        and (axis.stop is not none or speed == braked(was.motion.speed, limits.deceleration))
+        and speed == stop_step(axis.stop, next.tick, was.motion.speed, limits.deceleration)
     } else {
       next.kind is :move
     }
@@ -226,6 +250,18 @@ pub fn Rehearsal.advance(edit self, now: Duration) -> List<Command?> {
   claim every i, was in old @axes { @axes[i].answers == was.answers }
   claim every i in 0..@axes.size {
     is_safe_tick((old @axes)[i], result[i], @axes[i], (old self).is_stopping())
+  }
+
+  // Each stop takes the pace that was chosen as it began, and keeps it whatever happens next.
+  claim every i, was in old @axes {
+    if result[i] is not none and (old self).new_paces()[i] is some(pace) {
+      @axes[i].stop is some(stop)
+        and stop.pace == pace
+        and stop.tick == old @tick
+        and was.stop is none
+    } else {
+      @axes[i].stop == was.stop
+    }
   }
 
   // No surviving axis that's still moving is left out of a tick.
@@ -281,6 +317,7 @@ spec fn is_retimed(was: Axis, axis: Axis, tick: Size, now: Duration) -> Bool {
     and axis.motion == was.motion
     and axis.answers == was.answers
     and axis.failure == was.failure
+    and axis.stop == was.stop
     and axis.sent.size == was.sent.size
     and every i, entry in was.sent {
       axis.sent[i].command == entry.command

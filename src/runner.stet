@@ -154,7 +154,7 @@ pub fn rehearse(plan: Cue, signals: SignalQueue) -> Rehearsal {
   claim before Simulators.send(_, _, command) { command.kind is :stop or has_heard_no_breach(plan) }
   claim if succeeds { result.is_stopping() or has_heard_no_breach(plan) }
 
-  // Axes and pieces are judged by the cue's own tolerances, and by answers that were really given.
+  // The run has the cue's own `stop_ms` and tolerances, and goes by answers that were really given.
   claim if succeeds { is_run_of(result, plan) and has_heard_all_kept(result) }
 
   // Once any axis has been killed, only stop commands follow, and that axis gets none.
@@ -290,6 +290,7 @@ spec fn has_only_added(was: Rehearsal, run: Rehearsal) -> Bool {
 spec fn has_only_listened(was: Rehearsal, run: Rehearsal) -> Bool {
   run.interrupted_at == was.interrupted_at
     and run.profile == was.profile
+    and run.stop_ticks == was.stop_ticks
     and run.pieces.size == was.pieces.size
     and (every i, piece in run.pieces { piece.plan == was.pieces[i].plan })
     and run.axes.size == was.axes.size

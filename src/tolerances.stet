@@ -57,6 +57,7 @@ pub spec fn keep_tolerances(plan: Cue, heard: [List<Report>], also_heard: [List<
 
 pub spec fn is_run_of(run: Rehearsal, plan: Cue) -> Bool {
   run.profile == plan.profile
+    and run.stop_ticks == plan.stop_ticks
     and run.axes.size == plan.axes.size
     and run.pieces.size == plan.pieces.size
     and (every i, axis in run.axes { axis.plan == plan.axes[i] })
