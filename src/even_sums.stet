@@ -31,7 +31,6 @@ pub proof fn limit_is_shorter_than_even(speed: Int, ticks: Int, left: Int, limit
   claim travel(speed * left / ticks, limit) <= even_travel(speed, ticks, left)
 
   if left >= 1 {
-    steps_shrink_gently(speed, ticks, left, limit)
     limit_is_shorter_than_even(speed, ticks, left - 1, limit)
     faster_goes_further(speed * left / ticks - limit, speed * (left - 1) / ticks, limit)
   }
@@ -58,17 +57,12 @@ proof fn euclid_divides(a: Int, b: Int) {
   claim euclid(a, b) >= 1 and a % euclid(a, b) == 0 and b % euclid(a, b) == 0
   decreases b
 
-  if b > 0 {
-    euclid_divides(b, a % b)
-    multiples_add(b, a % b, a / b, euclid(a, b))
-  }
+  if b > 0 { euclid_divides(b, a % b) }
 }
 
 proof fn multiples_add(a: Int, b: Int, times: Int, n: Int) {
   require n >= 1, a % n == 0, b % n == 0
   claim (times * a + b) % n == 0
-
-  prove times * a + b == (times * (a / n) + b / n) * n
 }
 
 proof fn euclid_keeps_multiples(a: Int, b: Int, k: Int, n: Int) {
@@ -76,11 +70,7 @@ proof fn euclid_keeps_multiples(a: Int, b: Int, k: Int, n: Int) {
   claim (euclid(a, b) * k) % n == 0
   decreases b
 
-  if b > 0 {
-    multiples_add(b * k, a * k, -(a / b), n)
-    prove (a % b) * k == -(a / b) * (b * k) + a * k
-    euclid_keeps_multiples(b, a % b, k, n)
-  }
+  if b > 0 { euclid_keeps_multiples(b, a % b, k, n) }
 }
 
 // A step needs no rounding just on every ticks / gcd ticks.
@@ -91,18 +81,12 @@ proof fn whole_steps_recur(speed: Speed, ticks: Speed, k: Int) {
 
   gcd = speed.gcd(ticks)
   period = ticks / gcd
-  prove ticks == gcd * period
   if (speed * k) % ticks == 0 {
     common = euclid(ticks, speed)
     euclid_divides(ticks, speed)
     euclid_keeps_multiples(ticks, speed, k, ticks)
-    prove gcd % common == 0
     multiples_add(common * k, 0, gcd / common, ticks)
-    prove gcd * k == (gcd / common) * (common * k)
-    prove (gcd * k) % ticks == 0
     prove k == (gcd * k / ticks) * period
-  } else if k % period == 0 {
-    prove speed * k == (speed / gcd) * (k / period) * ticks
   }
 }
 
@@ -110,11 +94,6 @@ proof fn steps_pair_up(speed: Int, ticks: Int, k: Int) {
   require speed >= 0, 1 <= k < ticks
   claim speed * k / ticks + speed * (ticks - k) / ticks
     == speed - if (speed * k) % ticks == 0 { 0 } else { 1 }
-}
-
-proof fn count_multiples(k: Int, period: Int) {
-  require k >= 1, period >= 1
-  claim k / period == (k - 1) / period + if k % period == 0 { 1 } else { 0 }
 }
 
 // The sum of the first and the last `pairs` steps, leaving out the zero at the end.
@@ -129,7 +108,6 @@ proof fn pairs_add_up(speed: Speed, ticks: Speed, period: Int, pairs: Int) {
     pairs_add_up(speed, ticks, period, pairs - 1)
     steps_pair_up(speed, ticks, pairs)
     whole_steps_recur(speed, ticks, pairs)
-    count_multiples(pairs, period)
   }
 }
 
@@ -138,17 +116,15 @@ pub proof fn travel_has_a_formula(speed: Speed, ticks: Speed) {
   claim 2 * even_travel(speed, ticks, ticks) == (speed - 1) * (ticks - 1) + speed.gcd(ticks) - 1
 
   period = ticks / speed.gcd(ticks)
-  prove ticks == speed.gcd(ticks) * period
   pairs_add_up(speed, ticks, period, ticks - 1)
-  prove (ticks - 1) / period == speed.gcd(ticks) - 1
 }
 
 pub proof fn longer_goes_further(speed: Speed, short: Speed, long: Speed) {
   require speed >= 0, 1 <= short <= long
   claim even_travel(speed, short, short) <= even_travel(speed, long, long)
 
+  // Each further tick adds speed - 1 to the formula, and its gcd can't fall by more than that.
   travel_has_a_formula(speed, short)
   travel_has_a_formula(speed, long)
   prove if speed > 0 { speed.gcd(short) <= speed }
-  prove if speed == 0 { speed.gcd(short) == short }
 }

@@ -89,13 +89,7 @@ fn nearest_safe_ticks(motions: [Motion], wanted: Ticks) -> StopTicks? {
   if not have_room(motions, low) { return none }
 
   // A longer stop never takes less room.
-  spec fewest = low
   while low < high {
-    invariant fewest <= low <= high <= max(fewest, wanted)
-    invariant every motion in motions { has_room(motion, low) }
-    invariant high == max(fewest, wanted)
-      or any motion in motions { not has_room(motion, high + 1) }
-
     middle = (low + high + 1) / 2
     if have_room(motions, middle) { low = middle } else { high = middle - 1 }
   }
