@@ -2,9 +2,9 @@
 
 Rehearses a cue in which several flown scenery axes travel together. Each axis's simulator runs as a
 child process, and is sent its next position on every tick. If one faults or goes silent, it's
-killed, and every other axis is brought to a stop at its own deceleration limit. Straying from its
-commands can count as a fault, and scenery that goes out of line can stop the cue too. Then the runner
-prints a timeline. It runs on Linux.
+killed, and every other axis is brought to a stop, at its own deceleration limit or over a time that
+the cue gives. Straying from its commands can count as a fault, and scenery that goes out of line can
+stop the cue too. Then the runner prints a timeline. It runs on Linux.
 
     stet release -o out/cue-runner
     out/cue-runner run examples/forest.json --every 1s
@@ -45,6 +45,7 @@ as you would a script.**
 | `duration_ms` | How long the cue takes, as a multiple of `tick_ms` |
 | `ramp_ms` | How long the axes take to speed up, and again to slow down. It's a multiple of `tick_ms`, and at most half the duration |
 | `startup_ms` | How long a simulator has for its first answer. The default is 5000 |
+| `stop_ms` | Optional. How long a stop takes, as a multiple of `tick_ms`, from one tick to a day. Without it, each axis brakes at its own limit |
 | `axes` | The axes, each with the fields below |
 | `name` | Its name in the timeline |
 | `from_mm`, `to_mm` | Where it starts and ends |
@@ -63,6 +64,18 @@ Tolerances run from 0 to 1,000,000, with six places at most. Exactly the toleran
 The axes start and finish together, and have always covered the same share of their distances. A cue
 that would take an axis past a soft limit, or change its speed faster than its deceleration limit, is
 refused before any simulator starts.
+
+## Stopping together
+With `stop_ms`, the surviving axes slow evenly over that time, whatever brought the stop. If it's N
+ticks, then on the k-th an axis moves (N − k)/N as far as it did on its last cue tick, rounded toward
+zero to a nanometer. So with N = 4, an axis that's at 90 mm and moving 20 mm a tick is sent to 105,
+115, 120 and 120 mm. Its stop ends with its first command at zero speed. If an axis faults during the
+stop, the others carry on as they were.
+
+**The limits come first.** If that stop would brake any axis too hard, or take one past a soft limit,
+they all slow evenly over the nearest number of ticks that's safe. So a stop can take longer than
+`stop_ms` at high speed, or less near a soft limit. [NOTES.md](NOTES.md) has the rare case where no
+number is safe.
 
 ## Pieces and the closing figures
 An axis's offset at a tick is its reported position minus the cue's position for that tick. A piece
@@ -107,16 +120,23 @@ exit with code 0. Any further output in that time is a fault, as is any other ex
 ended by a signal. One that says nothing and is still running is then killed, without blame.
 
 ## What's proved
-- The limits, silence windows, targets and tolerances that the runner works with are the cue file's
-  numbers, and each piece has the axes that the file names.
+- The limits, silence windows, targets, tolerances and `stop_ms` that the runner works with are the cue
+  file's numbers, and each piece has the axes that the file names.
 - No axis is commanded past its soft limits, and no tick changes its speed by more than its
   deceleration limit. For a stop, that follows from how it's worked out. For the cue, a dry run checks
   every position, along with there being room left to stop. A cue that passes is never found to be
   unsafe once it's moving.
 - By the end of a run, each axis has been sent one command for each of its ticks, in order, with none
   repeated or left out. They're the commands in the record that the timeline is made from.
-- Each tick of a stop takes the whole deceleration limit off the speed, or what's left of it. A
-  stopped run doesn't end until every surviving axis has been brought to zero speed, and has answered.
+- Without `stop_ms`, each tick of a stop takes the whole deceleration limit off the speed, or what's
+  left of it.
+- With `stop_ms`, the surviving axes take just the steps that "Stopping together" gives, whenever that
+  keeps all of their limits. Otherwise they share the nearest even stop that does, if there is one. A
+  later fault doesn't change a stop that has begun, and no stop speeds an axis up or turns it back.
+- With `stop_ms`, surviving axes that had the same speed move the same distance on each tick of the
+  stop. The one exception is an axis that would pass a soft limit if it braked as gently as another
+  of them has to.
+- A stopped run doesn't end until every surviving axis has been brought to zero speed, and has answered.
   Any other run ends with every axis commanded to rest on its target, and only such a run exits with 0.
 - In the cue and in a stop, no tick goes out before it's due, and each is due at least a whole tick
   after the one before it was due. A tick that's due goes to every axis that has a command coming, and
@@ -149,7 +169,7 @@ checked at run time.
 These are only tested:
 - Reading the cue file's JSON, that a safe cue is accepted, the cue's shape between its ends, and that
   `startup_ms` reaches every axis.
-- Which pieces are refused, and reading a reported position from its text.
+- Which pieces and which values of `stop_ms` are refused, and reading a reported position from its text.
 - That answers which come during a stop, or just before their axis's fault, are all kept for judging.
 - Writing each command's text to the right process, which exits are faults, and which signals
   bring a stop.
