@@ -34,7 +34,7 @@ pub spec fn travel(speed: Int, deceleration: Deceleration) -> Int {
   speed - deceleration + travel(speed - deceleration, deceleration)
 }
 
-pub spec fn resting_place(position: Int, speed: Int, deceleration: Deceleration) -> Int {
+spec fn resting_place(position: Int, speed: Int, deceleration: Deceleration) -> Int {
   if speed > 0 {
     position + travel(speed, deceleration)
   } else {
