@@ -120,66 +120,80 @@ exit with code 0. Any further output in that time is a fault, as is any other ex
 ended by a signal. One that says nothing and is still running is then killed, without blame.
 
 ## What's proved
-- The limits, silence windows, targets, tolerances and `stop_ms` that the runner works with are the cue
-  file's numbers, and each piece has the axes that the file names.
+The proofs are about what the runner decides to send, given the replies and the times that it has
+read. They don't say where a winch really is. "Where the proofs stop" has the rest of their gaps.
+
+**Limits**
+- The runner works with the cue file's own limits, silence windows, targets, tolerances and `stop_ms`,
+  and each piece has the axes that the file names.
 - No axis is commanded past its soft limits, and no tick changes its speed by more than its
-  deceleration limit. For a stop, that follows from how it's worked out. For the cue, a dry run checks
-  every position, along with there being room left to stop. A cue that passes is never found to be
-  unsafe once it's moving.
-- By the end of a run, each axis has been sent one command for each of its ticks, in order, with none
-  repeated or left out. They're the commands in the record that the timeline is made from.
+  deceleration limit. The cue gets a dry run before it starts, and one that passes is never found to
+  be unsafe once it's moving.
+
+**Ticks**
+- Each axis is sent one command for each of its ticks, in order, with none repeated or left out. The
+  timeline is made from the record of those commands.
+- No tick goes out before it's due, and ticks are due at least `tick_ms` apart. Once the simulators have
+  started up, a tick goes to every surviving axis that hasn't finished its cue or its stop.
+- A fault or a signal doesn't change when the next tick is due. That it goes out on time is only
+  tested, and hundreds of faults at once can make it late.
+
+**Faults**
+- Before each tick, the runner looks for signals, for faults, and for commands that have gone
+  unanswered for their windows. Only a reply with a command's own tick counts as its answer.
+- Once it has found any of those, only stop commands follow.
+- An axis that has gone silent counts as faulted. So does one whose fault is read during the cue or a
+  stop, but that's only tested.
+- An axis that counts as faulted is killed, and is sent nothing more. No other axis is killed until
+  the simulators' second to exit is over, and nothing after that counts against an axis.
+- A fault that's read in that second is put down to its axis, and doesn't replace an earlier one.
+
+**Tolerances**
+- Once an answer has been read that's beyond its axis's tolerance, or two answers to the same tick of
+  the cue that put a piece beyond its own, only stop commands follow.
+- An axis is faulted for straying just when a recorded answer, even to a stop, is beyond its tolerance.
+  None of its later answers are recorded.
+- A piece counts as out of line just when two recorded answers to the same `start` or `move` show it,
+  and at the lowest such tick, whatever order they came in.
+- Every recorded answer is one that the axis gave for that tick.
+
+**Stops**
 - Without `stop_ms`, each tick of a stop takes the whole deceleration limit off the speed, or what's
   left of it.
 - With `stop_ms`, the surviving axes take just the steps that "Stopping together" gives, whenever that
-  keeps all of their limits. Otherwise they share the nearest even stop that does, if there is one. A
-  later fault doesn't change a stop that has begun, and no stop speeds an axis up or turns it back.
+  keeps all of their limits. Otherwise they share the nearest even stop that does. If none does, they
+  still keep their limits, but axes of different speeds may rest at different times, and far apart.
 - With `stop_ms`, surviving axes that had the same speed move the same distance on each tick of the
   stop. The one exception is an axis that would pass a soft limit if it braked as gently as another
   of them has to.
-- A stopped run doesn't end until every surviving axis has been brought to zero speed, and has answered.
-  Any other run ends with every axis commanded to rest on its target, and only such a run exits with 0.
-- In the cue and in a stop, no tick goes out before it's due, and each is due at least a whole tick
-  after the one before it was due. A tick that's due goes to every axis that has a command coming, and
-  a fault or an interruption doesn't put it off.
-- Before each tick, the runner looks for signals, for faults, and for commands that have gone
-  unanswered for their windows. Either of the last two makes the axis count as faulted. Only a reply
-  with a command's own tick counts as its answer.
-- Once a fault or a signal has been read, or an axis counts as faulted, only stop commands follow. A
-  faulted axis gets none. A surviving axis only goes without one if the fault was read after its input
-  was closed, and nothing is sent after that.
-- Once an answer has been read that's beyond its axis's tolerance, or two answers to the same tick of
-  the cue that put a piece beyond its own, only stop commands follow, and the cue doesn't count as
-  completed.
-- An axis is faulted for straying just when an answer that counts, even to a stop, is beyond its
-  tolerance. That answer is the last that's kept. A piece counts as out of line just when two kept
-  answers to the same `start` or `move` show it, and at the lowest such tick, whatever order they came
-  in. Every kept answer is one that the axis gave for that tick.
-- A cue only counts as completed if no fault was read from any simulator, up to the runner's last look
-  at them. A fault that's read after the last answer counts against its axis, and doesn't replace an
-  earlier one.
-- Until that last look, just the faulted axes are killed. The rest are killed after it, and nothing
-  that follows counts against an axis.
-- The runner prints nothing while a cue runs, so the timeline comes after the stop.
+- A later fault doesn't change a stop that has begun, and no stop speeds an axis up or turns it back.
+
+**The end of a run**
+- In a stopped run, every surviving axis is sent a stop, down to zero speed, and has answered it before
+  the runner prints anything. Only a fault in the second to exit brings no stop, since every axis has
+  been commanded to rest by then.
+- A run only exits with 0 if every axis was commanded to rest on its target and has answered, no fault
+  was read, and no answers that were read broke a tolerance.
 
 ### Where the proofs stop
-They're about what the runner decides, given the replies and the times that it has read. They don't
-show that a run ends, or that nothing panics: the compiler's guards on indexes and arithmetic are
-checked at run time.
+They don't show that a run ends, or that the runner can't crash: its indexes and arithmetic are
+checked as it runs. A crash, Ctrl-\ or SIGKILL ends it with no stop.
 
 These are only tested:
-- Reading the cue file's JSON, that a safe cue is accepted, the cue's shape between its ends, and that
+- Reading the cue file's JSON, which pieces and which values of `stop_ms` are refused, and that
   `startup_ms` reaches every axis.
-- Which pieces and which values of `stop_ms` are refused, and reading a reported position from its text.
-- That answers which come during a stop, or just before their axis's fault, are all kept for judging.
-- Writing each command's text to the right process, which exits are faults, and which signals
-  bring a stop.
-- That a look finds every reply, exit and signal that's waiting. One that comes between the look and
-  the write is acted on a tick later. A look before a tick can also fall short if 64 or more simulators
-  have just closed their output. The last look allows for that.
-- That the runner reads the clock and sleeps rightly, so that ticks and windows keep real time.
+- That a safe cue is accepted, the cue's shape between its ends, and that it's completed if nothing
+  goes wrong.
+- Writing each command's text to the right process, and reading the lines that come back: which are
+  answers, which are faults, and what position an answer gives.
+- Which exits are faults, and which signals bring a stop.
+- That answers which come during a stop, or just before their axis's fault, are all recorded.
+- That each look finds every reply, exit and signal that's waiting. One that comes between the look
+  and the tick's commands is acted on a tick later. A look before a tick can also miss some if 64 or
+  more simulators have just closed their output. The look that ends the second to exit allows for that.
+- That ticks, silence windows and the second to exit keep real time.
 - That a healthy axis is never blamed, even if the runner is held up.
-- That a kill ends the process and all that it started, and that the last look comes when the
-  second to exit is up.
+- That a kill ends the process and all that it started.
 - The timeline's text, the time of an `OUT OF LINE` row, the closing figures, the built-in simulator,
   and the other exit codes.
 
