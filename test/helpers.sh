@@ -19,8 +19,9 @@ expect_exit() {
 }
 
 # Runs cue.json in the background, as the process $runner, which leads a group as a shell's job does.
+# Any arguments are a command to run it under.
 start_runner() {
-  setsid "$PROGRAM" run cue.json > out &
+  setsid "$@" "$PROGRAM" run cue.json > out &
   runner=$!
   echo $runner > runner.pid
   trap 'kill -KILL $runner 2> /dev/null || true' EXIT
