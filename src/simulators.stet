@@ -40,6 +40,11 @@ pub fn Simulators.start(axes: [AxisPlan]) -> Simulators {
 }
 
 fn launch(plan: AxisPlan) -> exec.Child {
+  // A simulator gets none of the runner's own streams, whose readers could block it or end it.
+  claim before exec.start(_, given) {
+    given.input is not :inherit and given.output is not :inherit and given.error is not :inherit
+  }
+
   command = match plan.program {
     some(program) => exec.any_program(program, plan.arguments)
     none => exec.any_program("/proc/self/exe", ["simulate"] + plan.arguments)

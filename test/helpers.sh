@@ -72,6 +72,22 @@ END
 chmod +x winch
 winch() { axis "$1" "\"program\": \"./winch\", \"arguments\": [\"$1\", \"${2:-}\"]"; }
 
+# talker NAME [COMMAND] logs each command to standard error, and then runs COMMAND. It quits if that
+# fails, and keeps a record of the commands that it gets as far as following.
+talker() {
+  cat > "$1.sh" <<END
+set -e
+while read -r verb tick position; do
+  echo "\$verb \$tick \$position" >&2
+  ${2:-}
+  echo "\$verb \$tick \$position" >> $1.log
+  echo "at \$tick \$position"
+done
+END
+  rm -f "$1.log"
+  axis "$1" "\"program\": \"sh\", \"arguments\": [\"$1.sh\"]"
+}
+
 # Checks that a winch's log ends with a stop at zero speed.
 expect_stopped() {
   tail -n 2 "$1.log" | awk 'NR == 1 { was = $3 } END { exit !($1 == "stop" && $3 == was) }' \

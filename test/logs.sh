@@ -3,21 +3,6 @@
 set -eu
 . "$(dirname "$0")/helpers.sh"
 
-# talker NAME [COMMAND] logs each command to standard error, and then runs COMMAND. It keeps a record
-# of those that it gets as far as following.
-talker() {
-  cat > "$1.sh" <<END
-while read -r verb tick position; do
-  echo "\$verb \$tick \$position" >&2
-  ${2:-}
-  echo "\$verb \$tick \$position" >> $1.log
-  echo "at \$tick \$position"
-done
-END
-  rm -f "$1.log"
-  axis "$1" "\"program\": \"sh\", \"arguments\": [\"$1.sh\"]"
-}
-
 mkfifo pipe
 
 # Ctrl-C on `2>&1 | tee log` ends tee too. The axis is at 500 mm/s, so its stop takes 25 ticks.
