@@ -26,6 +26,7 @@
     come.
 12. With `stop_ms`, surviving axes that had the same speed move the same distance on each tick of the
     stop, unless rules 1 and 2 leave no way for them all to.
+13. Nothing that happens to standard error faults an axis, or costs it its stop.
 
 ## Other rules
 - If an even stop over `stop_ms` would break any surviving axis's deceleration limit or soft limits,
@@ -81,7 +82,13 @@
 - If the runner is held up past the end of that second, all that's waiting counts, since it can't tell
   when that was said.
 - Ctrl-C, Ctrl-Z, SIGTERM and SIGHUP do nothing in that second, since every axis is at rest.
-- A simulator that can't be started is a mistake in the setup, with exit code 2, and not a fault.
+- After it, while the runner waits for standard error's reader, any of them gives up the rest of the
+  logging. The timeline and the exit code are then as usual.
+- Logging that standard error refuses, as a closed pipe or a full disk does, is lost without a word.
+- A simulator's standard error is a pipe, even if the runner's is a terminal. Its logging reaches the
+  terminal even from a background job under `stty tostop`.
+- A simulator that can't be started is a mistake in the setup, with exit code 2, and not a fault. The
+  code is the same if the relay for logging can't be started.
 - `program` is found as a shell would find it, from the working folder or PATH.
 - Commands are exact to a nanometer. So a cue that needs within 1 nm per tick² of an axis's limit may
   be refused as too steep. That's 0.0025 mm/s² at a 20 ms tick, and 1 mm/s² at a 1 ms tick.

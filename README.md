@@ -110,7 +110,7 @@ A simulator reads commands on standard input, one to a line. Positions are in mi
 
 It answers each in order on standard output, with `at TICK POSITION`, and has to flush each line. It
 may print `fault MESSAGE` at any time. Printing anything else, or exiting before its input ends, is a
-fault too. Its standard error is passed through, and never counts. This one follows perfectly:
+fault too. Its standard error never counts, as "Logging" says. This one follows perfectly:
 
     #!/bin/sh
     while read -r command tick position; do echo "at $tick $position"; done
@@ -118,6 +118,15 @@ fault too. Its standard error is passed through, and never counts. This one foll
 Once every axis has given its last answer, the simulators' input is closed, and each has a second to
 exit with code 0. Any further output in that time is a fault, as is any other exit code, or being
 ended by a signal. One that says nothing and is still running is then killed, without blame.
+
+## Logging
+What the simulators write to standard error appears on the runner's, unchanged and in order, as it
+comes. It goes by a pipe through a helper process, `cue-runner relay`, so whatever becomes of the
+runner's standard error, no simulator or tick waits for it, and no exit code changes.
+
+While its reader is stalled or behind, up to **8 MiB** of logging is kept, for all the simulators
+together, besides what's being written. Any more is dropped, and a line in its place says how much.
+Once the simulators are gone, the runner waits for the reader, and then prints the timeline.
 
 ## What's proved
 The proofs are about what the runner decides to send, given the replies and the times that it has
@@ -193,6 +202,8 @@ These are only tested:
   more simulators have just closed their output. The look that ends the second to exit allows for that.
 - That ticks, silence windows and the second to exit keep real time.
 - That a healthy axis is never blamed, even if the runner is held up.
+- That logging arrives whole, and that no trouble with standard error holds up or faults an axis.
+  What's proved is that no simulator inherits the runner's own streams.
 - That a kill ends the process and all that it started.
 - The timeline's text, the time of an `OUT OF LINE` row, the closing figures, the built-in simulator,
   and the other exit codes.

@@ -1,18 +1,22 @@
 // cue-runner run CUE [--every DURATION]
 // cue-runner simulate [--fault-at TICK] [--silent-at TICK] [--jam-at TICK]
+// cue-runner relay
 import cli
 import io
 import sockets
 import system
 import ./built_in
 import ./cue
+import ./relay { CannotRelay }
 import ./runner
+import ./simulators { CannotStart }
 import ./timeline
 
 // Rehearses a cue in which several axes travel together.
 type Action =
   | run(cue: cli.File, RunOptions)  // run a cue on its axes' simulators, and print a timeline
   | simulate(built_in.Options)      // act as one axis's simulator
+  | relay                           // copy input to standard error, as `run` does with logging
 
 data RunOptions {
   every: Interval = 500ms,  // the time between the timeline's rows, or 0s for every tick
@@ -38,16 +42,19 @@ fn run_cue(file: Path, interval: Duration) -> u8 {
   // The timeline comes after the stop, and the exit code is 0 only for a cue that was completed.
   claim before io.write_stdout(_) { runner.rehearse returned _ }
   claim if result == 0 {
-    any runner.rehearse(_, _) returned run { not run.is_stopping() }
+    any runner.rehearse(_, _, _) returned run { not run.is_stopping() }
   }
 
   text = io.read(file) catch e { return complain(:not_run, "{e}") }
   plan = cue.read(text) catch e { return complain(:not_run, "{file.display()}: {e.message}") }
   run = sockets.receive_signals(
     [:int, :tstp, :term, :hup],
-    signals => runner.rehearse(plan, signals),
+    signals => relay.with_relay(signals, log => runner.rehearse(plan, signals, log)),
   ) catch e {
-    return complain(:not_run, "can't start the simulator for {e.axis}: {e.reason}")
+    return complain(:not_run, match e {
+      CannotStart(failed) => "can't start the simulator for {failed.axis}: {failed.reason}"
+      CannotRelay(failed) => "can't start the relay for logging: {failed.reason}"
+    })
   }
 
   io.write_stdout(timeline.render(run, interval)) catch e {
@@ -63,6 +70,10 @@ fn main() -> u8 {
     :run(file, options) => run_cue(file.path(), options.every)
     :simulate(options) => {
       built_in.serve(options) catch e { return complain(:io_failed, "{e}") }
+      Exit.completed.code
+    }
+    :relay => {
+      relay.serve() catch e { return complain(:io_failed, "{e}") }
       Exit.completed.code
     }
   }

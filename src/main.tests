@@ -20,6 +20,9 @@ fn with_tool(scene: fn()) {
 
 fn run_sample() -> CommandResult { always(stage.is_safe, () => run_command("run cue.json")) }
 
+// Which child process an axis's simulator is. The relay is started ahead of them.
+fn child(axis: Int) -> Int { axis + 1 }
+
 table explanation(trouble: Trouble) -> Str {
   :fault                 => `it reported "slack line".`
   :silence or :slow_down => "it gave no answer within 250 ms."
@@ -123,7 +126,7 @@ test "a faulted axis is dead, and is sent nothing, while the others are stopping
     wait(1490ms)
     expect Exec.signals == [:kill] and stage.count(0, "stop") == 0
     expect process.wait_for_exit(5s) == 1 and Exec.signals == [:kill]
-    expect Exec.stdin_of(1).ends_with("move 15 1475\n") and process.stderr() == ""
+    expect Exec.stdin_of(child(1)).ends_with("move 15 1475\n") and process.stderr() == ""
   })
 }
 
@@ -310,7 +313,7 @@ test "a jammed axis faults once it's beyond its tolerance" with scenarios {
       a was at most 60.000 mm from its commands, at tick 5, and last reported 30.000 mm.
 
       """)
-    expect Exec.signals == [:kill] and Exec.stdin_of(0).ends_with("move 5 90\n")
+    expect Exec.signals == [:kill] and Exec.stdin_of(child(0)).ends_with("move 5 90\n")
   })
 }
 
@@ -407,7 +410,7 @@ test "with stop_ms, winches of different makes come to rest together" with scena
 
       """)
     for index in 0..2 {
-      expect stops_in(Exec.stdin_of(index)) == "6 105, 7 115, 8 120, 9 120"
+      expect stops_in(Exec.stdin_of(child(index))) == "6 105, 7 115, 8 120, 9 120"
     }
   })
 }
@@ -416,7 +419,7 @@ test "an even stop's steps are rounded toward zero, to a nanometer" with scenari
   axes = [faulting_axis("a", 5), rerouted(short_axis("b", deceleration: 2000), 500, 180)]
   with_tool(() => {
     _ = run_to_a_stop(timed_cue(300, axes))
-    expect stops_in(Exec.stdin_of(1)) == "6 293.333334, 7 280.000001, 8 280.000001"
+    expect stops_in(Exec.stdin_of(child(1))) == "6 293.333334, 7 280.000001, 8 280.000001"
   })
 }
 
@@ -427,8 +430,8 @@ test "a fault during an even stop doesn't begin the count again" with scenarios 
       short_axis("b"),
       faulting_axis("c", 3),
     ]))
-    expect stops_in(Exec.stdin_of(1)) == "2 17.5, 3 22.5, 4 25, 5 25"
-      and stops_in(Exec.stdin_of(2)) == "2 17.5, 3 22.5"
+    expect stops_in(Exec.stdin_of(child(1))) == "2 17.5, 3 22.5, 4 25, 5 25"
+      and stops_in(Exec.stdin_of(child(2))) == "2 17.5, 3 22.5"
   })
 }
 
@@ -436,8 +439,8 @@ test "with stop_ms, an axis that's at rest still gets one stop command" with sce
   axes = [faulting_axis("a", 5), rerouted(short_axis("b"), 50, 50), short_axis("c")]
   with_tool(() => {
     _ = run_to_a_stop(timed_cue(400, axes))
-    expect stops_in(Exec.stdin_of(1)) == "6 50"
-      and stops_in(Exec.stdin_of(2)) == "6 105, 7 115, 8 120, 9 120"
+    expect stops_in(Exec.stdin_of(child(1))) == "6 50"
+      and stops_in(Exec.stdin_of(child(2))) == "6 105, 7 115, 8 120, 9 120"
   })
 }
 
@@ -446,7 +449,7 @@ test "a piece that goes out of line brings an even stop" with scenarios {
   with_tool(() => {
     _ = run_to_a_stop(timed_cue(500, axes, [piece("truss", "a b", "45")]))
     for index in 0..2 {
-      expect stops_in(Exec.stdin_of(index)) == "6 106, 7 118, 8 126, 9 130, 10 130"
+      expect stops_in(Exec.stdin_of(child(index))) == "6 106, 7 118, 8 126, 9 130, 10 130"
     }
   })
 }
@@ -462,7 +465,7 @@ test "stop_ms doesn't touch a cue that's completed, and a bad one starts nothing
 
     expect Exec.calls.is_empty()
     write_file("cue.json", timed_cue(400, axes))
-    expect run_command("run cue.json").exit_code == 0 and stops_in(Exec.stdin_of(1)) == ""
+    expect run_command("run cue.json").exit_code == 0 and stops_in(Exec.stdin_of(child(1))) == ""
   })
 }
 
@@ -492,7 +495,7 @@ test "a stop_ms that would break a limit gives way to the nearest that doesn't" 
   axes = [short_axis("a"), short_axis("b", deceleration: 2000), faulting_axis("c", 5)]
   with_tool(() => {
     _ = run_to_a_stop(with_stop_ms(short_cue(axes), stop_ms))
-    for index in 0..2 { expect stops_in(Exec.stdin_of(index)) == stops }
+    for index in 0..2 { expect stops_in(Exec.stdin_of(child(index))) == stops }
   })
 }
 
@@ -503,7 +506,7 @@ test "axes stay together when every even stop would end past a soft limit" with 
   with_tool(() => {
     _ = run_to_a_stop(with_stop_ms(steep, "300"))
     for index in 0..2 {
-      expect stops_in(Exec.stdin_of(index)) == "8 133.000001, 9 133.428573, 10 133.428573"
+      expect stops_in(Exec.stdin_of(child(index))) == "8 133.000001, 9 133.428573, 10 133.428573"
     }
   })
 }
@@ -513,7 +516,7 @@ test "only the axes that survive to the stop's first tick can change its length"
   axes = [faulting_axis("a", tick), short_axis("b", deceleration: 2000), faulting_axis("c", 5)]
   with_tool(() => {
     _ = run_to_a_stop(timed_cue(100, axes))
-    expect stops_in(Exec.stdin_of(1)) == stops
+    expect stops_in(Exec.stdin_of(child(1))) == stops
   })
 }
 

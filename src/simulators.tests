@@ -12,7 +12,8 @@ fn start_with(script: Script) -> Simulators {
   Exec.register("winch", Script { steps: [:read_to_end] }, ["0"])
   Exec.register("winch", script, ["1"])
   Exec.register("winch", Script { steps: [:read_to_end] }, ["2"])
-  Simulators.start(sample_cue().axes)
+  :ok(_, log) = Exec.pipe() else panic("a fake pipe can be made")
+  Simulators.start(sample_cue().axes, log.id())
 }
 
 fn start_playing(steps: [ScriptStep]) -> Simulators { start_with(Script { steps }) }

@@ -28,3 +28,65 @@ expect_runner_exit 0
 expect_ending 'The cue was completed.'
 while read -r command; do echo "$command"; seq 1000; done < a.log > expected
 sed '/^time s/,$ d' out | cmp - expected || fail "expected the whole log, in order"
+
+# A burst of many pipefuls, bytes that aren't text and last words all arrive unchanged. So do those
+# of a simulator that has closed its standard error, or is killed at the end.
+cue 1000 "$(talker a '[ $tick != 5 ] || seq 30000 >&2'),$(axis b '"program": "sh", "arguments": ["b.sh"]')"
+printf '%s\n' "printf 'last words\\377\\033' >&2; sleep 30" >> a.sh
+echo 'echo closing >&2; exec 2>&-; while read -r _ tick at; do echo "at $tick $at"; done' > b.sh
+"$PROGRAM" run cue.json > out 2> log
+{ head -n 6 a.log; seq 30000; tail -n +7 a.log; printf 'last words\377\033\n'; } > expected
+grep -aqx closing log || fail "expected b's log"
+grep -avx closing log | cmp - expected || fail "expected a's log"
+
+# So does what comes just before a fault.
+cue 1000 "$(talker a '[ $tick != 5 ] || { printf overheated >&2; echo fault brake; sleep 30; }')"
+expect_exit 1 "$PROGRAM" run cue.json
+expect_text overheated
+
+# start_stalled COMMAND runs a cue to its end, with COMMAND at tick 5 and nobody reading descriptor 3.
+start_stalled() {
+  cue 1000 "$(talker a "[ \$tick != 5 ] || $1" | sed 's/"silence_ms": 2000/"silence_ms": 20000/')"
+  echo 'echo $$ > a.pid' >> a.sh
+  rm -f a.pid
+  start_runner sh -c 'exec "$@" 2> pipe' sh
+  exec 3< pipe
+  wait_for test -s a.pid
+  wait_for is_gone "$(cat a.pid)"
+}
+
+# Just under 8 MiB is all kept.
+start_stalled 'head -c 8380000 /dev/zero >&2'
+cat <&3 > log
+expect_runner_exit 0
+tr -d '\0' < log | cmp - a.log || fail "expected every line, and no notice"
+test "$(tr -cd '\0' < log | wc -c)" = 8380000 || fail "expected every byte"
+
+# Beyond that, each byte is either shown or counted in a notice.
+start_stalled 'head -c 50000000 /dev/zero >&2'
+cat <&3 > log
+expect_runner_exit 0
+notice='^cue-runner: dropped \([0-9,]*\) bytes of logging, since standard error fell behind$'
+dropped=$(sed -n "s/$notice/\1/p" log | tr -d , | awk '{ sum += $1 } END { print sum }')
+shown=$(($(grep -av "$notice" log | wc -c) - $(grep -ac "$notice" log)))
+test "$shown" -ge 8388608 && test "$dropped" -gt 0 || fail "showed $shown and dropped $dropped"
+test $((shown + dropped)) = $((50000000 + $(wc -c < a.log))) || fail "some bytes weren't counted"
+
+# A signal gives up on the reader, and costs neither the timeline nor the exit code.
+start_stalled 'seq 30000 >&2'
+has_given_up() { kill -TERM $runner && sleep 1 && test -s out; }
+wait_for has_given_up
+expect_runner_exit 0
+expect_ending 'The cue was completed.'
+
+# A simulator isn't held up, and so isn't blamed, if it logs while the runner is suspended.
+cue 1000 "$(talker a '[ $tick != 5 ] || { kill -STOP $(cat runner.pid); seq 300000 >&2; }')"
+start_runner sh -c 'exec "$@" 2> log' sh
+wait_for grep -qs '^move 5 ' a.log
+sleep 2.5
+kill -CONT $runner
+expect_runner_exit 0
+
+# One that never stops logging doesn't keep another from following.
+cue 1000 "$(talker a '[ $tick != 0 ] || { yes >&2 & }'),$(talker b)"
+"$PROGRAM" run cue.json > out 2> /dev/null || fail "a flood stopped the cue"
