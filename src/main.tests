@@ -511,6 +511,30 @@ test "axes stay together when every even stop would end past a soft limit" with 
   })
 }
 
+// Axis a is at its deceleration limit, b ends on its soft limit, and c faults as they begin to
+// slow.
+const steep_truss = """
+  \{"tick_ms": 20, "duration_ms": 4000, "ramp_ms": 1400, "stop_ms": 1400, "axes": [
+    \{"name": "a", "from_mm": 0, "to_mm": 3640, "min_mm": 0, "max_mm": 9000,
+     "deceleration_mm_s2": 1000, "silence_ms": 1050},
+    \{"name": "b", "from_mm": 0, "to_mm": 3631, "min_mm": 0, "max_mm": 3631,
+     "deceleration_mm_s2": 3000, "silence_ms": 1050},
+    \{"name": "c", "from_mm": 0, "to_mm": 160, "min_mm": 0, "max_mm": 160,
+     "deceleration_mm_s2": 1000, "silence_ms": 1050, "arguments": ["--fault-at", "130"]}]}
+  """
+
+test "axes of different speeds rest together when no even stop is quite safe" with scenarios {
+  with_tool(() => {
+    expect run_to_a_stop(steep_truss).contains("""
+      The cue was stopped.
+      a stopped at 3640.000 mm.
+      b stopped at 3631.000 mm.
+      """)
+    expect Exec.stdin_of(child(0)).ends_with("stop 199 3640\nstop 200 3640\n")
+    expect Exec.stdin_of(child(1)).ends_with("stop 199 3631\nstop 200 3631\n")
+  })
+}
+
 test "only the axes that survive to the stop's first tick can change its length" with scenarios {
   (tick, stops) = each((5, "6 90"), (6, "6 100, 7 100"))
   axes = [faulting_axis("a", tick), short_axis("b", deceleration: 2000), faulting_axis("c", 5)]
