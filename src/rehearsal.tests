@@ -215,3 +215,72 @@ test "wherever a steep cue is stopped, winches that go equally far keep level an
     expect step == 0 and commands.last()?.kind == :stop
   }
 }
+
+// Where an even stop would put an axis on each of its ticks, from its last command.
+fn even_path(axis: Axis, ticks: Int) -> List<Int> {
+  var path: List<Int> = [axis.motion.position]
+  for k in 1..=ticks {
+    path.push(path[k - 1] + axis.motion.speed * (ticks - k) / ticks)
+  }
+
+  path
+}
+
+// How far past a soft limit an even stop would take an axis.
+fn overshoot(axis: Axis, ticks: Int) -> Int {
+  end = even_path(axis, ticks)[ticks]
+  max(max(end - axis.motion.limits.high, axis.motion.limits.low - end), 0)
+}
+
+fn would_jolt(axis: Axis, ticks: Int) -> Bool {
+  axis.motion.speed.abs() > ticks * axis.motion.limits.deceleration
+}
+
+// The even stop that the axes should follow, found by trying each.
+fn model_ticks(axes: [Axis], wanted: Int) -> Int {
+  gentle = List.filled_by(20, i => i + 1).filter(n => not axes.any(axis => would_jolt(axis, n)))
+  safe = gentle.filter(n => axes.all(axis => overshoot(axis, n) == 0))
+  safe.min_by(n => (n - wanted).abs()) else gentle[0]
+}
+
+// At 280 mm, `steep_cue` takes all of the lowest deceleration limit.
+data Travel { mm: SteepDistance, is_down: Bool, strength: Strength }
+type SteepDistance = Int where 200 <= it <= 280
+type Strength = Int where 1 <= it <= 3
+
+// A cue that's all ramp, and ends on every axis's soft limit.
+fn steep_cue(travels: [Travel], stop_length: Int) -> Cue {
+  axes = List.filled_by(travels.size, i => {
+    to = if travels[i].is_down { -travels[i].mm } else { travels[i].mm }
+    short_axis("axis{i}", deceleration: 1000 * travels[i].strength).replace(
+      `160, "min_mm": 0, "max_mm": 160`,
+      "{to}, \"min_mm\": {min(to, 0)}, \"max_mm\": {max(to, 0)}",
+    )
+  })
+
+  text = short_cue(axes).replace(`1000, "ramp_ms": 200`, `1100, "ramp_ms": 400`)
+  cue.read(with_stop_ms(text, "{stop_length * 100}"))
+}
+
+test "wherever a steep cue is stopped, its axes follow one even stop as far as their limits allow" (
+  travels: [Travel; 3],
+  stop_length: StopLength,
+) {
+  for last_move in 0..=11 {
+    var rehearsal = Rehearsal.new(steep_cue(travels, stop_length))
+    _ = rehearsal.play(last_move)
+    before = copy rehearsal.axes
+    rehearsal.interrupt(0s)
+    _ = rehearsal.play(100)
+
+    ticks = model_ticks(before, stop_length)
+    for index, was in before {
+      path = even_path(was, ticks)
+      shortfall = overshoot(was, ticks)
+      positions = rehearsal.axes[index].sent[last_move..].map(sent => sent.command.position)
+      expect positions.size == if was.motion.speed == 0 { 2 } else { ticks + 1 }
+      for k, position in positions { expect (position - path[k]).abs() <= shortfall }
+      expect (rehearsal.axes[index].motion.position - path[ticks]).abs() == shortfall
+    }
+  }
+}
