@@ -27,14 +27,16 @@
 12. With `stop_ms`, surviving axes that had the same speed move the same distance on each tick of the
     stop, unless rules 1 and 2 leave no way for them all to.
 13. Nothing that happens to standard error faults an axis, or costs it its stop.
+14. With `stop_ms`, the survivors follow one even stop, as closely as their limits allow.
 
 ## Other rules
 - If an even stop over `stop_ms` would break any surviving axis's deceleration limit or soft limits,
   they all slow evenly over the nearest number of ticks that breaks none. That's settled on the
   stop's first tick, so an axis that faults later still counts, and one that faulted earlier doesn't.
-- Rounding can leave no such number, when a steep cue is ending within nanometers of a soft limit.
-  Then each axis brakes at the lowest deceleration limit among the surviving axes that have its
-  speed, or at its own if that one would take it past a soft limit.
+- Where no even stop is safe, axes of the same speed share the lowest of their deceleration limits and
+  the least of their room, so one with room to spare falls short too. Any that have no room to brake
+  so gently do the same among themselves.
+- An axis that falls short by its whole last step, or more, comes to rest before the others.
 - Axes have the same speed if they moved equally far on their last cue tick, in either direction.
 - A `stop_ms` of `null` is refused.
 - The deceleration limit binds the cue as well as a stop. A cue that braked harder could reach a state

@@ -74,8 +74,11 @@ stop, the others carry on as they were.
 
 **The limits come first.** If that stop would brake any axis too hard, or take one past a soft limit,
 they all slow evenly over the nearest number of ticks that's safe. So a stop can take longer than
-`stop_ms` at high speed, or less near a soft limit. [NOTES.md](NOTES.md) has the rare case where no
-number is safe.
+`stop_ms` at high speed, or less near a soft limit.
+
+Rounding can leave no number that's safe, when a steep cue is ending on a soft limit. Then they follow
+the shortest even stop that keeps their deceleration limits. An axis that it would take past a soft
+limit leaves it as late as it can, and rests on that limit. Other axes of its speed move with it.
 
 ## Pieces and the closing figures
 An axis's offset at a tick is its reported position minus the cue's position for that tick. A piece
@@ -171,10 +174,11 @@ read. They don't say where a winch really is. "Where the proofs stop" has the re
   left of it.
 - With `stop_ms`, the surviving axes take just the steps that "Stopping together" gives, whenever that
   keeps all of their limits. Otherwise they share the nearest even stop that does. If none does, they
-  still keep their limits, but axes of different speeds may rest at different times, and far apart.
+  share the shortest that keeps their deceleration limits. An axis only falls short of that where it, or
+  another of its speed, has no room for it. It then goes exactly as far as that room allows.
 - With `stop_ms`, surviving axes that had the same speed move the same distance on each tick of the
   stop. The one exception is an axis that would pass a soft limit if it braked as gently as another
-  of them has to.
+  of them has to. That such axes stay with each other is only tested.
 - A later fault doesn't change a stop that has begun, and no stop speeds an axis up or turns it back.
 
 **The end of a run**

@@ -73,18 +73,20 @@ spec fn is_judged(answers: [Position], sent: [Sent], tolerance: Deviation?, faul
 
 spec fn has_begun(stop: Stop, sent: [Sent]) -> Bool {
   stop.tick + 1 < sent.size
-    and sent[stop.tick].speed == stop.speed
+    and sent[stop.tick].speed == stop.from.speed
+    and sent[stop.tick].command.position == stop.from.position
     and sent[stop.tick].command.kind is not :stop
     and sent[stop.tick + 1].command.kind is :stop
     and sent[sent.size - 1].command.kind is :stop
 }
 
-// How far a stop command moves an axis that moved by `previous` on the tick before.
-pub spec fn stop_step(stop: Stop?, tick: Int, previous: Int, deceleration: Int) -> Int {
+// How far a stop command moves an axis that's at `position`, and moved by `speed` on the tick
+// before.
+pub spec fn stop_step(stop: Stop?, tick: Int, position: Int, speed: Int, deceleration: Int) -> Int {
   if stop is some(paced) and tick > paced.tick {
-    wanted_step(paced, tick, previous)
+    wanted_step(paced, tick, position)
   } else {
-    braked(previous, deceleration)
+    braked(speed, deceleration)
   }
 }
 
@@ -94,8 +96,9 @@ spec fn is_safe_step(previous: Sent, next: Sent, deceleration: Int, stop: Stop?)
     and match next.command.kind {
       :start => false
       :move => previous.command.kind is not :stop
-      :stop => next.speed == stop_step(stop, next.command.tick, previous.speed, deceleration)
-        and min(previous.speed, 0) <= next.speed <= max(previous.speed, 0)
+      :stop => next.speed == stop_step(
+        stop, next.command.tick, previous.command.position, previous.speed, deceleration,
+      ) and min(previous.speed, 0) <= next.speed <= max(previous.speed, 0)
     }
 }
 
@@ -259,8 +262,8 @@ pub fn Axis.brake(edit self, tick: Size, now: Duration, pace: Pace? = none) -> C
   proved require if pace is some(chosen) { @awaits_stop() and is_safe_pace(chosen, @motion) }
 
   if pace is some(chosen) {
-    stop = Stop { pace: chosen, tick: tick - 1, speed: @motion.speed }
-    proof a_safe_pace_can_finish(stop, @motion)
+    stop = Stop { pace: chosen, tick: tick - 1, from: @motion }
+    proof a_safe_pace_can_finish(stop)
     @stop = stop
   }
 

@@ -506,7 +506,7 @@ test "axes stay together when every even stop would end past a soft limit" with 
   with_tool(() => {
     _ = run_to_a_stop(with_stop_ms(steep, "300"))
     for index in 0..2 {
-      expect stops_in(Exec.stdin_of(child(index))) == "8 133.000001, 9 133.428573, 10 133.428573"
+      expect stops_in(Exec.stdin_of(child(index))) == "8 136.190477, 9 143, 10 143"
     }
   })
 }

@@ -9,7 +9,7 @@ import ./piece {
 }
 import ./profile { Profile, Ticks }
 import ./protocol { Command }
-import ./stop { Pace, are_nearest, are_safe, keep_together }
+import ./stop { Pace, are_nearest, are_safe, follow_one_stop, keep_together }
 
 pub type Rehearsal {
   pub readonly profile: Profile,
@@ -205,7 +205,9 @@ fn Rehearsal.survivors(self) -> List<Motion?> {
 fn Rehearsal.new_paces(self) -> List<Pace?> {
   claim are_safe(result, @survivors())
   claim if @stop_ticks is some(wanted) and @is_stopping() {
-    are_nearest(result, @survivors(), wanted) and keep_together(result, @survivors())
+    are_nearest(result, @survivors(), wanted)
+      and follow_one_stop(result, @survivors())
+      and keep_together(result, @survivors())
   } else {
     every pace in result { pace is none }
   }
@@ -234,7 +236,9 @@ spec fn is_safe_tick(was: Axis, command: Command?, axis: Axis, is_stopping: Bool
     and (speed - was.motion.speed).abs() <= limits.deceleration
     and if is_stopping {
       next.kind is :stop
-        and speed == stop_step(axis.stop, next.tick, was.motion.speed, limits.deceleration)
+        and speed == stop_step(
+          axis.stop, next.tick, was.motion.position, was.motion.speed, limits.deceleration,
+        )
     } else {
       next.kind is :move
     }

@@ -1,29 +1,56 @@
 // How the axes slow when a cue says how long its stop takes. Units are as in src/motion.stet.
 import ./even_sums {
-  even_travel, harder_is_shorter, limit_is_shorter_than_even, longer_goes_further,
-  steps_shrink_gently, travel_has_a_formula,
+  even_travel, faster_goes_further, harder_is_shorter, limit_is_shorter_than_even,
+  longer_goes_further, no_step_means_no_travel, steps_shrink_gently, travel_has_a_formula,
 }
-import ./motion { Deceleration, Motion, Speed, braked, is_safe_move, stopping_distance, travel }
+import ./motion { Deceleration, Motion, Position, Speed, is_safe_move, stopping_distance, travel }
 import ./profile { Ticks }
 
 // The fastest axis, at the lowest deceleration, would need this many.
 type StopTicks = Int where 1 <= it <= 2_000_000_000_000
 
-// An axis slows evenly over some ticks, or else sheds the same speed on each until none is left.
-pub type Pace = even(StopTicks) | steady(Deceleration)
+// An axis slows evenly over `ticks`, and has a trim if a soft limit won't let it go all the way.
+pub data Pace { ticks: StopTicks, trim: Trim? = none }
 
-// One axis's stop. `tick` is its last tick of the cue, on which it moved by `speed`.
-pub data Stop { pace: Pace, tick: Size, speed: Speed }
+// The axis goes only `distance`. It takes the even stop's steps for as long as it could still stop
+// within that at `deceleration`, and from then on the longest steps after which it could.
+pub data Trim { distance: Int, deceleration: Deceleration }
 
-// How far the axis moves on this tick, having moved by `previous` on the one before.
-fn Stop.step(self, tick: Size, previous: Speed) -> Speed {
-  claim result == wanted_step(self, tick, previous)
+// One axis's stop. `tick` is its last tick of the cue, and `from` is how that left it.
+pub data Stop { pace: Pace, tick: Size, from: Motion }
 
-  match @pace {
-    :even(ticks) => @speed.mul_div(ticks - (tick - @tick), ticks, :down)
-      else panic("a part of the speed is no larger than all of it")
-    :steady(deceleration) => previous - previous.clamp(-deceleration, deceleration)
+fn even_step(speed: Speed, ticks: StopTicks, k: Int) -> Speed {
+  speed.mul_div(ticks - k, ticks, :down)
+    else panic("a part of the speed is no larger than all of it")
+}
+
+// The longest step, up to `most`, that leaves room to stop.
+fn longest_step(most: Speed, room: Int, deceleration: Deceleration) -> Speed {
+  require most >= 0
+  claim result == fitting_step(most, room, deceleration)
+
+  var low = 0, high = most
+  while low < high {
+    invariant 0 <= low <= fitting_step(most, room, deceleration) <= high <= most
+
+    middle = (low + high + 1) / 2
+    proof steps_fit_up_to(most, room, deceleration, middle)
+    fits = middle + stopping_distance(middle, deceleration) <= room
+    if fits { low = middle } else { high = middle - 1 }
   }
+
+  low
+}
+
+// How far the axis moves on this tick, from `position`.
+fn Stop.step(self, tick: Size, position: Position) -> Speed {
+  claim result == wanted_step(self, tick, position)
+
+  even = even_step(@from.speed, @pace.ticks, tick - @tick)
+  trim = @pace.trim else return even
+  left = trim.distance - (position - @from.position).abs()
+  step = longest_step(even.abs(), left, trim.deceleration)
+  if even > 0 { step } else { -step }
 }
 
 // Takes one tick of the stop.
@@ -33,15 +60,20 @@ pub fn Stop.slow(self, edit motion: Motion, tick: Size) {
   // The panic below can't happen. It would end the runner, and so halt every axis abruptly.
   claim Motion.move_to never failed
   claim can_finish(self, motion, tick) and motion.limits == old motion.limits
-  claim motion.speed == wanted_step(self, tick, old motion.speed)
+  claim motion.speed == wanted_step(self, tick, old motion.position)
   claim motion.position == old motion.position + motion.speed
 
   // The axis isn't jolted, and doesn't speed up or turn back.
   claim (motion.speed - old motion.speed).abs() <= motion.limits.deceleration
   claim min(old motion.speed, 0) <= motion.speed <= max(old motion.speed, 0)
 
+  // A trim costs it no more of its travel than it has to.
+  claim if motion.speed == 0 and @pace.trim is some(trim) {
+    (motion.position - @from.position).abs() == trim.distance
+  }
+
   proof next_step_is_safe(self, motion, tick)
-  motion.move_to(motion.position + @step(tick, motion.speed)) catch _ {
+  motion.move_to(motion.position + @step(tick, motion.position)) catch _ {
     panic("the whole stop was known to be safe when it began")
   }
 }
@@ -76,17 +108,22 @@ fn fewest_ticks(motions: [Motion]) -> StopTicks {
   ticks
 }
 
-// The even stop that's nearest to the wanted one, of those that keep every axis's limits.
-fn nearest_safe_ticks(motions: [Motion], wanted: Ticks) -> StopTicks? {
-  claim if result is some(ticks) { suits_all(motions, ticks) }
+// The even stop that's nearest to the wanted one, of those that keep every axis's limits. If none
+// does, it's the shortest that keeps their deceleration limits.
+fn even_ticks(motions: [Motion], wanted: Ticks) -> StopTicks {
+  claim every motion in motions { is_gentle(motion, result) }
+  claim suits_all(motions, result)
+    or result == 1
+    or any motion in motions { not is_gentle(motion, result - 1) }
+
   claim every other: StopTicks {
     if suits_all(motions, other) {
-      result is some(ticks) and (ticks - wanted).abs() <= (other - wanted).abs()
+      suits_all(motions, result) and (result - wanted).abs() <= (other - wanted).abs()
     }
   }
 
   var low = fewest_ticks(motions), high = max(low, wanted)
-  if not have_room(motions, low) { return none }
+  if not have_room(motions, low) { return low }
 
   // A longer stop never takes less room.
   while low < high {
@@ -97,46 +134,87 @@ fn nearest_safe_ticks(motions: [Motion], wanted: Ticks) -> StopTicks? {
   low
 }
 
-// With no safe even stop, axes that have the same speed still stay together, by all braking at the
-// lowest of their limits. Returns none if this one has no room for that.
-fn shared_pace(motion: Motion, motions: [Motion]) -> Pace? {
+// Axes of the same speed stay together by sharing the lowest of their deceleration limits and the
+// least of their room. Any that have no room to brake so gently do the same among themselves.
+fn shared_trim(motion: Motion, motions: [Motion]) -> Trim {
   proved require motions.has(motion)
-  claim is_shared_pace(result, motion, motions)
+  claim is_shared_trim(result, motion, motions)
+  claim if can_join(motion, motions) { is_trim_for_all(result, motion, motions) }
 
   speed = motion.speed.abs()
-  var lowest = motion.limits.deceleration
+  var deceleration = motion.limits.deceleration
   for other in motions {
-    if other.speed.abs() == speed { lowest = min(lowest, other.limits.deceleration) }
+    if other.speed.abs() == speed { deceleration = min(deceleration, other.limits.deceleration) }
   }
 
-  if stopping_distance(speed, lowest) > motion.room() { return none }
-  :steady(lowest)
+  needed = stopping_distance(speed, deceleration)
+  if motion.room() < needed {
+    return shared_trim(motion, motions.filter(other => other.room() < needed))
+  }
+
+  var distance = motion.room()
+  for other in motions {
+    if other.speed.abs() == speed and other.room() >= needed {
+      distance = min(distance, other.room())
+    }
+  }
+
+  Trim { distance, deceleration }
 }
 
-// Returns each surviving axis's pace, or none if it has to brake at its own limit.
+// Returns each surviving axis's pace.
 pub fn paces(survivors: [Motion?], wanted: Ticks) -> List<Pace?> {
   claim are_safe(result, survivors)
   claim are_nearest(result, survivors, wanted)
+  claim follow_one_stop(result, survivors)
   claim keep_together(result, survivors)
 
   motions = survivors.filter_map(motion => motion)
-  even = nearest_safe_ticks(motions, wanted)
+  ticks = even_ticks(motions, wanted)
+  is_safe = have_room(motions, ticks)
   survivors.map(survivor => {
     motion = try survivor
-    if even is some(ticks) { Pace.even(ticks) } else { shared_pace(motion, motions) }
+    if is_safe { return Pace { ticks } }
+    trim = shared_trim(motion, motions)
+    is_needed = trim.distance < even_distance(motion.speed.abs(), ticks)
+    Pace { ticks, trim: if is_needed { trim } else { none } }
   })
 }
 
 // The rest is for proofs.
 
 // On the k-th tick of N, an even stop moves (N - k) / N as far as the last cue tick did, rounded
-// toward zero.
-pub spec fn wanted_step(stop: Stop, tick: Int, previous: Int) -> Int {
+// toward zero. With a trim, it moves as much of that as leaves room to stop.
+pub spec fn wanted_step(stop: Stop, tick: Int, position: Int) -> Int {
   opaque
 
-  match stop.pace {
-    :even(ticks) => stop.speed * (ticks - (tick - stop.tick)) / ticks
-    :steady(deceleration) => braked(previous, deceleration)
+  even = stop.from.speed * (stop.pace.ticks - (tick - stop.tick)) / stop.pace.ticks
+  trim = stop.pace.trim else return even
+  left = trim.distance - (position - stop.from.position).abs()
+  step = fitting_step(even.abs(), left, trim.deceleration)
+  if even > 0 { step } else { -step }
+}
+
+spec fn fitting_step(most: Int, room: Int, deceleration: Deceleration) -> Int {
+  claim 0 <= result <= max(most, 0)
+  claim result == 0 or result + travel(result, deceleration) <= room
+  claim result >= most or result + 1 + travel(result + 1, deceleration) > room
+
+  if most <= 0 { return 0 }
+  if most + travel(most, deceleration) <= room { return most }
+  fitting_step(most - 1, room, deceleration)
+}
+
+proof fn steps_fit_up_to(most: Int, room: Int, deceleration: Deceleration, step: Int) {
+  require 1 <= step <= most
+
+  spec longest = fitting_step(most, room, deceleration)
+  claim (step + travel(step, deceleration) <= room) == (step <= longest)
+
+  if step <= longest {
+    faster_goes_further(step, longest, deceleration)
+  } else {
+    faster_goes_further(longest + 1, step, deceleration)
   }
 }
 
@@ -178,21 +256,38 @@ proof fn longer_is_gentler(motion: Motion, short: Int, long: Int) {
 spec fn has_same_speed(one: Motion, other: Motion) -> Bool { one.speed.abs() == other.speed.abs() }
 
 spec fn can_brake_at(motion: Motion, deceleration: Deceleration) -> Bool {
-  can_go(motion, travel(motion.speed.abs(), deceleration))
+  travel(motion.speed.abs(), deceleration) <= motion.room()
 }
 
-spec fn is_shared_pace(pace: Pace?, motion: Motion, motions: [Motion]) -> Bool {
-  match pace {
-    some(:steady(lowest)) => can_brake_at(motion, lowest)
-      and (every other in motions {
-        if has_same_speed(motion, other) { lowest <= other.limits.deceleration }
-      })
-      and any other in motions {
-        has_same_speed(motion, other) and lowest == other.limits.deceleration
-      }
-    some(:even(_)) => false
-    none => any other in motions {
-      has_same_speed(motion, other) and not can_brake_at(motion, other.limits.deceleration)
+// Whether the axis has room to brake as gently as any other of its speed has to.
+spec fn can_join(motion: Motion, motions: [Motion]) -> Bool {
+  every other in motions {
+    if has_same_speed(motion, other) { can_brake_at(motion, other.limits.deceleration) }
+  }
+}
+
+spec fn is_safe_trim(trim: Trim, motion: Motion) -> Bool {
+  trim.deceleration <= motion.limits.deceleration
+    and travel(motion.speed.abs(), trim.deceleration) <= trim.distance <= motion.room()
+}
+
+// Whether the trim is safe, and each of its figures is that of some axis with the same speed.
+spec fn is_shared_trim(trim: Trim, motion: Motion, motions: [Motion]) -> Bool {
+  is_safe_trim(trim, motion)
+    and (any other in motions {
+      has_same_speed(motion, other) and trim.deceleration == other.limits.deceleration
+    })
+    and any other in motions {
+      has_same_speed(motion, other) and trim.distance == other.room()
+    }
+}
+
+// Whether the trim is safe for each axis of this speed that has room to brake so gently.
+spec fn is_trim_for_all(trim: Trim, motion: Motion, motions: [Motion]) -> Bool {
+  every other in motions {
+    if has_same_speed(motion, other) {
+      trim.deceleration <= other.limits.deceleration
+        and if can_brake_at(other, trim.deceleration) { trim.distance <= other.room() }
     }
   }
 }
@@ -201,11 +296,11 @@ spec fn is_shared_pace(pace: Pace?, motion: Motion, motions: [Motion]) -> Bool {
 pub spec fn is_safe_pace(pace: Pace, motion: Motion) -> Bool {
   opaque
 
-  match pace {
-    :even(ticks) => is_gentle(motion, ticks) and has_room(motion, ticks)
-    :steady(deceleration) =>
-      deceleration <= motion.limits.deceleration and can_brake_at(motion, deceleration)
-  }
+  speed = motion.speed.abs()
+  trim = pace.trim else return is_gentle(motion, pace.ticks) and has_room(motion, pace.ticks)
+  is_safe_trim(trim, motion)
+    and speed <= pace.ticks * trim.deceleration
+    and trim.distance < even_travel(speed, pace.ticks, pace.ticks)
 }
 
 pub spec fn are_safe(paces: [Pace?], survivors: [Motion?]) -> Bool {
@@ -227,8 +322,9 @@ pub spec fn are_nearest(paces: [Pace?], survivors: [Motion?], wanted: Int) -> Bo
     if is_safe {
       every i, survivor in survivors {
         if survivor is not none {
-          paces[i] is some(:even(ticks))
-            and (ticks - wanted).abs() <= (other - wanted).abs()
+          paces[i] is some(pace)
+            and pace.trim is none
+            and (pace.ticks - wanted).abs() <= (other - wanted).abs()
             and every j, another in survivors { another is none or paces[j] == paces[i] }
         }
       }
@@ -236,90 +332,167 @@ pub spec fn are_nearest(paces: [Pace?], survivors: [Motion?], wanted: Int) -> Bo
   }
 }
 
-// Whether axes that have the same speed have the same pace. One is only left without if it couldn't
-// stop within its soft limits at the deceleration limit of another that has its speed.
-pub spec fn keep_together(paces: [Pace?], survivors: [Motion?]) -> Bool {
+// Whether every survivor follows the same even stop, safe or not. If any is trimmed, that stop is
+// the shortest that their deceleration limits allow, and the trim takes the axis just as far as it,
+// or another of its speed, has room to go.
+pub spec fn follow_one_stop(paces: [Pace?], survivors: [Motion?]) -> Bool {
   opaque
 
   paces.size == survivors.size and every i, survivor in survivors {
     if survivor is some(motion) {
-      if paces[i] is none {
-        any another in survivors {
-          another is some(other)
-            and has_same_speed(motion, other)
-            and not can_brake_at(motion, other.limits.deceleration)
+      paces[i] is some(pace)
+        and (every chosen in paces {
+          if chosen is some(other) { other.ticks == pace.ticks }
+        })
+        and if pace.trim is some(trim) {
+          (any another in survivors {
+            another is some(other) and not is_gentle(other, pace.ticks - 1)
+          })
+            and any another in survivors {
+              another is some(other)
+                and has_same_speed(motion, other)
+                and trim.distance == other.room()
+            }
         }
-      } else {
-        every j, another in survivors {
-          if another is some(other) and has_same_speed(motion, other) {
-            paces[j] is none or paces[j] == paces[i]
-          }
-        }
+    }
+  }
+}
+
+// Whether the axis couldn't stop within its soft limits at the deceleration limit of another that
+// has its speed.
+spec fn is_cramped(motion: Motion, survivors: [Motion?]) -> Bool {
+  any another in survivors {
+    another is some(other)
+      and has_same_speed(motion, other)
+      and not can_brake_at(motion, other.limits.deceleration)
+  }
+}
+
+// Whether axes that have the same speed have the same pace, unless one of them is cramped.
+pub spec fn keep_together(paces: [Pace?], survivors: [Motion?]) -> Bool {
+  opaque
+
+  paces.size == survivors.size and every i, survivor in survivors {
+    every j, another in survivors {
+      if survivor is some(motion) and another is some(other) and has_same_speed(motion, other) {
+        paces[j] == paces[i] or is_cramped(motion, survivors) or is_cramped(other, survivors)
       }
     }
   }
 }
 
 // So they move the same distance on every tick, even if they're going opposite ways.
-pub proof fn same_pace_means_same_steps(one: Stop, other: Stop, tick: Size, a: Speed, b: Speed) {
-  require one.pace == other.pace, one.tick == other.tick, one.speed.abs() == other.speed.abs()
-  require a.abs() == b.abs()
+pub proof fn same_pace_means_same_steps(one: Stop, other: Stop, tick: Size, a: Int, b: Int) {
+  require one.pace == other.pace, one.tick == other.tick, has_same_speed(one.from, other.from)
+  require (a - one.from.position).abs() == (b - other.from.position).abs()
   claim wanted_step(one, tick, a).abs() == wanted_step(other, tick, b).abs()
+}
+
+// A speed or a distance, counted in the direction that the stop is going.
+spec fn onward(stop: Stop, amount: Int) -> Int {
+  if stop.from.speed > 0 { amount } else { -amount }
 }
 
 // Whether the rest of the stop keeps the axis's limits, from where it is after `tick`.
 pub spec fn can_finish(stop: Stop, motion: Motion, tick: Int) -> Bool {
   opaque
 
-  match stop.pace {
-    :even(ticks) => {
-      (speed, left) = (stop.speed.abs(), ticks - (tick - stop.tick))
-      room = if stop.speed > 0 {
-        motion.limits.high - motion.position
-      } else {
-        motion.position - motion.limits.low
-      }
-
-      0 <= left <= ticks
-        and speed <= ticks * motion.limits.deceleration
-        and motion.speed
-          == (if stop.speed > 0 { speed * left / ticks } else { -(speed * left / ticks) })
-        and even_travel(speed, ticks, left) <= room
+  (speed, ticks) = (stop.from.speed.abs(), stop.pace.ticks)
+  left = ticks - (tick - stop.tick)
+  (step, even) = (onward(stop, motion.speed), speed * left / ticks)
+  end = if stop.from.speed > 0 { motion.limits.high } else { motion.limits.low }
+  room = onward(stop, end - motion.position)
+  0 <= left <= ticks and match stop.pace.trim {
+    none => speed <= ticks * motion.limits.deceleration
+      and step == even
+      and even_travel(speed, ticks, left) <= room
+    some(trim) => {
+      rest = trim.distance - onward(stop, motion.position - stop.from.position)
+      trim.deceleration <= motion.limits.deceleration
+        and speed <= ticks * trim.deceleration
+        and rest <= min(room, trim.distance)
+        and is_on_trim(speed, ticks, left, step, rest, trim.deceleration)
     }
-    :steady(deceleration) =>
-      deceleration <= motion.limits.deceleration and can_brake_at(motion, deceleration)
   }
 }
 
-pub proof fn a_safe_pace_can_finish(stop: Stop, motion: Motion) {
-  require is_safe_pace(stop.pace, motion), stop.speed == motion.speed
-  claim can_finish(stop, motion, stop.tick)
+// Whether a trimmed axis, which last moved by `step` and has `rest` to go, can stop there and will
+// get there. If it has fallen behind the even stop, that's because it couldn't have gone any
+// faster.
+spec fn is_on_trim(
+  speed: Int,
+  ticks: Int,
+  left: Int,
+  step: Int,
+  rest: Int,
+  limit: Deceleration,
+) -> Bool {
+  0 <= step <= speed * left / ticks
+    and travel(step, limit) <= rest <= even_travel(speed, ticks, left)
+    and (step == speed * left / ticks or rest <= travel(step + 1, limit))
+}
+
+proof fn trim_is_kept(
+  speed: Int,
+  ticks: Int,
+  left: Int,
+  step: Int,
+  rest: Int,
+  limit: Deceleration,
+) {
+  require 0 <= speed <= ticks * limit, 1 <= left <= ticks
+  require is_on_trim(speed, ticks, left, step, rest, limit)
+
+  spec even = speed * (left - 1) / ticks
+  spec next = fitting_step(even, rest, limit)
+  claim step - limit <= next <= step
+  claim is_on_trim(speed, ticks, left - 1, next, rest - next, limit)
+  claim if next == 0 { rest == 0 }
+
+  steps_shrink_gently(speed, ticks, left, limit)
+  if step > limit { steps_fit_up_to(even, rest, limit, step - limit) }
+  if step < even { steps_fit_up_to(even, rest, limit, step + 1) }
+  if next < even { faster_goes_further(next + 1, even, limit) }
+  limit_is_shorter_than_even(speed, ticks, left - 1, limit)
+  if even == 0 { no_step_means_no_travel(speed, ticks, left - 1) }
+}
+
+pub proof fn a_safe_pace_can_finish(stop: Stop) {
+  require is_safe_pace(stop.pace, stop.from)
+  claim can_finish(stop, stop.from, stop.tick)
 }
 
 proof fn next_step_is_safe(stop: Stop, motion: Motion, tick: Int) {
   require can_finish(stop, motion, tick - 1), tick == stop.tick + 1 or motion.speed != 0
 
-  spec step = wanted_step(stop, tick, motion.speed)
+  spec step = wanted_step(stop, tick, motion.position)
+  spec speed = stop.from.speed.abs()
+  spec ticks = stop.pace.ticks
+  spec left = ticks - (tick - stop.tick)
+  spec gone = onward(stop, motion.position - stop.from.position)
   claim is_safe_move(motion.limits, motion.position, motion.speed, motion.position + step)
   claim min(motion.speed, 0) <= step <= max(motion.speed, 0)
-  claim if stop.pace is :even(ticks) {
-    left = ticks - (tick - stop.tick)
-    left >= 0
-      and step
-        == if stop.speed > 0 {
-          stop.speed.abs() * left / ticks
-        } else {
-          -(stop.speed.abs() * left / ticks)
-        }
+  claim left >= 0 and match stop.pace.trim {
+    none => onward(stop, step) == speed * left / ticks
+    some(trim) => {
+      rest = trim.distance - gone - onward(stop, step)
+      is_on_trim(speed, ticks, left, onward(stop, step), rest, trim.deceleration)
+        and (step != 0 or rest == 0)
+    }
   }
 
   limit = motion.limits.deceleration
-  match stop.pace {
-    :even(ticks) => {
-      left = ticks - (tick - stop.tick)
-      steps_shrink_gently(stop.speed.abs(), ticks, left + 1, limit)
-      limit_is_shorter_than_even(stop.speed.abs(), ticks, left, limit)
+  prove stop.from.speed * left / ticks == onward(stop, speed * left / ticks)
+  match stop.pace.trim {
+    none => {
+      steps_shrink_gently(speed, ticks, left + 1, limit)
+      limit_is_shorter_than_even(speed, ticks, left, limit)
     }
-    :steady(deceleration) => harder_is_shorter(step.abs(), deceleration, limit)
+    some(trim) => {
+      rest = trim.distance - gone
+      trim_is_kept(speed, ticks, left + 1, onward(stop, motion.speed), rest, trim.deceleration)
+      prove onward(stop, step) == fitting_step(speed * left / ticks, rest, trim.deceleration)
+      harder_is_shorter(step.abs(), trim.deceleration, limit)
+    }
   }
 }
