@@ -535,6 +535,46 @@ test "axes of different speeds rest together when no even stop is quite safe" wi
   })
 }
 
+const forest: [u8] = embed "../examples/forest.json"
+
+test "the report says when stop_ms wasn't kept, and whose limit that was" with scenarios {
+  (stop_ms, change) = each(
+    ("100", "lengthened from 100 ms to 1200 ms by upstage's deceleration limit"),
+    ("10000", "shortened from 10000 ms to 2900 ms by downstage's soft limit"),
+  )
+
+  with_tool(() => {
+    expect run_to_a_stop(with_stop_ms(forest.utf8_lossy(), stop_ms))
+      .contains("The cue was stopped.\nThe stop was {change}.\nupstage stopped at")
+  })
+}
+
+test "a stop that's lengthened may be trimmed too" with scenarios {
+  axes = [
+    rerouted(short_axis("a"), 0, 280).replace(`"max_mm": 160`, `"max_mm": 1000`),
+    short_axis("b", deceleration: 4000).replace("160", "262"),
+    faulting_axis("c", 7),
+  ]
+
+  steep = short_cue(axes).replace(`1000, "ramp_ms": 200`, `1100, "ramp_ms": 400`)
+  with_tool(() => {
+    expect run_to_a_stop(with_stop_ms(steep, "100"))
+      .contains("\nThe stop was lengthened from 100 ms to 400 ms by a's deceleration limit.\n")
+    expect stops_in(Exec.stdin_of(child(1))) == "8 233.928572, 9 252.642858, 10 262, 11 262"
+  })
+}
+
+test "a shortened stop is put down to the first axis that lacks the room" with scenarios {
+  roomy = short_axis("a").replace(`"max_mm": 160`, `"max_mm": 1000`)
+  axes = [roomy, short_axis("b"), faulting_axis("c", 5)]
+  with_tool(() => {
+    expect run_to_a_stop(with_stop_ms(short_cue(axes), "2000"))
+      .contains("\nThe stop was shortened from 2000 ms to 800 ms by b's soft limit.\n")
+    expect stops_in(Exec.stdin_of(child(0)))
+      == "6 107.5, 7 122.5, 8 135, 9 145, 10 152.5, 11 157.5, 12 160, 13 160"
+  })
+}
+
 test "only the axes that survive to the stop's first tick can change its length" with scenarios {
   (tick, stops) = each((5, "6 90"), (6, "6 100, 7 100"))
   axes = [faulting_axis("a", tick), short_axis("b", deceleration: 2000), faulting_axis("c", 5)]
