@@ -1,6 +1,7 @@
 import ./cue
 import ./piece { Misalignment }
 import ./samples { sample_cue, short_axis, short_cue, with_stop_ms }
+import ./timeline
 
 // Has every axis answer all that it's been sent.
 fn Rehearsal.answer_all(edit self, now: Duration) {
@@ -282,5 +283,54 @@ test "wherever a steep cue is stopped, its axes follow one even stop as far as t
       for k, position in positions { expect (position - path[k]).abs() <= shortfall }
       expect (rehearsal.axes[index].motion.position - path[ticks]).abs() == shortfall
     }
+  }
+}
+
+// What the report should say of the stop's length, given the axes that survived to its first tick.
+fn model_change(survivors: [Axis], wanted: Int) -> List<Text> {
+  ticks = model_ticks(survivors, wanted)
+  times = "from {wanted * 100} ms to {ticks * 100} ms"
+  lines = survivors.filter_map(axis => {
+    if ticks > wanted and would_jolt(axis, ticks - 1) {
+      "The stop was lengthened {times} by {axis.plan.name}'s deceleration limit."
+    } else if ticks < wanted and overshoot(axis, ticks + 1) > 0 {
+      "The stop was shortened {times} by {axis.plan.name}'s soft limit."
+    } else {
+      none
+    }
+  })
+
+  expect lines.is_empty() == (ticks == wanted)
+  lines.first_items(1)
+}
+
+// Whether an axis faults, and if so, whether that's before the stop's first tick or after it.
+type Fate = survives | faults_before | faults_during
+
+test "the report has a line for every stop that isn't the length asked for, and for no other" (
+  travels: [Travel; 3],
+  fates: [Fate; 3],
+  stop_length: StopLength,
+) {
+  for last_move in 0..=11 {
+    var rehearsal = Rehearsal.new(steep_cue(travels, stop_length))
+    _ = rehearsal.play(last_move)
+    rehearsal.interrupt(0s)
+    for index, fate in fates {
+      if fate is :faults_before { rehearsal.break_axis(index) }
+    }
+
+    expected = model_change(rehearsal.axes.filter(axis => not axis.is_faulted()), stop_length)
+    rehearsal.answer_all(0s)
+    _ = rehearsal.advance(rehearsal.next_tick_at)
+    for index, fate in fates {
+      if fate is :faults_during { rehearsal.break_axis(index) }
+    }
+
+    _ = rehearsal.play(100)
+
+    report = timeline.render(rehearsal, 1h)
+    closing = report.cut_text("It was interrupted at 0.000 s.\n").1 else ""
+    expect closing.lines()[..closing.lines().size - 3].map(line => "{line}") == expected
   }
 }
