@@ -1,11 +1,7 @@
 # Notes
 
 ## Open questions
-- **What should happen when `stop_ms` can't be kept safely?** Too short a stop breaks a deceleration
-  limit, and too long a one runs past a soft limit. Rules 1 and 2 outrank `stop_ms`, so for now just
-  those stops take the nearest time that's safe, as the first lines of "Other rules" say. Only the
-  timeline's rows show it. Would you rather have a line in the report, or have such a cue refused?
-  Refusing would rule out nearly every `stop_ms` for a cue that ends on a soft limit.
+None.
 
 ## Rules that must always hold
 1. No axis is ever commanded past its soft travel limits, in the cue or in a stop.

@@ -74,7 +74,14 @@ stop, the others carry on as they were.
 
 **The limits come first.** If that stop would brake any axis too hard, or take one past a soft limit,
 they all slow evenly over the nearest number of ticks that's safe. So a stop can take longer than
-`stop_ms` at high speed, or less near a soft limit.
+`stop_ms` at high speed, or less near a soft limit. No cue is refused for that, but a closing line says
+so, just before the first axis's:
+
+    The stop was lengthened from 100 ms to 1200 ms by upstage's deceleration limit.
+    The stop was shortened from 10000 ms to 2900 ms by downstage's soft limit.
+
+Of the axes that survived to the stop's first tick, it names the first in the file whose limit of that
+kind rules out a stop one tick nearer to `stop_ms`.
 
 Rounding can leave no number that's safe, when a steep cue is ending on a soft limit. Then they follow
 the shortest even stop that keeps their deceleration limits. An axis that it would take past a soft
@@ -179,6 +186,8 @@ read. They don't say where a winch really is. "Where the proofs stop" has the re
 - With `stop_ms`, surviving axes that had the same speed move the same distance on each tick of the
   stop. The one exception is an axis that would pass a soft limit if it braked as gently as another
   of them has to. That such axes stay with each other is only tested.
+- If the even stop's length isn't `stop_ms`, some survivor's limit rules out one that's a tick nearer.
+  The closing line that names it is only tested.
 - A later fault doesn't change a stop that has begun, and no stop speeds an axis up or turns it back.
 
 **The end of a run**

@@ -122,6 +122,9 @@ fn even_ticks(motions: [Motion], wanted: Ticks) -> StopTicks {
     }
   }
 
+  // If it isn't the wanted one, there's an axis to name for that.
+  claim result == wanted or any motion in motions { is_in_the_way(motion, result, wanted) }
+
   var low = fewest_ticks(motions), high = max(low, wanted)
   if not have_room(motions, low) { return low }
 
@@ -181,6 +184,14 @@ pub fn paces(survivors: [Motion?], wanted: Ticks) -> List<Pace?> {
   })
 }
 
+// Whether this axis's limits rule out a stop that's one tick nearer to the wanted one.
+pub fn Stop.rules_out_nearer(self, wanted: Ticks) -> Bool {
+  claim result == is_in_the_way(@from, @pace.ticks, wanted)
+
+  if @pace.ticks > wanted { return fewest_ticks([@from]) >= @pace.ticks }
+  @pace.ticks < wanted and not have_room([@from], @pace.ticks + 1)
+}
+
 // The rest is for proofs.
 
 // On the k-th tick of N, an even stop moves (N - k) / N as far as the last cue tick did, rounded
@@ -233,6 +244,11 @@ spec fn has_room(motion: Motion, ticks: Int) -> Bool {
 
 spec fn suits_all(motions: [Motion], ticks: Int) -> Bool {
   every motion in motions { is_gentle(motion, ticks) and has_room(motion, ticks) }
+}
+
+spec fn is_in_the_way(motion: Motion, ticks: Int, wanted: Int) -> Bool {
+  (ticks > wanted and not is_gentle(motion, ticks - 1))
+    or (ticks < wanted and not has_room(motion, ticks + 1))
 }
 
 proof fn room_runs_out(motion: Motion, short: Int, long: Int) {

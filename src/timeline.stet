@@ -98,6 +98,7 @@ fn outcome(run: Rehearsal) -> List<Text> {
     }
   }
 
+  if change_of_length(run) is some(line) { lines.push(line) }
   for axis in run.axes {
     lines.push(match axis.failure {
       some(failure) => "{axis.plan.name} faulted at {seconds(failure.at)} s and was killed: {explain(failure.fault)}"
@@ -106,6 +107,22 @@ fn outcome(run: Rehearsal) -> List<Text> {
   }
 
   lines
+}
+
+// Says why the stop didn't take `stop_ms`, if it didn't. Just the axes that survived to its first
+// tick have a `stop`.
+fn change_of_length(run: Rehearsal) -> Text? {
+  wanted = try run.stop_ticks
+  axis = try run.axes.first_where(axis => axis.stop is some(stop) and stop.rules_out_nearer(wanted))
+  ticks = try axis.stop?.pace.ticks
+  (change, limit) = if ticks > wanted {
+    ("lengthened", "deceleration")
+  } else {
+    ("shortened", "soft")
+  }
+
+  times = "from {(run.tick_length * wanted).ms()} ms to {(run.tick_length * ticks).ms()} ms"
+  "The stop was {change} {times} by {axis.plan.name}'s {limit} limit."
 }
 
 fn figures(run: Rehearsal) -> List<Text> {
