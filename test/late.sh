@@ -44,6 +44,7 @@ expect_ending 'The cue was stopped.' \
 expect_fault "$follow; kill -TERM \$\$" 'its simulator was ended by signal 15.'
 expect_fault "$follow; kill -KILL \$\$" 'its simulator was ended by signal 9.'
 expect_fault "$follow; printf 'fault slack line'; sleep 30" 'it reported "slack line".'
+expect_fault "$follow; printf 'at 10 100'" "it sent \"at 10 100\", which isn't a reply."
 
 # The runner's kill gets no axis blamed, even if a helper complains of it. Nor does killing a helper
 # that's left behind.

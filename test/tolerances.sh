@@ -47,6 +47,14 @@ expect_ending 'The cue was completed.' \
   'b was at most 3.000 mm from its commands, at tick 0, and last reported 177.000 mm.' \
   'truss was at most 0.000 mm out of line, at tick 0.'
 
+# A crash partway through `at 5 90` isn't a slip to 9 mm.
+ulimit -c 0
+crash='if [ $tick = 5 ]; then printf "at 5 9"; kill -SEGV $$; fi'
+try 1 "$(script a "$crash" '$position' '"tolerance_mm": 5')" "$(axis b)" 5
+expect_text 'was killed: its simulator was ended by signal 11.'
+expect_text 'a was at most 0.000 mm from its commands, at tick 0, and last reported 70.000 mm.'
+if grep -q 'OUT OF LINE' out; then fail "the truss was in line"; fi
+
 # A piece on three hundred axes, one of which jams.
 axes=$(axis jammed '"arguments": ["--jam-at", "20"]')
 names='"jammed"'
