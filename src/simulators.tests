@@ -100,3 +100,38 @@ test "a look ends, even while a simulator has more to say" {
   var simulators = start_playing([:stdout(chatter), :read_to_end])
   expect 0 < simulators.collect()[1].size <= 3 * 64
 }
+
+// How a simulator's output comes to an end. The last two are in its second to exit.
+type Cutoff = exit_in_cue | exit_at_end | time_up
+
+test "wherever output is cut off, only its whole lines are answers, and the first fault is the cause" {
+  last_line = each("at 1 90.5\r", "fault slack", "hello")
+  fragment = last_line.first_bytes(each(0..=11))
+  (cutoff, code) = (each(Cutoff.all), each(0, 9))
+  ending: ScriptStep = match cutoff {
+    :exit_in_cue => :sleep(1ms)
+    :exit_at_end => :read_to_end
+    :time_up => :sleep(1h)
+  }
+
+  var simulators = start_with(Script { code, steps: [:stdout("at 0 5\n{fragment}"), ending] })
+  if cutoff is not :exit_in_cue { simulators.close_input() }
+  var reports = List<Report>()
+  for look in 1..=5 {
+    be_held_up(10ms)
+    reports.append(simulators.collect(is_last: look == 5)[1])
+  }
+
+  cause: Report? = if fragment.starts_with("fault") {
+    :fault(:reported(fragment[5..].trim()))
+  } else if cutoff is :exit_in_cue or (cutoff is :exit_at_end and code != 0) {
+    :fault(:exited("exited with code {code}"))
+  } else if fragment.is_empty() {
+    none
+  } else {
+    :fault(:unreadable(fragment))
+  }
+
+  expect reports.filter(report => report is :answer(_, _)) == [:answer(0, 5_000_000)]
+  expect reports.get(1) == cause
+}
