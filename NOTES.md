@@ -24,6 +24,7 @@ None.
     stop, unless rules 1 and 2 leave no way for them all to.
 13. Nothing that happens to standard error faults an axis, or costs it its stop.
 14. With `stop_ms`, the survivors follow one even stop, as closely as their limits allow.
+15. Only a whole line counts as an answer.
 
 ## Other rules
 - If an even stop over `stop_ms` would break any surviving axis's deceleration limit or soft limits,
@@ -76,7 +77,8 @@ None.
 - A fault in the second to exit gets the usual report, timed when it was read, even if the cue had
   already been stopped. That simulator is killed at once, and the others keep their whole second.
 - An axis's first fault is the one that's reported.
-- A line that's still unfinished when the second is up counts as a line.
+- A line that's still unfinished at a clean exit, or when the second is up, is reported as not being a
+  reply, even if it reads like an answer. A `fault` line keeps its message.
 - If the runner is held up past the end of that second, all that's waiting counts, since it can't tell
   when that was said.
 - Ctrl-C, Ctrl-Z, SIGTERM and SIGHUP do nothing in that second, since every axis is at rest.

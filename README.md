@@ -120,7 +120,9 @@ A simulator reads commands on standard input, one to a line. Positions are in mi
 
 It answers each in order on standard output, with `at TICK POSITION`, and has to flush each line. It
 may print `fault MESSAGE` at any time. Printing anything else, or exiting before its input ends, is a
-fault too. Its standard error never counts, as "Logging" says. This one follows perfectly:
+fault too. An unfinished line is never an answer. If the exit that cuts it short is a fault, that exit
+is reported, but an unfinished `fault` line keeps its message. Standard error never counts, as
+"Logging" says. This simulator follows perfectly:
 
     #!/bin/sh
     while read -r command tick position; do echo "at $tick $position"; done

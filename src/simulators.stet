@@ -5,7 +5,7 @@ import net { ConnId }
 import streams { LineReader }
 import system
 import tasks
-import ./axis { Report }
+import ./axis { HeardFault, Report }
 import ./cue { AxisPlan }
 import ./protocol { Command }
 
@@ -105,7 +105,7 @@ pub fn Simulators.collect(edit self, is_last: Bool = false) -> List<List<Report>
 
   if is_last {
     for index, edit reader in @readers {
-      reports[index].append(read_reports(edit reader, [], true))
+      if unfinished_line(edit reader) is some(fault) { reports[index].push(:fault(fault)) }
     }
   }
 
@@ -125,13 +125,21 @@ fn Simulators.take_events(edit self, edit reports: List<List<Report>>) -> Set<Si
     match take event {
       :output(index, bytes) => {
         heard.add(index)
-        reports[index].append(read_reports(edit @readers[index], bytes, false))
+        reports[index].append(read_reports(edit @readers[index], bytes))
       }
       :exited(index, ending) => {
         heard.add(index)
-        reports[index].append(read_reports(edit @readers[index], [], true))
-        if @is_input_closed and ending.status is :exited(0) { continue }
-        reports[index].push(:fault(:exited(describe(ending.status))))
+        is_clean = @is_input_closed and ending.status is :exited(0)
+
+        // An exit that's a fault explains an unfinished line, unless that has a message of its own.
+        if unfinished_line(edit @readers[index]) is some(fault)
+            and (is_clean or fault is :reported(_)) {
+          reports[index].push(:fault(fault))
+        }
+
+        if not is_clean {
+          reports[index].push(:fault(:exited(describe(ending.status))))
+        }
       }
       :error(_, _) | :writable(_) => {}
     }
@@ -140,10 +148,11 @@ fn Simulators.take_events(edit self, edit reports: List<List<Report>>) -> Set<Si
   heard
 }
 
-fn read_reports(edit reader: LineReader, take bytes: List<u8>, has_ended: Bool) -> List<Report> {
+// Returns what the whole lines say, and leaves the rest in `reader`.
+fn read_reports(edit reader: LineReader, take bytes: List<u8>) -> List<Report> {
   var reports = List<Report>()
   loop {
-    has_line = reader.next_from_buffer(edit bytes, has_ended) catch _ {
+    has_line = reader.next_from_buffer(edit bytes, false) catch _ {
       return reports + [:fault(:line_too_long)]
     }
 
@@ -154,6 +163,15 @@ fn read_reports(edit reader: LineReader, take bytes: List<u8>, has_ended: Bool) 
       none => :fault(:unreadable(reader.line().utf8_lossy()))
     })
   }
+}
+
+// What's left when a simulator's output ends. It's never an answer, since it may be missing digits.
+fn unfinished_line(edit reader: LineReader) -> HeardFault? {
+  var no_more = List<u8>()
+  has_line = reader.next_from_buffer(edit no_more, true) catch _ { return :line_too_long }
+  if not has_line { return none }
+  if protocol.parse_reply(reader.line()) is some(:fault(message)) { return :reported(message) }
+  :unreadable(reader.line().utf8_lossy())
 }
 
 fn describe(status: exec.ExitStatus) -> Text {
