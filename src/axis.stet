@@ -263,6 +263,8 @@ pub fn Axis.brake(edit self, tick: Size, now: Duration, pace: Pace? = none) -> C
 
   if pace is some(chosen) {
     stop = Stop { pace: chosen, tick: tick - 1, from: @motion }
+
+    // Axis's claim that the stop can be finished starts here, and `slow` keeps it.
     proof a_safe_pace_can_finish(stop)
     @stop = stop
   }

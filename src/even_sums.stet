@@ -16,13 +16,6 @@ pub proof fn steps_shrink_gently(speed: Int, ticks: Int, left: Int, deceleration
   claim speed * left / ticks - speed * (left - 1) / ticks <= deceleration
 }
 
-pub proof fn no_step_means_no_travel(speed: Int, ticks: Int, left: Int) {
-  require speed >= 0, ticks >= 1, left >= 0, speed * left / ticks == 0
-  claim even_travel(speed, ticks, left) == 0
-
-  if left > 1 { no_step_means_no_travel(speed, ticks, left - 1) }
-}
-
 pub proof fn faster_goes_further(slow: Int, fast: Int, deceleration: Deceleration) {
   require slow <= fast
   claim travel(slow, deceleration) <= travel(fast, deceleration)

@@ -347,9 +347,4 @@ pub fn Rehearsal.mark_written(edit self, now: Duration) {
 
     if axis.last_command().tick == @tick { axis.mark_written(now) }
   }
-
-  prove has_more_from(old @axes, @axes, -1)
-  prove every piece in @pieces { matches_answers(piece, @axes) } by {
-    only_answers_matter(piece, old @axes, @axes)
-  }
 }

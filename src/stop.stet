@@ -1,7 +1,7 @@
 // How the axes slow when a cue says how long its stop takes. Units are as in src/motion.stet.
 import ./even_sums {
   even_travel, faster_goes_further, harder_is_shorter, limit_is_shorter_than_even,
-  longer_goes_further, no_step_means_no_travel, steps_shrink_gently, travel_has_a_formula,
+  longer_goes_further, steps_shrink_gently, travel_has_a_formula,
 }
 import ./motion { Deceleration, Motion, Position, Speed, is_safe_move, stopping_distance, travel }
 import ./profile { Ticks }
@@ -222,6 +222,7 @@ proof fn steps_fit_up_to(most: Int, room: Int, deceleration: Deceleration, step:
   spec longest = fitting_step(most, room, deceleration)
   claim (step + travel(step, deceleration) <= room) == (step <= longest)
 
+  // Shorter steps than one that fits also fit, and longer ones than one that doesn't also don't.
   if step <= longest {
     faster_goes_further(step, longest, deceleration)
   } else {
@@ -272,7 +273,12 @@ proof fn longer_is_gentler(motion: Motion, short: Int, long: Int) {
 spec fn has_same_speed(one: Motion, other: Motion) -> Bool { one.speed.abs() == other.speed.abs() }
 
 spec fn can_brake_at(motion: Motion, deceleration: Deceleration) -> Bool {
-  travel(motion.speed.abs(), deceleration) <= motion.room()
+  distance = travel(motion.speed.abs(), deceleration)
+  if motion.speed > 0 {
+    motion.position + distance <= motion.limits.high
+  } else {
+    motion.position - distance >= motion.limits.low
+  }
 }
 
 // Whether the axis has room to brake as gently as any other of its speed has to.
@@ -465,12 +471,10 @@ proof fn trim_is_kept(
   claim is_on_trim(speed, ticks, left - 1, next, rest - next, limit)
   claim if next == 0 { rest == 0 }
 
-  steps_shrink_gently(speed, ticks, left, limit)
   if step > limit { steps_fit_up_to(even, rest, limit, step - limit) }
   if step < even { steps_fit_up_to(even, rest, limit, step + 1) }
   if next < even { faster_goes_further(next + 1, even, limit) }
   limit_is_shorter_than_even(speed, ticks, left - 1, limit)
-  if even == 0 { no_step_means_no_travel(speed, ticks, left - 1) }
 }
 
 pub proof fn a_safe_pace_can_finish(stop: Stop) {
@@ -507,7 +511,6 @@ proof fn next_step_is_safe(stop: Stop, motion: Motion, tick: Int) {
     some(trim) => {
       rest = trim.distance - gone
       trim_is_kept(speed, ticks, left + 1, onward(stop, motion.speed), rest, trim.deceleration)
-      prove onward(stop, step) == fitting_step(speed * left / ticks, rest, trim.deceleration)
       harder_is_shorter(step.abs(), trim.deceleration, limit)
     }
   }
