@@ -7,7 +7,7 @@ set -eu
 # Each of these calls `run` with its own kind of standard error. One that stalls calls `recover`,
 # and so stays stalled until the simulators have had all of their commands.
 run() { "$PROGRAM" run cue.json > out && echo 0 > code || echo $? > code; }
-recover() { wait_for test -e b.ended; }
+recover() { for _ in $(seq 600); do if [ -e b.ended ]; then break; fi; sleep 0.1; done; }
 export -f run
 
 a_file() { run 2> log; }
