@@ -33,7 +33,7 @@ None.
 - Where no even stop is safe, axes of the same speed share the lowest of their deceleration limits and
   the least of their room, so one with room to spare falls short too. Any that have no room to brake
   so gently do the same among themselves.
-- An axis that falls short by its whole last step, or more, comes to rest before the others.
+- An axis that falls short by its whole last step, or more, can come to rest before the others.
 - Axes have the same speed if they moved equally far on their last cue tick, in either direction.
 - A `stop_ms` of `null` is refused.
 - The deceleration limit binds the cue as well as a stop. A cue that braked harder could reach a state

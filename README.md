@@ -85,7 +85,8 @@ kind rules out a stop one tick nearer to `stop_ms`.
 
 Rounding can leave no number that's safe, when a steep cue is ending on a soft limit. Then they follow
 the shortest even stop that keeps their deceleration limits. An axis that it would take past a soft
-limit leaves it as late as it can, and rests on that limit. Other axes of its speed move with it.
+limit leaves it as late as it can, and rests on that limit. Other axes of its speed move with it,
+wherever they can.
 
 ## Pieces and the closing figures
 An axis's offset at a tick is its reported position minus the cue's position for that tick. A piece
