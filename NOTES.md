@@ -22,9 +22,11 @@ None.
     come.
 12. With `stop_ms`, surviving axes that had the same speed move the same distance on each tick of the
     stop, unless rules 1 and 2 leave no way for them all to.
-13. Nothing that happens to standard error faults an axis, or costs it its stop.
+13. Nothing that happens to the runner's standard error faults an axis, or costs it its stop.
 14. With `stop_ms`, the survivors follow one even stop, as closely as their limits allow.
 15. Only a whole line counts as an answer.
+16. Nothing that one simulator does to its standard error faults another axis, or costs it its stop.
+17. No simulator loses logging because another made its own standard error non-blocking.
 
 ## Other rules
 - If an even stop over `stop_ms` would break any surviving axis's deceleration limit or soft limits,
@@ -88,7 +90,7 @@ None.
 - A simulator's standard error is a pipe, even if the runner's is a terminal. Its logging reaches the
   terminal even from a background job under `stty tostop`.
 - A simulator that can't be started is a mistake in the setup, with exit code 2, and not a fault. The
-  code is the same if the relay for logging can't be started.
+  code is the same if a pipe or a helper process for logging can't be made.
 - `program` is found as a shell would find it, from the working folder or PATH.
 - Commands are exact to a nanometer. So a cue that needs within 1 nm per tick² of an axis's limit may
   be refused as too steep. That's 0.0025 mm/s² at a 20 ms tick, and 1 mm/s² at a 1 ms tick.

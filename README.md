@@ -133,13 +133,23 @@ exit with code 0. Any further output in that time is a fault, as is any other ex
 ended by a signal. One that says nothing and is still running is then killed, without blame.
 
 ## Logging
-What the simulators write to standard error appears on the runner's, unchanged and in order, as it
-comes. It goes by a pipe through a helper process, `cue-runner relay`, so whatever becomes of the
-runner's standard error, no simulator or tick waits for it, and no exit code changes.
+What each simulator writes to standard error appears on the runner's, unchanged and in order, as it
+comes. A line of up to 4,096 bytes, with its line ending, that's written in one go isn't broken by
+another simulator's logging, unless logging is dropped. What two simulators log at nearly the same
+time may appear in either order.
 
-While its reader is stalled or behind, up to **8 MiB** of logging is kept, for all the simulators
-together, besides what's being written. Any more is dropped, and a line in its place says how much.
-Once the simulators are gone, the runner waits for the reader, and then prints the timeline.
+Each simulator's standard error is a pipe of its own, so nothing that it does to that pipe affects
+another's. **A simulator that makes its own standard error non-blocking may have its own writes
+refused,** when it logs more than that pipe has room for.
+
+The logging goes through helper processes: a `cue-runner gather` for every 64 simulators, and then one
+`cue-runner relay`. So whatever becomes of the runner's standard error, no simulator or tick waits for
+it, and no exit code changes.
+
+While its reader is stalled or behind, up to **8 MiB** (8,388,608 bytes) of logging is kept, besides
+what's being written. That's for all the simulators together, however many there are, so one can use
+it all up. Any more is dropped, and a line in its place says how much. Once the simulators are gone,
+the runner waits for the reader, and then prints the timeline.
 
 ## What's proved
 The proofs are about what the runner decides to send, given the replies and the times that it has
@@ -218,7 +228,8 @@ These are only tested:
   more simulators have just closed their output. The look that ends the second to exit allows for that.
 - That ticks, silence windows and the second to exit keep real time.
 - That a healthy axis is never blamed, even if the runner is held up.
-- That logging arrives whole, and that no trouble with standard error holds up or faults an axis.
+- That logging arrives whole, with short lines unbroken, that no trouble with the runner's standard
+  error holds up or faults an axis, and that what one simulator does to its own doesn't reach another.
   What's proved is that no simulator inherits the runner's own streams.
 - That a kill ends the process and all that it started.
 - The timeline's text, the time of an `OUT OF LINE` row, the closing figures, the built-in simulator,

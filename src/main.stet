@@ -1,12 +1,14 @@
 // cue-runner run CUE [--every DURATION]
 // cue-runner simulate [--fault-at TICK] [--silent-at TICK] [--jam-at TICK]
 // cue-runner relay
+// cue-runner gather DESCRIPTOR...
 import cli
 import io
 import sockets
 import system
 import ./built_in
 import ./cue
+import ./gather
 import ./relay { CannotRelay }
 import ./runner
 import ./simulators { CannotStart }
@@ -15,8 +17,9 @@ import ./timeline
 // Rehearses a cue in which several axes travel together.
 type Action =
   | run(cue: cli.File, RunOptions)  // run a cue on its axes' simulators, and print a timeline
-  | simulate(built_in.Options)      // act as one axis's simulator
-  | relay                           // copy input to standard error, as `run` does with logging
+  | simulate(built_in.Options)  // act as one axis's simulator
+  | relay  // copy input to standard error, as `run` does with logging
+  | gather(descriptors: List<cli.Setting>)  // the same for several pipes, keeping short lines whole
 
 data RunOptions {
   every: Interval = 500ms,  // the time between the timeline's rows, or 0s for every tick
@@ -49,7 +52,11 @@ fn run_cue(file: Path, interval: Duration) -> u8 {
   plan = cue.read(text) catch e { return complain(:not_run, "{file.display()}: {e.message}") }
   run = sockets.receive_signals(
     [:int, :tstp, :term, :hup],
-    signals => relay.with_relay(signals, log => runner.rehearse(plan, signals, log)),
+    signals => relay.with_relay(
+      plan.axes.size,
+      signals,
+      logs => runner.rehearse(plan, signals, logs),
+    ),
   ) catch e {
     return complain(:not_run, match e {
       CannotStart(failed) => "can't start the simulator for {failed.axis}: {failed.reason}"
@@ -74,6 +81,10 @@ fn main() -> u8 {
     }
     :relay => {
       relay.serve() catch e { return complain(:io_failed, "{e}") }
+      Exit.completed.code
+    }
+    :gather(descriptors) => {
+      gather.serve(descriptors.map(descriptor => descriptor.setting()))
       Exit.completed.code
     }
   }

@@ -13,15 +13,21 @@ fn with_tool(scene: fn()) {
     () => with Stdout = (stage.Audience {}), Clock = (stage.FreezingClock {}) { main() },
     autostart: false,
     files: [("cue.json", samples.cue_text)],
-    other_programs: name => if name == "winch" { stage.winch_main() } else { main() },
+    other_programs: name => if name == "winch" { stage.winch_main() } else { own_child_main() },
     scene,
   )
 }
 
+// The simulated machine can't pass on pipes in `extra_fds`, so a gatherer would have none to read.
+// The scripts in test/ run real ones.
+fn own_child_main() -> u8 {
+  if Env.args()[0] == "gather" { 0 } else { main() }
+}
+
 fn run_sample() -> CommandResult { always(stage.is_safe, () => run_command("run cue.json")) }
 
-// Which child process an axis's simulator is. The relay is started ahead of them.
-fn child(axis: Int) -> Int { axis + 1 }
+// Which child process an axis's simulator is. The relay and a gatherer are started ahead of them.
+fn child(axis: Int) -> Int { axis + 2 }
 
 table explanation(trouble: Trouble) -> Str {
   :fault                 => `it reported "slack line".`

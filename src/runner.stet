@@ -1,6 +1,6 @@
 // The event loop, which connects a Rehearsal to real simulators and a real clock.
 import children { Children }
-import net { ConnId }
+import net { Conn }
 import sockets { SignalQueue }
 import tasks
 import ./axis { has_answer, has_fault, has_kept, has_only_heard, is_overdue }
@@ -91,8 +91,8 @@ spec fn is_at_rest(run: Rehearsal) -> Bool {
 }
 
 // Returns when every axis has finished the cue, has stopped or has been killed, and the simulators
-// are gone. Any of `signals` stops the cue as a fault would. The simulators log to `log`.
-pub fn rehearse(plan: Cue, signals: SignalQueue, log: ConnId) -> Rehearsal {
+// are gone. Any of `signals` stops the cue as a fault would. `logs` has a pipe for each axis.
+pub fn rehearse(plan: Cue, signals: SignalQueue, take logs: List<Conn>) -> Rehearsal {
   // It prints nothing, so no fault is reported until it returns.
   claim never uses Stdout
   claim never uses Stderr
@@ -194,7 +194,7 @@ pub fn rehearse(plan: Cue, signals: SignalQueue, log: ConnId) -> Rehearsal {
     }
   }
 
-  var processes = Simulators.start(plan.axes, log), run = Rehearsal.new(plan)
+  var processes = Simulators.start(plan.axes, logs), run = Rehearsal.new(plan)
   for index, axis in run.axes {
     invariant has_sent_starts(run, index)
 

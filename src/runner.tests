@@ -1,6 +1,6 @@
 import exec { FakeExec, FakeStreams, Script, Scripts }
 import sim
-import ./samples { sample_cue }
+import ./samples { sample_cue, sample_logs }
 
 with Exec, Scripts = FakeExec.new(), Net = FakeStreams.new()
 
@@ -11,9 +11,9 @@ fn see_out_with(script: Script) -> Rehearsal {
   Exec.register("winch", Script { steps: [:read_to_end] }, ["0"])
   Exec.register("winch", script, ["1"])
   Exec.register("winch", Script { steps: [:read_to_end] }, ["2"])
-  :ok(_, log) = Exec.pipe() else panic("a fake pipe can be made")
 
-  var processes = Simulators.start(sample_cue().axes, log.id()), run = Rehearsal.new(sample_cue())
+  var processes = Simulators.start(sample_cue().axes, sample_logs())
+  var run = Rehearsal.new(sample_cue())
   run.interrupt(0s)
   for tick in 0..=1 {
     _ = run.advance(0s)

@@ -1,5 +1,6 @@
 // A cue for the tests to share. Its three axes cruise at 1000, -500 and 250 mm/s from tick 10 to
 // tick 30. A stop from there takes 10 ticks for left, 2 for middle and 4 for right.
+import net
 import ./cue { Cue }
 
 pub const cue_text = """
@@ -38,4 +39,12 @@ pub fn short_cue(axes: [Text], pieces: [Text] = []) -> Text {
     \{"tick_ms": 100, "duration_ms": 1000, "ramp_ms": 200,
      "axes": [{axes.join(", ")}], "pieces": [{pieces.join(", ")}]}
     """
+}
+
+// A pipe for each of the sample cue's axes to log to.
+pub fn sample_logs() -> List<net.Conn> {
+  List.filled_by(3, _ => {
+    :ok(_, log) = Exec.pipe() else panic("a fake pipe can be made")
+    log
+  })
 }

@@ -1,7 +1,7 @@
 // The simulators' processes, each known by its axis's index.
 import children { Children }
 import exec
-import net { ConnId }
+import net { Conn }
 import streams { LineReader }
 import system
 import tasks
@@ -26,15 +26,16 @@ pub type Simulators {
 
 pub fn Simulators.count(self) -> Size { @readers.size }
 
-// `log` becomes each one's standard error.
-pub fn Simulators.start(axes: [AxisPlan], log: ConnId) -> Simulators {
+// `logs` has a pipe for each axis, which becomes its simulator's standard error.
+pub fn Simulators.start(axes: [AxisPlan], take logs: List<Conn>) -> Simulators {
+  require logs.size == axes.size
   claim if succeeds { result.count() == axes.size }
 
   // A simulator that stops reading goes silent, and so its window bounds what's queued for it.
   var processes = Children<Size>.new(system.no_limit)
-  for index, plan in axes {
-    is_new =
-      processes.add(index, :started(launch(plan, log)), stop: exec.StopOptions { signal: :kill })
+  for index, log in take logs {
+    child = launch(axes[index], log)
+    is_new = processes.add(index, :started(child), stop: exec.StopOptions { signal: :kill })
     if not is_new { panic("each axis has its own index") }
   }
 
@@ -42,7 +43,8 @@ pub fn Simulators.start(axes: [AxisPlan], log: ConnId) -> Simulators {
   Simulators { processes, readers }
 }
 
-fn launch(plan: AxisPlan, log: ConnId) -> exec.Child {
+// This uses up `log`, which can't be copied, so no other simulator can be given it.
+fn launch(plan: AxisPlan, take log: Conn) -> exec.Child {
   // A simulator gets none of the runner's own streams, whose readers could block it or end it.
   claim before exec.start(_, given) {
     given.input is not :inherit and given.output is not :inherit and given.error is not :inherit
@@ -55,7 +57,7 @@ fn launch(plan: AxisPlan, log: ConnId) -> exec.Child {
 
   // In a tree of its own, a simulator doesn't get the terminal's Ctrl-C, and killing it also kills
   // whatever it started.
-  options = exec.Start { input: :pipe, output: :pipe, error: :conn(log), group: :tree(0s) }
+  options = exec.Start { input: :pipe, output: :pipe, error: :conn(log.id()), group: :tree(0s) }
   match exec.start(command, options) {
     :started(child) => child
     :not_runnable => fail CannotStart { axis: plan.name, reason: "it isn't a program" }

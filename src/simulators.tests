@@ -1,7 +1,7 @@
 // These tests give the simulators scripts to play, in simulated time.
 import exec { FakeExec, FakeStreams, Script, ScriptStep, Scripts }
 import sim
-import ./samples { sample_cue }
+import ./samples { sample_cue, sample_logs }
 
 with Exec, Scripts = FakeExec.new(), Net = FakeStreams.new()
 
@@ -12,8 +12,7 @@ fn start_with(script: Script) -> Simulators {
   Exec.register("winch", Script { steps: [:read_to_end] }, ["0"])
   Exec.register("winch", script, ["1"])
   Exec.register("winch", Script { steps: [:read_to_end] }, ["2"])
-  :ok(_, log) = Exec.pipe() else panic("a fake pipe can be made")
-  Simulators.start(sample_cue().axes, log.id())
+  Simulators.start(sample_cue().axes, sample_logs())
 }
 
 fn start_playing(steps: [ScriptStep]) -> Simulators { start_with(Script { steps }) }

@@ -87,6 +87,6 @@ sleep 2.5
 kill -CONT $runner
 expect_runner_exit 0
 
-# One that never stops logging doesn't keep another from following.
-cue 1000 "$(talker a '[ $tick != 0 ] || { yes >&2 & }'),$(talker b)"
+# One that never stops logging doesn't keep another from following, or from logging many pipefuls.
+cue 1000 "$(talker a '[ $tick != 0 ] || { yes >&2 & }'),$(talker b 'seq 4000 >&2')"
 "$PROGRAM" run cue.json > out 2> /dev/null || fail "a flood stopped the cue"

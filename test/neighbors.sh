@@ -17,7 +17,7 @@ shrink() { perl -e 'fcntl STDERR, 1031, 4096 or die'; }
 close() { exec 2>&-; }
 forbid() { chmod 0 /dev/stderr; }
 lock() { exec 3> /dev/stderr; flock 3; }
-read_back() { cat /dev/stderr > /dev/null & }
+read_back() { cat /dev/stderr > /dev/null & trap 'kill -KILL $!; wait 2> /dev/null' EXIT; }
 
 witness() {
   for other in $(cat meddlers); do until [ -e "$other.done" ]; do sleep 0.01; done; done
