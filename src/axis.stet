@@ -2,9 +2,10 @@
 // faulted. Times are counted from the start of the rehearsal.
 import ./cue { AxisPlan, can_follow, is_on_cue }
 import ./motion { Deviation, Motion, Position, Speed, braked }
+import ./pace { Pace, is_safe_pace }
 import ./profile { Profile }
 import ./protocol { Command, Kind }
-import ./stop { Pace, Stop, a_safe_pace_can_finish, can_finish, is_safe_pace, wanted_step }
+import ./stop { Stop, a_safe_pace_can_finish, can_finish, wanted_step }
 
 pub type Fault =
   | reported(message: Text)

@@ -1,19 +1,19 @@
 // The arithmetic of an even stop, which is only for proofs. Speeds here are never negative.
 import ./motion { Deceleration, Speed, travel }
 
-// How far the last `left` ticks of an even stop go, added up a tick at a time.
-pub spec fn even_travel(speed: Int, ticks: Int, left: Int) -> Int {
+// How far an even stop has yet to go with `ticks_left`, added up a tick at a time.
+pub spec fn even_travel(speed: Int, ticks: Int, ticks_left: Int) -> Int {
   claim if speed >= 0 { result >= 0 }
 
-  if ticks <= 0 or left <= 1 { return 0 }
-  speed * (left - 1) / ticks + even_travel(speed, ticks, left - 1)
+  if ticks <= 0 or ticks_left <= 1 { return 0 }
+  speed * (ticks_left - 1) / ticks + even_travel(speed, ticks, ticks_left - 1)
 }
 
 // Each step is no larger than the one before it, and smaller by no more than the limit.
-pub proof fn steps_shrink_gently(speed: Int, ticks: Int, left: Int, deceleration: Int) {
-  require 0 <= speed <= ticks * deceleration, 1 <= left <= ticks
-  claim 0 <= speed * (left - 1) / ticks <= speed * left / ticks <= speed
-  claim speed * left / ticks - speed * (left - 1) / ticks <= deceleration
+pub proof fn steps_shrink_gently(speed: Int, ticks: Int, ticks_left: Int, deceleration: Int) {
+  require 0 <= speed <= ticks * deceleration, 1 <= ticks_left <= ticks
+  claim 0 <= speed * (ticks_left - 1) / ticks <= speed * ticks_left / ticks <= speed
+  claim speed * ticks_left / ticks - speed * (ticks_left - 1) / ticks <= deceleration
 }
 
 pub proof fn faster_goes_further(slow: Int, fast: Int, deceleration: Deceleration) {
@@ -26,13 +26,18 @@ pub proof fn faster_goes_further(slow: Int, fast: Int, deceleration: Deceleratio
 }
 
 // From any point of an even stop, braking at the limit would take no more room.
-pub proof fn limit_is_shorter_than_even(speed: Int, ticks: Int, left: Int, limit: Deceleration) {
-  require 0 <= speed <= ticks * limit, 0 <= left <= ticks, ticks >= 1
-  claim travel(speed * left / ticks, limit) <= even_travel(speed, ticks, left)
+pub proof fn limit_is_shorter_than_even(
+  speed: Int,
+  ticks: Int,
+  ticks_left: Int,
+  limit: Deceleration,
+) {
+  require 0 <= speed <= ticks * limit, 0 <= ticks_left <= ticks, ticks >= 1
+  claim travel(speed * ticks_left / ticks, limit) <= even_travel(speed, ticks, ticks_left)
 
-  if left >= 1 {
-    limit_is_shorter_than_even(speed, ticks, left - 1, limit)
-    faster_goes_further(speed * left / ticks - limit, speed * (left - 1) / ticks, limit)
+  if ticks_left >= 1 {
+    limit_is_shorter_than_even(speed, ticks, ticks_left - 1, limit)
+    faster_goes_further(speed * ticks_left / ticks - limit, speed * (ticks_left - 1) / ticks, limit)
   }
 }
 

@@ -4,12 +4,12 @@ import ./axis {
 }
 import ./cue { Cue, can_follow, is_on_cue }
 import ./motion { Motion }
+import ./pace { Pace, are_nearest, are_safe, follow_one_stop, keep_together }
 import ./piece {
   Piece, has_more_from, is_reviewed, matches_answers, new_answers_are_enough, only_answers_matter,
 }
 import ./profile { Profile, Ticks }
 import ./protocol { Command }
-import ./stop { Pace, are_nearest, are_safe, follow_one_stop, keep_together }
 
 pub type Rehearsal {
   pub readonly profile: Profile,
@@ -213,7 +213,7 @@ fn Rehearsal.new_paces(self) -> List<Pace?> {
   }
 
   if @stop_ticks is some(wanted) and @is_stopping() {
-    stop.paces(@survivors(), wanted)
+    pace.paces(@survivors(), wanted)
   } else {
     List.filled(@axes.size, none)
   }

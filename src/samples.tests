@@ -2,6 +2,7 @@
 // tick 30. A stop from there takes 10 ticks for left, 2 for middle and 4 for right.
 import net
 import ./cue { Cue }
+import ./motion { Deceleration, Limits, Motion }
 
 pub const cue_text = """
   \{"tick_ms": 100, "duration_ms": 4000, "ramp_ms": 1000, "startup_ms": 2000, "axes": [
@@ -47,4 +48,22 @@ pub fn sample_logs() -> List<net.Conn> {
     :ok(_, log) = Exec.pipe() else panic("a fake pipe can be made")
     log
   })
+}
+
+// An axis that's moving at `speed`, with `room` left before its soft limit. Returns none if it
+// couldn't stop there even at its own limit.
+pub fn moving(speed: Int, deceleration: Deceleration, room: Int) -> Motion? {
+  var steps = List<Int>(), step = 0
+  while step != speed {
+    step += (speed - step).clamp(-deceleration, deceleration)
+    steps.push(step)
+  }
+
+  (low, high) = if speed > 0 { (-1_000_000, room) } else { (-room, 1_000_000) }
+  var motion = Motion.at_rest(Limits { low, high, deceleration }, -steps.sum())
+  for next in steps {
+    motion.move_to(motion.position + next) catch _ { return none }
+  }
+
+  motion
 }

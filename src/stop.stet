@@ -1,57 +1,14 @@
-// How the axes slow when a cue says how long its stop takes. Units are as in src/motion.stet.
+// Takes one axis through a stop, at the pace that src/pace.stet chose for it. Units are as in
+// src/motion.stet.
 import ./even_sums {
   even_travel, faster_goes_further, harder_is_shorter, limit_is_shorter_than_even,
-  longer_goes_further, steps_shrink_gently, travel_has_a_formula,
+  steps_shrink_gently,
 }
 import ./motion { Deceleration, Motion, Position, Speed, is_safe_move, stopping_distance, travel }
-import ./profile { Ticks }
-
-// The fastest axis, at the lowest deceleration, would need this many.
-type StopTicks = Int where 1 <= it <= 2_000_000_000_000
-
-// An axis slows evenly over `ticks`, and has a trim if a soft limit won't let it go all the way.
-pub data Pace { ticks: StopTicks, trim: Trim? = none }
-
-// The axis goes only `distance`. It takes the even stop's steps for as long as it could still stop
-// within that at `deceleration`, and from then on the longest steps after which it could.
-pub data Trim { distance: Int, deceleration: Deceleration }
+import ./pace { Pace, StopTicks, has_same_speed, is_safe_pace }
 
 // One axis's stop. `tick` is its last tick of the cue, and `from` is how that left it.
 pub data Stop { pace: Pace, tick: Size, from: Motion }
-
-fn even_step(speed: Speed, ticks: StopTicks, k: Int) -> Speed {
-  speed.mul_div(ticks - k, ticks, :down)
-    else panic("a part of the speed is no larger than all of it")
-}
-
-// The longest step, up to `most`, that leaves room to stop.
-fn longest_step(most: Speed, room: Int, deceleration: Deceleration) -> Speed {
-  require most >= 0
-  claim result == fitting_step(most, room, deceleration)
-
-  var low = 0, high = most
-  while low < high {
-    invariant 0 <= low <= fitting_step(most, room, deceleration) <= high <= most
-
-    middle = (low + high + 1) / 2
-    proof steps_fit_up_to(most, room, deceleration, middle)
-    fits = middle + stopping_distance(middle, deceleration) <= room
-    if fits { low = middle } else { high = middle - 1 }
-  }
-
-  low
-}
-
-// How far the axis moves on this tick, from `position`.
-fn Stop.step(self, tick: Size, position: Position) -> Speed {
-  claim result == wanted_step(self, tick, position)
-
-  even = even_step(@from.speed, @pace.ticks, tick - @tick)
-  trim = @pace.trim else return even
-  left = trim.distance - (position - @from.position).abs()
-  step = longest_step(even.abs(), left, trim.deceleration)
-  if even > 0 { step } else { -step }
-}
 
 // Takes one tick of the stop.
 pub fn Stop.slow(self, edit motion: Motion, tick: Size) {
@@ -78,118 +35,40 @@ pub fn Stop.slow(self, edit motion: Motion, tick: Size) {
   }
 }
 
-// How far an even stop goes. A stop may have millions of ticks, and there's no time to add them up.
-// The k-th step from the start and the k-th from the end add up to `speed`, less the nanometer that
-// rounding takes, which it does from all but gcd - 1 of those pairs.
-fn even_distance(speed: Speed, ticks: StopTicks) -> i128 {
-  require speed >= 0
-  claim result == even_travel(speed, ticks, ticks)
+// How far the axis moves on this tick, from `position`.
+fn Stop.step(self, tick: Size, position: Position) -> Speed {
+  claim result == wanted_step(self, tick, position)
 
-  proof travel_has_a_formula(speed, ticks)
-  (i128(speed - 1) * i128(ticks - 1) + i128(speed.gcd(ticks) - 1)) / 2
+  even = even_step(@from.speed, @pace.ticks, tick - @tick)
+  trim = @pace.trim else return even
+  distance_left = trim.distance - (position - @from.position).abs()
+  step = longest_step(even.abs(), distance_left, trim.deceleration)
+  if even > 0 { step } else { -step }
 }
 
-fn have_room(motions: [Motion], ticks: StopTicks) -> Bool {
-  claim result == every motion in motions { has_room(motion, ticks) }
-
-  motions.all(motion => even_distance(motion.speed.abs(), ticks) <= motion.room())
+// The k-th step of an even stop. `:down` rounds toward zero, unlike `:floor`, so an axis moves just
+// as far whichever way it's going.
+fn even_step(speed: Speed, ticks: StopTicks, k: Int) -> Speed {
+  speed.mul_div(ticks - k, ticks, :down)
+    else panic("a part of the speed is no larger than all of it")
 }
 
-// The shortest even stop that keeps every deceleration limit.
-fn fewest_ticks(motions: [Motion]) -> StopTicks {
-  claim every motion in motions { is_gentle(motion, result) }
-  claim result == 1 or any motion in motions { not is_gentle(motion, result - 1) }
+// The longest step, up to `most`, that leaves room to stop.
+fn longest_step(most: Speed, room: Int, deceleration: Deceleration) -> Speed {
+  require most >= 0
+  claim result == fitting_step(most, room, deceleration)
 
-  var ticks: StopTicks = 1
-  for motion in motions {
-    ticks = max(ticks, motion.speed.abs().ceil_div(motion.limits.deceleration))
-  }
-
-  ticks
-}
-
-// The even stop that's nearest to the wanted one, of those that keep every axis's limits. If none
-// does, it's the shortest that keeps their deceleration limits.
-fn even_ticks(motions: [Motion], wanted: Ticks) -> StopTicks {
-  claim every motion in motions { is_gentle(motion, result) }
-  claim suits_all(motions, result)
-    or result == 1
-    or any motion in motions { not is_gentle(motion, result - 1) }
-
-  claim every other: StopTicks {
-    if suits_all(motions, other) {
-      suits_all(motions, result) and (result - wanted).abs() <= (other - wanted).abs()
-    }
-  }
-
-  // If it isn't the wanted one, there's an axis to name for that.
-  claim result == wanted or any motion in motions { is_in_the_way(motion, result, wanted) }
-
-  var low = fewest_ticks(motions), high = max(low, wanted)
-  if not have_room(motions, low) { return low }
-
-  // A longer stop never takes less room.
+  var low = 0, high = most
   while low < high {
+    invariant 0 <= low <= fitting_step(most, room, deceleration) <= high <= most
+
     middle = (low + high + 1) / 2
-    if have_room(motions, middle) { low = middle } else { high = middle - 1 }
+    proof steps_fit_up_to(most, room, deceleration, middle)
+    fits = middle + stopping_distance(middle, deceleration) <= room
+    if fits { low = middle } else { high = middle - 1 }
   }
 
   low
-}
-
-// Axes of the same speed stay together by sharing the lowest of their deceleration limits and the
-// least of their room. Any that have no room to brake so gently do the same among themselves.
-fn shared_trim(motion: Motion, motions: [Motion]) -> Trim {
-  proved require motions.has(motion)
-  claim is_shared_trim(result, motion, motions)
-  claim if can_join(motion, motions) { is_trim_for_all(result, motion, motions) }
-
-  speed = motion.speed.abs()
-  var deceleration = motion.limits.deceleration
-  for other in motions {
-    if other.speed.abs() == speed { deceleration = min(deceleration, other.limits.deceleration) }
-  }
-
-  needed = stopping_distance(speed, deceleration)
-  if motion.room() < needed {
-    return shared_trim(motion, motions.filter(other => other.room() < needed))
-  }
-
-  var distance = motion.room()
-  for other in motions {
-    if other.speed.abs() == speed and other.room() >= needed {
-      distance = min(distance, other.room())
-    }
-  }
-
-  Trim { distance, deceleration }
-}
-
-// Returns each surviving axis's pace.
-pub fn paces(survivors: [Motion?], wanted: Ticks) -> List<Pace?> {
-  claim are_safe(result, survivors)
-  claim are_nearest(result, survivors, wanted)
-  claim follow_one_stop(result, survivors)
-  claim keep_together(result, survivors)
-
-  motions = survivors.filter_map(motion => motion)
-  ticks = even_ticks(motions, wanted)
-  is_safe = have_room(motions, ticks)
-  survivors.map(survivor => {
-    motion = try survivor
-    if is_safe { return Pace { ticks } }
-    trim = shared_trim(motion, motions)
-    is_needed = trim.distance < even_distance(motion.speed.abs(), ticks)
-    Pace { ticks, trim: if is_needed { trim } else { none } }
-  })
-}
-
-// Whether this axis's limits rule out a stop that's one tick nearer to the wanted one.
-pub fn Stop.rules_out_nearer(self, wanted: Ticks) -> Bool {
-  claim result == is_in_the_way(@from, @pace.ticks, wanted)
-
-  if @pace.ticks > wanted { return fewest_ticks([@from]) >= @pace.ticks }
-  @pace.ticks < wanted and not have_room([@from], @pace.ticks + 1)
 }
 
 // The rest is for proofs.
@@ -201,9 +80,18 @@ pub spec fn wanted_step(stop: Stop, tick: Int, position: Int) -> Int {
 
   even = stop.from.speed * (stop.pace.ticks - (tick - stop.tick)) / stop.pace.ticks
   trim = stop.pace.trim else return even
-  left = trim.distance - (position - stop.from.position).abs()
-  step = fitting_step(even.abs(), left, trim.deceleration)
+  distance_left = trim.distance - (position - stop.from.position).abs()
+  step = fitting_step(even.abs(), distance_left, trim.deceleration)
   if even > 0 { step } else { -step }
+}
+
+// README.md promises that axes of the same speed move the same distance on every tick, even if
+// they're going opposite ways. pace.keep_together gives them the same pace, and this is the other
+// half. It's proved without being called, so keep it although nothing uses it.
+pub proof fn same_pace_means_same_steps(one: Stop, other: Stop, tick: Size, a: Int, b: Int) {
+  require one.pace == other.pace, one.tick == other.tick, has_same_speed(one.from, other.from)
+  require (a - one.from.position).abs() == (b - other.from.position).abs()
+  claim wanted_step(one, tick, a).abs() == wanted_step(other, tick, b).abs()
 }
 
 spec fn fitting_step(most: Int, room: Int, deceleration: Deceleration) -> Int {
@@ -230,186 +118,6 @@ proof fn steps_fit_up_to(most: Int, room: Int, deceleration: Deceleration, step:
   }
 }
 
-spec fn is_gentle(motion: Motion, ticks: Int) -> Bool {
-  motion.speed.abs() <= ticks * motion.limits.deceleration
-}
-
-spec fn can_go(motion: Motion, distance: Int) -> Bool {
-  end = if motion.speed > 0 { motion.position + distance } else { motion.position - distance }
-  motion.limits.low <= end <= motion.limits.high
-}
-
-spec fn has_room(motion: Motion, ticks: Int) -> Bool {
-  can_go(motion, even_travel(motion.speed.abs(), ticks, ticks))
-}
-
-spec fn suits_all(motions: [Motion], ticks: Int) -> Bool {
-  every motion in motions { is_gentle(motion, ticks) and has_room(motion, ticks) }
-}
-
-spec fn is_in_the_way(motion: Motion, ticks: Int, wanted: Int) -> Bool {
-  (ticks > wanted and not is_gentle(motion, ticks - 1))
-    or (ticks < wanted and not has_room(motion, ticks + 1))
-}
-
-proof fn room_runs_out(motion: Motion, short: Int, long: Int) {
-  about has_room(motion, short), has_room(motion, long)
-
-  require 1 <= short <= long <= 2_000_000_000_000, has_room(motion, long)
-
-  claim has_room(motion, short)
-
-  longer_goes_further(motion.speed.abs(), short, long)
-}
-
-proof fn longer_is_gentler(motion: Motion, short: Int, long: Int) {
-  about is_gentle(motion, short), is_gentle(motion, long)
-
-  require short <= long, is_gentle(motion, short)
-
-  claim is_gentle(motion, long)
-}
-
-spec fn has_same_speed(one: Motion, other: Motion) -> Bool { one.speed.abs() == other.speed.abs() }
-
-spec fn can_brake_at(motion: Motion, deceleration: Deceleration) -> Bool {
-  distance = travel(motion.speed.abs(), deceleration)
-  if motion.speed > 0 {
-    motion.position + distance <= motion.limits.high
-  } else {
-    motion.position - distance >= motion.limits.low
-  }
-}
-
-// Whether the axis has room to brake as gently as any other of its speed has to.
-spec fn can_join(motion: Motion, motions: [Motion]) -> Bool {
-  every other in motions {
-    if has_same_speed(motion, other) { can_brake_at(motion, other.limits.deceleration) }
-  }
-}
-
-spec fn is_safe_trim(trim: Trim, motion: Motion) -> Bool {
-  trim.deceleration <= motion.limits.deceleration
-    and travel(motion.speed.abs(), trim.deceleration) <= trim.distance <= motion.room()
-}
-
-// Whether the trim is safe, and each of its figures is that of some axis with the same speed.
-spec fn is_shared_trim(trim: Trim, motion: Motion, motions: [Motion]) -> Bool {
-  is_safe_trim(trim, motion)
-    and (any other in motions {
-      has_same_speed(motion, other) and trim.deceleration == other.limits.deceleration
-    })
-    and any other in motions {
-      has_same_speed(motion, other) and trim.distance == other.room()
-    }
-}
-
-// Whether the trim is safe for each axis of this speed that has room to brake so gently.
-spec fn is_trim_for_all(trim: Trim, motion: Motion, motions: [Motion]) -> Bool {
-  every other in motions {
-    if has_same_speed(motion, other) {
-      trim.deceleration <= other.limits.deceleration
-        and if can_brake_at(other, trim.deceleration) { trim.distance <= other.room() }
-    }
-  }
-}
-
-// Whether a stop that began now, at this pace, would keep the axis's limits.
-pub spec fn is_safe_pace(pace: Pace, motion: Motion) -> Bool {
-  opaque
-
-  speed = motion.speed.abs()
-  trim = pace.trim else return is_gentle(motion, pace.ticks) and has_room(motion, pace.ticks)
-  is_safe_trim(trim, motion)
-    and speed <= pace.ticks * trim.deceleration
-    and trim.distance < even_travel(speed, pace.ticks, pace.ticks)
-}
-
-pub spec fn are_safe(paces: [Pace?], survivors: [Motion?]) -> Bool {
-  paces.size == survivors.size and every i, chosen in paces {
-    if chosen is some(pace) { survivors[i] is some(motion) and is_safe_pace(pace, motion) }
-  }
-}
-
-// Whether they all share one even stop, if any is safe for them all, and none that's safe is nearer
-// to `wanted`. So it's `wanted` itself whenever that's safe.
-pub spec fn are_nearest(paces: [Pace?], survivors: [Motion?], wanted: Int) -> Bool {
-  opaque
-
-  paces.size == survivors.size and every other: StopTicks {
-    is_safe = every survivor in survivors {
-      if survivor is some(motion) { is_gentle(motion, other) and has_room(motion, other) }
-    }
-
-    if is_safe {
-      every i, survivor in survivors {
-        if survivor is not none {
-          paces[i] is some(pace)
-            and pace.trim is none
-            and (pace.ticks - wanted).abs() <= (other - wanted).abs()
-            and every j, another in survivors { another is none or paces[j] == paces[i] }
-        }
-      }
-    }
-  }
-}
-
-// Whether every survivor follows the same even stop, safe or not. If any is trimmed, that stop is
-// the shortest that their deceleration limits allow, and the trim takes the axis just as far as it,
-// or another of its speed, has room to go.
-pub spec fn follow_one_stop(paces: [Pace?], survivors: [Motion?]) -> Bool {
-  opaque
-
-  paces.size == survivors.size and every i, survivor in survivors {
-    if survivor is some(motion) {
-      paces[i] is some(pace)
-        and (every chosen in paces {
-          if chosen is some(other) { other.ticks == pace.ticks }
-        })
-        and if pace.trim is some(trim) {
-          (any another in survivors {
-            another is some(other) and not is_gentle(other, pace.ticks - 1)
-          })
-            and any another in survivors {
-              another is some(other)
-                and has_same_speed(motion, other)
-                and trim.distance == other.room()
-            }
-        }
-    }
-  }
-}
-
-// Whether the axis couldn't stop within its soft limits at the deceleration limit of another that
-// has its speed.
-spec fn is_cramped(motion: Motion, survivors: [Motion?]) -> Bool {
-  any another in survivors {
-    another is some(other)
-      and has_same_speed(motion, other)
-      and not can_brake_at(motion, other.limits.deceleration)
-  }
-}
-
-// Whether axes that have the same speed have the same pace, unless one of them is cramped.
-pub spec fn keep_together(paces: [Pace?], survivors: [Motion?]) -> Bool {
-  opaque
-
-  paces.size == survivors.size and every i, survivor in survivors {
-    every j, another in survivors {
-      if survivor is some(motion) and another is some(other) and has_same_speed(motion, other) {
-        paces[j] == paces[i] or is_cramped(motion, survivors) or is_cramped(other, survivors)
-      }
-    }
-  }
-}
-
-// So they move the same distance on every tick, even if they're going opposite ways.
-pub proof fn same_pace_means_same_steps(one: Stop, other: Stop, tick: Size, a: Int, b: Int) {
-  require one.pace == other.pace, one.tick == other.tick, has_same_speed(one.from, other.from)
-  require (a - one.from.position).abs() == (b - other.from.position).abs()
-  claim wanted_step(one, tick, a).abs() == wanted_step(other, tick, b).abs()
-}
-
 // A speed or a distance, counted in the direction that the stop is going.
 spec fn onward(stop: Stop, amount: Int) -> Int {
   if stop.from.speed > 0 { amount } else { -amount }
@@ -420,61 +128,61 @@ pub spec fn can_finish(stop: Stop, motion: Motion, tick: Int) -> Bool {
   opaque
 
   (speed, ticks) = (stop.from.speed.abs(), stop.pace.ticks)
-  left = ticks - (tick - stop.tick)
-  (step, even) = (onward(stop, motion.speed), speed * left / ticks)
+  ticks_left = ticks - (tick - stop.tick)
+  (step, even) = (onward(stop, motion.speed), speed * ticks_left / ticks)
   end = if stop.from.speed > 0 { motion.limits.high } else { motion.limits.low }
   room = onward(stop, end - motion.position)
-  0 <= left <= ticks and match stop.pace.trim {
+  0 <= ticks_left <= ticks and match stop.pace.trim {
     none => speed <= ticks * motion.limits.deceleration
       and step == even
-      and even_travel(speed, ticks, left) <= room
+      and even_travel(speed, ticks, ticks_left) <= room
     some(trim) => {
-      rest = trim.distance - onward(stop, motion.position - stop.from.position)
+      distance_left = trim.distance - onward(stop, motion.position - stop.from.position)
       trim.deceleration <= motion.limits.deceleration
         and speed <= ticks * trim.deceleration
-        and rest <= min(room, trim.distance)
-        and is_on_trim(speed, ticks, left, step, rest, trim.deceleration)
+        and distance_left <= min(room, trim.distance)
+        and is_on_trim(speed, ticks, ticks_left, step, distance_left, trim.deceleration)
     }
   }
 }
 
-// Whether a trimmed axis, which last moved by `step` and has `rest` to go, can stop there and will
-// get there. If it has fallen behind the even stop, that's because it couldn't have gone any
-// faster.
+// Whether a trimmed axis, which last moved by `step` and has `distance_left` to go, can stop there
+// and will get there. If it has fallen behind the even stop, that's because it couldn't have gone
+// any faster.
 spec fn is_on_trim(
   speed: Int,
   ticks: Int,
-  left: Int,
+  ticks_left: Int,
   step: Int,
-  rest: Int,
+  distance_left: Int,
   limit: Deceleration,
 ) -> Bool {
-  0 <= step <= speed * left / ticks
-    and travel(step, limit) <= rest <= even_travel(speed, ticks, left)
-    and (step == speed * left / ticks or rest <= travel(step + 1, limit))
+  0 <= step <= speed * ticks_left / ticks
+    and travel(step, limit) <= distance_left <= even_travel(speed, ticks, ticks_left)
+    and (step == speed * ticks_left / ticks or distance_left <= travel(step + 1, limit))
 }
 
 proof fn trim_is_kept(
   speed: Int,
   ticks: Int,
-  left: Int,
+  ticks_left: Int,
   step: Int,
-  rest: Int,
+  distance_left: Int,
   limit: Deceleration,
 ) {
-  require 0 <= speed <= ticks * limit, 1 <= left <= ticks
-  require is_on_trim(speed, ticks, left, step, rest, limit)
+  require 0 <= speed <= ticks * limit, 1 <= ticks_left <= ticks
+  require is_on_trim(speed, ticks, ticks_left, step, distance_left, limit)
 
-  spec even = speed * (left - 1) / ticks
-  spec next = fitting_step(even, rest, limit)
+  spec even = speed * (ticks_left - 1) / ticks
+  spec next = fitting_step(even, distance_left, limit)
   claim step - limit <= next <= step
-  claim is_on_trim(speed, ticks, left - 1, next, rest - next, limit)
-  claim if next == 0 { rest == 0 }
+  claim is_on_trim(speed, ticks, ticks_left - 1, next, distance_left - next, limit)
+  claim if next == 0 { distance_left == 0 }
 
-  if step > limit { steps_fit_up_to(even, rest, limit, step - limit) }
-  if step < even { steps_fit_up_to(even, rest, limit, step + 1) }
+  if step > limit { steps_fit_up_to(even, distance_left, limit, step - limit) }
+  if step < even { steps_fit_up_to(even, distance_left, limit, step + 1) }
   if next < even { faster_goes_further(next + 1, even, limit) }
-  limit_is_shorter_than_even(speed, ticks, left - 1, limit)
+  limit_is_shorter_than_even(speed, ticks, ticks_left - 1, limit)
 }
 
 pub proof fn a_safe_pace_can_finish(stop: Stop) {
@@ -488,29 +196,36 @@ proof fn next_step_is_safe(stop: Stop, motion: Motion, tick: Int) {
   spec step = wanted_step(stop, tick, motion.position)
   spec speed = stop.from.speed.abs()
   spec ticks = stop.pace.ticks
-  spec left = ticks - (tick - stop.tick)
+  spec ticks_left = ticks - (tick - stop.tick)
   spec gone = onward(stop, motion.position - stop.from.position)
   claim is_safe_move(motion.limits, motion.position, motion.speed, motion.position + step)
   claim min(motion.speed, 0) <= step <= max(motion.speed, 0)
-  claim left >= 0 and match stop.pace.trim {
-    none => onward(stop, step) == speed * left / ticks
+  claim ticks_left >= 0 and match stop.pace.trim {
+    none => onward(stop, step) == speed * ticks_left / ticks
     some(trim) => {
-      rest = trim.distance - gone - onward(stop, step)
-      is_on_trim(speed, ticks, left, onward(stop, step), rest, trim.deceleration)
-        and (step != 0 or rest == 0)
+      distance_left = trim.distance - gone - onward(stop, step)
+      is_on_trim(speed, ticks, ticks_left, onward(stop, step), distance_left, trim.deceleration)
+        and (step != 0 or distance_left == 0)
     }
   }
 
   limit = motion.limits.deceleration
-  prove stop.from.speed * left / ticks == onward(stop, speed * left / ticks)
+  prove stop.from.speed * ticks_left / ticks == onward(stop, speed * ticks_left / ticks)
   match stop.pace.trim {
     none => {
-      steps_shrink_gently(speed, ticks, left + 1, limit)
-      limit_is_shorter_than_even(speed, ticks, left, limit)
+      steps_shrink_gently(speed, ticks, ticks_left + 1, limit)
+      limit_is_shorter_than_even(speed, ticks, ticks_left, limit)
     }
     some(trim) => {
-      rest = trim.distance - gone
-      trim_is_kept(speed, ticks, left + 1, onward(stop, motion.speed), rest, trim.deceleration)
+      distance_left = trim.distance - gone
+      trim_is_kept(
+        speed,
+        ticks,
+        ticks_left + 1,
+        onward(stop, motion.speed),
+        distance_left,
+        trim.deceleration,
+      )
       harder_is_shorter(step.abs(), trim.deceleration, limit)
     }
   }

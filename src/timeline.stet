@@ -4,6 +4,7 @@ import printf
 import unicode
 import ./axis { Axis, Fault }
 import ./motion { Speed }
+import ./pace { rules_out_nearer }
 import ./peaks
 import ./rehearsal { Rehearsal }
 
@@ -113,7 +114,10 @@ fn outcome(run: Rehearsal) -> List<Text> {
 // tick have a `stop`.
 fn change_of_length(run: Rehearsal) -> Text? {
   wanted = try run.stop_ticks
-  axis = try run.axes.first_where(axis => axis.stop is some(stop) and stop.rules_out_nearer(wanted))
+  axis = try run.axes.first_where(axis => {
+    axis.stop is some(stop) and rules_out_nearer(stop.from, stop.pace.ticks, wanted)
+  })
+
   ticks = try axis.stop?.pace.ticks
   (change, limit) = if ticks > wanted {
     ("lengthened", "deceleration")
