@@ -14,20 +14,18 @@ pub data Pace { ticks: StopTicks, trim: Trim? = none }
 // within that at `deceleration`, and from then on the longest steps after which it could.
 pub data Trim { distance: Int, deceleration: Deceleration }
 
-// Returns each surviving axis's pace.
-pub fn paces(survivors: [Motion?], wanted: Ticks) -> List<Pace?> {
+// Returns each surviving axis's pace, in the same order.
+pub fn paces(survivors: [Motion], wanted: Ticks) -> List<Pace> {
   claim are_safe(result, survivors)
   claim are_nearest(result, survivors, wanted)
   claim follow_one_stop(result, survivors)
   claim keep_together(result, survivors)
 
-  motions = survivors.filter_map(motion => motion)
-  ticks = even_ticks(motions, wanted)
-  is_safe = have_room(motions, ticks)
-  survivors.map(survivor => {
-    motion = try survivor
+  ticks = even_ticks(survivors, wanted)
+  is_safe = have_room(survivors, ticks)
+  survivors.map(motion => {
     if is_safe { return Pace { ticks } }
-    trim = shared_trim(motion, motions)
+    trim = shared_trim(motion, survivors)
     is_needed = trim.distance < even_distance(motion.speed.abs(), ticks)
     Pace { ticks, trim: if is_needed { trim } else { none } }
   })
@@ -227,30 +225,21 @@ pub spec fn is_safe_pace(pace: Pace, motion: Motion) -> Bool {
     and trim.distance < even_travel(speed, pace.ticks, pace.ticks)
 }
 
-pub spec fn are_safe(paces: [Pace?], survivors: [Motion?]) -> Bool {
-  paces.size == survivors.size and every i, chosen in paces {
-    if chosen is some(pace) { survivors[i] is some(motion) and is_safe_pace(pace, motion) }
-  }
+pub spec fn are_safe(paces: [Pace], survivors: [Motion]) -> Bool {
+  paces.size == survivors.size and every i, pace in paces { is_safe_pace(pace, survivors[i]) }
 }
 
 // Whether they all share one even stop, if any is safe for them all, and none that's safe is nearer
 // to `wanted`. So it's `wanted` itself whenever that's safe.
-pub spec fn are_nearest(paces: [Pace?], survivors: [Motion?], wanted: Int) -> Bool {
+pub spec fn are_nearest(paces: [Pace], survivors: [Motion], wanted: Int) -> Bool {
   opaque
 
   paces.size == survivors.size and every other: StopTicks {
-    is_safe = every survivor in survivors {
-      if survivor is some(motion) { is_gentle(motion, other) and has_room(motion, other) }
-    }
-
-    if is_safe {
-      every i, survivor in survivors {
-        if survivor is not none {
-          paces[i] is some(pace)
-            and pace.trim is none
-            and (pace.ticks - wanted).abs() <= (other - wanted).abs()
-            and every j, another in survivors { another is none or paces[j] == paces[i] }
-        }
+    if suits_all(survivors, other) {
+      every pace in paces {
+        pace.trim is none
+          and (pace.ticks - wanted).abs() <= (other - wanted).abs()
+          and every another in paces { another == pace }
       }
     }
   }
@@ -259,48 +248,29 @@ pub spec fn are_nearest(paces: [Pace?], survivors: [Motion?], wanted: Int) -> Bo
 // Whether every survivor follows the same even stop, safe or not. If any is trimmed, that stop is
 // the shortest that their deceleration limits allow, and the trim takes the axis just as far as it,
 // or another of its speed, has room to go.
-pub spec fn follow_one_stop(paces: [Pace?], survivors: [Motion?]) -> Bool {
+pub spec fn follow_one_stop(paces: [Pace], survivors: [Motion]) -> Bool {
   opaque
 
-  paces.size == survivors.size and every i, survivor in survivors {
-    if survivor is some(motion) {
-      paces[i] is some(pace)
-        and (every chosen in paces {
-          if chosen is some(other) { other.ticks == pace.ticks }
-        })
-        and if pace.trim is some(trim) {
-          (any another in survivors {
-            another is some(other) and not is_gentle(other, pace.ticks - 1)
-          })
-            and any another in survivors {
-              another is some(other)
-                and has_same_speed(motion, other)
-                and trim.distance == other.room()
-            }
-        }
-    }
+  paces.size == survivors.size and every i, pace in paces {
+    (every other in paces { other.ticks == pace.ticks })
+      and if pace.trim is some(trim) {
+        (any other in survivors { not is_gentle(other, pace.ticks - 1) })
+          and any other in survivors {
+            has_same_speed(survivors[i], other) and trim.distance == other.room()
+          }
+      }
   }
 }
 
-// Whether the axis couldn't stop within its soft limits at the deceleration limit of another that
-// has its speed.
-spec fn is_cramped(motion: Motion, survivors: [Motion?]) -> Bool {
-  any another in survivors {
-    another is some(other)
-      and has_same_speed(motion, other)
-      and not can_brake_at(motion, other.limits.deceleration)
-  }
-}
-
-// Whether axes that have the same speed have the same pace, unless one of them is cramped.
-// stop.same_pace_means_same_steps shows that they then move together.
-pub spec fn keep_together(paces: [Pace?], survivors: [Motion?]) -> Bool {
+// Whether axes that have the same speed have the same pace, if both can join the others of that
+// speed. stop.same_pace_means_same_steps shows that they then move together.
+pub spec fn keep_together(paces: [Pace], survivors: [Motion]) -> Bool {
   opaque
 
-  paces.size == survivors.size and every i, survivor in survivors {
-    every j, another in survivors {
-      if survivor is some(motion) and another is some(other) and has_same_speed(motion, other) {
-        paces[j] == paces[i] or is_cramped(motion, survivors) or is_cramped(other, survivors)
+  paces.size == survivors.size and every i, one in survivors {
+    every j, other in survivors {
+      if has_same_speed(one, other) and can_join(one, survivors) and can_join(other, survivors) {
+        paces[i] == paces[j]
       }
     }
   }

@@ -1,6 +1,6 @@
 import ./samples { moving }
 
-fn even(ticks: Ticks) -> Pace? { Pace { ticks } }
+fn even(ticks: Ticks) -> Pace { Pace { ticks } }
 
 test "an even stop may use all of an axis's deceleration, and all of its room" {
   sign = each(1, -1)
@@ -10,8 +10,7 @@ test "an even stop may use all of an axis's deceleration, and all of its room" {
 
 test "a stop that's too short for one axis is lengthened for them all" {
   sign = each(1, -1)
-  expect paces([moving(sign * 41, 10, 999), none, moving(5, 10, 999)], each(1, 4))
-    == [even(5), none, even(5)]
+  expect paces([moving(sign * 41, 10, 999), moving(5, 10, 999)], each(1, 4)) == [even(5), even(5)]
 }
 
 test "a stop that's too long for one axis's room is shortened for them all" {
@@ -43,7 +42,10 @@ test "the stop is the nearest even one that's safe for every axis" (
   drawn: [(SmallSpeed, SmallDeceleration, Room); 3],
   wanted: FewTicks,
 ) {
-  motions = drawn.filter_map(((speed, deceleration, room)) => moving(speed, deceleration, room))
+  motions = drawn.filter_map(((speed, deceleration, room)) => {
+    some(moving(speed, deceleration, room)) catch _ { none }
+  })
+
   safe = List
     .filled_by(30, i => i + 1)
     .filter(ticks => motions.all(motion => is_safe_by_steps(motion, ticks)))

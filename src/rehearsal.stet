@@ -4,7 +4,7 @@ import ./axis {
 }
 import ./cue { Cue, can_follow, is_on_cue }
 import ./motion { Motion }
-import ./pace { Pace, are_nearest, are_safe, follow_one_stop, keep_together }
+import ./pace { Pace, are_nearest, are_safe, follow_one_stop, is_safe_pace, keep_together }
 import ./piece {
   Piece, has_more_from, is_reviewed, matches_answers, new_answers_are_enough, only_answers_matter,
 }
@@ -190,33 +190,68 @@ pub fn Rehearsal.has_overdue_axis(self, now: Duration) -> Bool {
   @axes.any(axis => axis.deadline() is some(deadline) and now >= deadline)
 }
 
-// The motion of each axis whose stop is yet to begin.
-fn Rehearsal.survivors(self) -> List<Motion?> {
-  claim result.size == @axes.size
-  claim every i, axis in @axes {
-    is_left_out = axis.failure is not none or axis.last_command().kind is :stop
-    if is_left_out { result[i] is none } else { result[i] == axis.motion }
-  }
+// Whether an axis has survived so far, and its stop is yet to begin.
+spec fn is_survivor(axis: Axis) -> Bool {
+  axis.failure is none and axis.last_command().kind is not :stop
+}
 
-  @axes.map(axis => if axis.awaits_stop() { axis.motion } else { none })
+spec fn survivors_of(axes: [Axis]) -> [Motion] {
+  axes.filter_map(axis => if is_survivor(axis) { axis.motion } else { none })
+}
+
+// Whether a survivor has a pace that's safe for it, and any other axis has none.
+spec fn is_pace_for(given: Pace?, axis: Axis) -> Bool {
+  pace = given else return not is_survivor(axis)
+  is_survivor(axis) and is_safe_pace(pace, axis.motion)
+}
+
+fn Rehearsal.survivors(self) -> List<Motion> {
+  claim result == survivors_of(@axes)
+
+  @axes.filter_map(axis => if axis.awaits_stop() { axis.motion } else { none })
 }
 
 // Returns the pace of each axis whose stop is about to begin, if the cue has a `stop_ms`.
 fn Rehearsal.new_paces(self) -> List<Pace?> {
-  claim are_safe(result, @survivors())
+  claim result.size == @axes.size
   claim if @stop_ticks is some(wanted) and @is_stopping() {
-    are_nearest(result, @survivors(), wanted)
-      and follow_one_stop(result, @survivors())
-      and keep_together(result, @survivors())
+    given = result.filter_map(pace => pace)
+    (every i, pace in result { is_pace_for(pace, @axes[i]) })
+      and are_nearest(given, @survivors(), wanted)
+      and follow_one_stop(given, @survivors())
+      and keep_together(given, @survivors())
   } else {
     every pace in result { pace is none }
   }
 
   if @stop_ticks is some(wanted) and @is_stopping() {
-    pace.paces(@survivors(), wanted)
+    hand_out(pace.paces(@survivors(), wanted), @axes)
   } else {
     List.filled(@axes.size, none)
   }
+}
+
+// Puts each survivor's pace at its axis's index.
+fn hand_out(paces: [Pace], axes: [Axis]) -> List<Pace?> {
+  proved require are_safe(paces, survivors_of(axes))
+  claim result.size == axes.size and result.filter_map(pace => pace) == paces
+  claim every i, pace in result { is_pace_for(pace, axes[i]) }
+
+  var by_axis = List<Pace?>(), given = 0
+  for index, axis in axes {
+    invariant by_axis.size == index and given == survivors_of(axes[..index]).size
+    invariant given <= paces.size and by_axis.filter_map(pace => pace) == paces[..given]
+    invariant every i, pace in by_axis { is_pace_for(pace, axes[i]) }
+
+    if axis.awaits_stop() {
+      by_axis.push(paces[given])
+      given += 1
+    } else {
+      by_axis.push(none)
+    }
+  }
+
+  by_axis
 }
 
 // Whether one tick takes an axis from `was` to `axis` safely, by this command.

@@ -62,6 +62,13 @@ test "a second fault doesn't disturb the stop of the rest" {
   expect rehearsal.play(100) == ["-, stop 17 1450, -"]
 }
 
+test "an axis that has faulted gets no pace, and those on either side of it get theirs" {
+  var rehearsal = Rehearsal.new(cue.read(with_stop_ms(samples.cue_text, each("100", "900"))))
+  _ = rehearsal.play(15)
+  rehearsal.break_axis(1)
+  expect rehearsal.new_paces() == [Pace { ticks: 10 }, none, Pace { ticks: 10 }]
+}
+
 test "a fault at the very end still sends the others a stop" {
   var rehearsal = after_ticks(40)
   rehearsal.break_axis(1)

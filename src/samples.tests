@@ -50,9 +50,9 @@ pub fn sample_logs() -> List<net.Conn> {
   })
 }
 
-// An axis that's moving at `speed`, with `room` left before its soft limit. Returns none if it
+// An axis that's moving at `speed`, with `room` left before its soft limit. Fails if it
 // couldn't stop there even at its own limit.
-pub fn moving(speed: Int, deceleration: Deceleration, room: Int) -> Motion? {
+pub fn moving(speed: Int, deceleration: Deceleration, room: Int) -> Motion {
   var steps = List<Int>(), step = 0
   while step != speed {
     step += (speed - step).clamp(-deceleration, deceleration)
@@ -61,9 +61,7 @@ pub fn moving(speed: Int, deceleration: Deceleration, room: Int) -> Motion? {
 
   (low, high) = if speed > 0 { (-1_000_000, room) } else { (-room, 1_000_000) }
   var motion = Motion.at_rest(Limits { low, high, deceleration }, -steps.sum())
-  for next in steps {
-    motion.move_to(motion.position + next) catch _ { return none }
-  }
+  for next in steps { motion.move_to(motion.position + next) }
 
   motion
 }

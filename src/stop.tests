@@ -6,12 +6,12 @@ fn even_steps(speed: Speed, ticks: Ticks) -> List<Speed> {
   List.filled_by(ticks, i => even_step(speed, ticks, i + 1))
 }
 
-// Each surviving axis's steps, down to zero speed.
-fn steps_of(motions: [Motion?], wanted: Ticks) -> List<List<Speed>> {
+// Each axis's steps, down to zero speed.
+fn steps_of(motions: [Motion], wanted: Ticks) -> List<List<Speed>> {
   var all = List<List<Speed>>()
   for index, pace in paces(motions, wanted) {
-    var motion = motions[index] else continue
-    stop = Stop { pace: pace else panic("a survivor has a pace"), tick: 5, from: motion }
+    var motion = motions[index]
+    stop = Stop { pace, tick: 5, from: motion }
     var steps = List<Speed>()
     while steps.last() != 0 {
       stop.slow(edit motion, 6 + steps.size)
