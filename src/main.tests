@@ -1,9 +1,11 @@
 // These tests run the real main on a simulated machine.
 import exec
+import json
 import sim
 import unix
 import server/scenarios { CommandResult, run_command, start_command, wait, write_file }
-import ./samples { piece, short_axis, short_cue, with_stop_ms }
+import ./drafts { AxisDraft, CueDraft, faulting_axis, piece }
+import ./samples { left, middle, right, sample }
 import ./stage { Deed, Parting, Stage, Trouble, WinchId }
 
 with Stage = stage.new_rig()
@@ -12,7 +14,7 @@ fn with_tool(scene: fn()) {
   scenarios.run(
     () => with Stdout = (stage.Audience {}), Clock = (stage.FreezingClock {}) { main() },
     autostart: false,
-    files: [("cue.json", samples.cue_text)],
+    files: [("cue.json", sample.text())],
     other_programs: name => if name == "winch" { stage.winch_main() } else { own_child_main() },
     scene,
   )
@@ -23,6 +25,9 @@ fn with_tool(scene: fn()) {
 fn own_child_main() -> u8 {
   if Env.args()[0] == "gather" { 0 } else { main() }
 }
+
+// Replaces the sample cue.
+fn write_cue(draft: CueDraft) { write_file("cue.json", draft.text()) }
 
 fn run_sample() -> CommandResult { always(stage.is_safe, () => run_command("run cue.json")) }
 
@@ -106,9 +111,10 @@ test "a silence window that ends on a tick makes that tick a stop" with scenario
   // signals.
   sim.set_max_delay(0ms)
   (window_ms, last_move) = each((100, 15), (299, 17), (300, 17), (301, 18))
+  axes = [AxisDraft { ..left, silence_ms: window_ms }, middle, right]
   Stage.plan_trouble(0, 15, :silence)
   with_tool(() => {
-    write_file("cue.json", samples.cue_text.replace(": 250,", ": {window_ms},"))
+    write_cue(CueDraft { ..sample, axes })
     expect run_sample().stdout.contains("it gave no answer within {window_ms} ms.")
     for winch in 0..3 { expect stage.count(winch, "move") == last_move }
     expect stage.count(0, "stop") == 0 and stage.is_stopped(1) and stage.is_stopped(2)
@@ -150,13 +156,15 @@ test "a cue that can't be run starts no motion" with scenarios {
     expect run_command("run x")
       == CommandResult { exit_code: 2, stderr: "cue-runner: \"x\": no such file or folder\n" }
 
-    write_file("bad.json", samples.cue_text.replace(`"to_mm": 750`, `"to_mm": 751`))
+    too_far = CueDraft { ..sample, axes: [left, middle, AxisDraft { ..right, to_mm: 751 }] }
+    write_file("bad.json", too_far.text())
     expect run_command("run bad.json") == CommandResult {
       exit_code: 2,
       stderr: "cue-runner: bad.json: right: from_mm and to_mm must be between min_mm and max_mm\n",
     }
 
-    write_file("bad.json", short_cue([short_axis("a"), short_axis("b")], [piece("truss", "a c")]))
+    axes = [AxisDraft { name: "a" }, AxisDraft { name: "b" }]
+    write_file("bad.json", CueDraft { axes, pieces: [piece("truss", "a c")] }.text())
     expect run_command("run bad.json")
       == CommandResult { exit_code: 2, stderr: "cue-runner: bad.json: truss: no axis is named c\n" }
 
@@ -300,19 +308,22 @@ test "wherever the runner is held up, no cue position follows a signal that's wa
 }
 
 // Runs a cue that has to be stopped, and returns what's printed.
-fn run_to_a_stop(cue_text: Str) -> Text {
+fn run_to_a_stop(draft: CueDraft) -> Text {
   // A fake's calls would otherwise take 2 ms, which would show in the times.
   sim.set_max_delay(0ms)
-  write_file("short.json", cue_text)
-  result = run_command("run short.json")
+  write_cue(draft)
+  result = run_command("run cue.json")
   expect result.exit_code == 1 and result.stderr == ""
   result.stdout
 }
 
 test "a jammed axis faults once it's beyond its tolerance" with scenarios {
-  axes = [short_axis("a", `"tolerance_mm": 45, "arguments": ["--jam-at", "2"]`), short_axis("b")]
+  axes = [
+    AxisDraft { name: "a", tolerance_mm: 45, arguments: ["--jam-at", "2"] },
+    AxisDraft { name: "b" },
+  ]
   with_tool(() => {
-    expect run_to_a_stop(short_cue(axes)).ends_with("""
+    expect run_to_a_stop(CueDraft { axes }).ends_with("""
       The cue was stopped.
       a faulted at 0.401 s and was killed: it reported 30.000 mm at tick 5, when sent to 90.000 mm.
       b stopped at 100.000 mm.
@@ -324,9 +335,9 @@ test "a jammed axis faults once it's beyond its tolerance" with scenarios {
 }
 
 test "a piece that goes out of line stops every axis, and kills none" with scenarios {
-  axes = [short_axis("a", `"arguments": ["--jam-at", "2"]`), short_axis("b")]
+  axes = [AxisDraft { name: "a", arguments: ["--jam-at", "2"] }, AxisDraft { name: "b" }]
   with_tool(() => {
-    timeline = run_to_a_stop(short_cue(axes, [piece("truss", "a b", "45")]))
+    timeline = run_to_a_stop(CueDraft { axes, pieces: [piece("truss", "a b", tolerance_mm: 45)] })
     expect timeline.lines().filter(line => line.contains("OUT OF LINE"))
       == [" 0.401        truss                                                 OUT OF LINE"]
     expect timeline.ends_with("""
@@ -350,13 +361,13 @@ test "a piece that goes out of line stops every axis, and kills none" with scena
 
 test "a piece's figure includes the stop, which doesn't put it out of line" with scenarios {
   axes = [
-    short_axis("a"),
-    short_axis("b", deceleration: 2000),
-    short_axis("c", `"arguments": ["--fault-at", "5"]`),
+    AxisDraft { name: "a" },
+    AxisDraft { name: "b", deceleration_mm_s2: 2000 },
+    faulting_axis("c", 5),
   ]
 
   with_tool(() => {
-    timeline = run_to_a_stop(short_cue(axes, [piece("truss", "a b c")]))
+    timeline = run_to_a_stop(CueDraft { axes, pieces: [piece("truss", "a b c")] })
     expect not timeline.contains("OUT OF LINE") and timeline.ends_with("""
       The cue was stopped.
       a stopped at 100.000 mm.
@@ -372,9 +383,12 @@ test "a piece's figure includes the stop, which doesn't put it out of line" with
 }
 
 test "an axis that never answered has no figure, and its piece has it at from_mm" with scenarios {
-  axes = [short_axis("a", `"tolerance_mm": 1, "arguments": ["--fault-at", "0"]`), short_axis("b")]
+  axes = [
+    AxisDraft { name: "a", tolerance_mm: 1, arguments: ["--fault-at", "0"] },
+    AxisDraft { name: "b" },
+  ]
   with_tool(() => {
-    expect run_to_a_stop(short_cue(axes, [piece("truss", "a b")])).ends_with("""
+    expect run_to_a_stop(CueDraft { axes, pieces: [piece("truss", "a b")] }).ends_with("""
       b stopped at 0.000 mm.
       b was at most 0.000 mm from its commands, at tick 0, and last reported 0.000 mm.
       truss was at most 0.000 mm out of line, at tick 0.
@@ -383,18 +397,9 @@ test "an axis that never answered has no figure, and its piece has it at from_mm
   })
 }
 
-// Like `short_cue`, with a `stop_ms` and a meter of travel each way.
-fn timed_cue(stop_ms: Int, axes: [Text], pieces: [Text] = []) -> Text {
-  with_stop_ms(short_cue(axes, pieces), "{stop_ms}")
-    .replace(`"min_mm": 0, "max_mm": 160`, `"min_mm": -1000, "max_mm": 1000`)
-}
-
-fn faulting_axis(name: Str, tick: Int) -> Text {
-  short_axis(name, "\"arguments\": [\"--fault-at\", \"{tick}\"]")
-}
-
-fn rerouted(axis: Text, from: Int, to: Int) -> Text {
-  axis.replace(`"from_mm": 0, "to_mm": 160`, "\"from_mm\": {from}, \"to_mm\": {to}")
+// Gives each axis a meter of travel each way, so that no soft limit shortens a stop.
+fn with_room(axes: [AxisDraft]) -> List<AxisDraft> {
+  axes.map(axis => AxisDraft { ..axis, min_mm: -1000, max_mm: 1000 })
 }
 
 // The stop commands that a simulator got, each as its tick and its position.
@@ -403,9 +408,14 @@ fn stops_in(input: Str) -> Text {
 }
 
 test "with stop_ms, winches of different makes come to rest together" with scenarios {
-  axes = [short_axis("a"), short_axis("b", deceleration: 2000), faulting_axis("c", 5)]
+  axes = [
+    AxisDraft { name: "a" },
+    AxisDraft { name: "b", deceleration_mm_s2: 2000 },
+    faulting_axis("c", 5),
+  ]
+  draft = CueDraft { stop_ms: 400, axes: with_room(axes), pieces: [piece("truss", "a b")] }
   with_tool(() => {
-    expect run_to_a_stop(timed_cue(400, axes, [piece("truss", "a b")])).ends_with("""
+    expect run_to_a_stop(draft).ends_with("""
       The cue was stopped.
       a stopped at 120.000 mm.
       b stopped at 120.000 mm.
@@ -422,38 +432,43 @@ test "with stop_ms, winches of different makes come to rest together" with scena
 }
 
 test "an even stop's steps are rounded toward zero, to a nanometer" with scenarios {
-  axes = [faulting_axis("a", 5), rerouted(short_axis("b", deceleration: 2000), 500, 180)]
+  axes = [
+    faulting_axis("a", 5),
+    AxisDraft { name: "b", from_mm: 500, to_mm: 180, deceleration_mm_s2: 2000 },
+  ]
   with_tool(() => {
-    _ = run_to_a_stop(timed_cue(300, axes))
+    _ = run_to_a_stop(CueDraft { stop_ms: 300, axes: with_room(axes) })
     expect stops_in(Exec.stdin_of(child(1))) == "6 293.333334, 7 280.000001, 8 280.000001"
   })
 }
 
 test "a fault during an even stop doesn't begin the count again" with scenarios {
+  axes = [faulting_axis("a", 1), AxisDraft { name: "b" }, faulting_axis("c", 3)]
   with_tool(() => {
-    _ = run_to_a_stop(timed_cue(400, [
-      faulting_axis("a", 1),
-      short_axis("b"),
-      faulting_axis("c", 3),
-    ]))
+    _ = run_to_a_stop(CueDraft { stop_ms: 400, axes: with_room(axes) })
     expect stops_in(Exec.stdin_of(child(1))) == "2 17.5, 3 22.5, 4 25, 5 25"
       and stops_in(Exec.stdin_of(child(2))) == "2 17.5, 3 22.5"
   })
 }
 
 test "with stop_ms, an axis that's at rest still gets one stop command" with scenarios {
-  axes = [faulting_axis("a", 5), rerouted(short_axis("b"), 50, 50), short_axis("c")]
+  axes = [
+    faulting_axis("a", 5),
+    AxisDraft { name: "b", from_mm: 50, to_mm: 50 },
+    AxisDraft { name: "c" },
+  ]
   with_tool(() => {
-    _ = run_to_a_stop(timed_cue(400, axes))
+    _ = run_to_a_stop(CueDraft { stop_ms: 400, axes: with_room(axes) })
     expect stops_in(Exec.stdin_of(child(1))) == "6 50"
       and stops_in(Exec.stdin_of(child(2))) == "6 105, 7 115, 8 120, 9 120"
   })
 }
 
 test "a piece that goes out of line brings an even stop" with scenarios {
-  axes = [short_axis("a", `"arguments": ["--jam-at", "2"]`), short_axis("b")]
+  axes = [AxisDraft { name: "a", arguments: ["--jam-at", "2"] }, AxisDraft { name: "b" }]
+  pieces = [piece("truss", "a b", tolerance_mm: 45)]
   with_tool(() => {
-    _ = run_to_a_stop(timed_cue(500, axes, [piece("truss", "a b", "45")]))
+    _ = run_to_a_stop(CueDraft { stop_ms: 500, axes: with_room(axes), pieces })
     for index in 0..2 {
       expect stops_in(Exec.stdin_of(child(index))) == "6 106, 7 118, 8 126, 9 130, 10 130"
     }
@@ -461,16 +476,16 @@ test "a piece that goes out of line brings an even stop" with scenarios {
 }
 
 test "stop_ms doesn't touch a cue that's completed, and a bad one starts nothing" with scenarios {
-  axes = [short_axis("a"), short_axis("b")]
+  axes = [AxisDraft { name: "a" }, AxisDraft { name: "b" }]
   with_tool(() => {
     for stop_ms in [450, 0] {
-      write_file("bad.json", timed_cue(stop_ms, axes))
+      write_file("bad.json", CueDraft { stop_ms, axes: with_room(axes) }.text())
       result = run_command("run bad.json")
       expect result.exit_code == 2 and result.stdout == "" and result.stderr.contains("stop_ms")
     }
 
     expect Exec.calls.is_empty()
-    write_file("cue.json", timed_cue(400, axes))
+    write_cue(CueDraft { stop_ms: 400, axes: with_room(axes) })
     expect run_command("run cue.json").exit_code == 0 and stops_in(Exec.stdin_of(child(1))) == ""
   })
 }
@@ -479,7 +494,7 @@ test "silence or a signal brings an even stop, which keeps time" with scenarios 
   is_silent = each(true, false)
   if is_silent { Stage.plan_trouble(0, 13, :silence) }
   with_tool(() => always(stage.is_safe, () => {
-    write_file("cue.json", with_stop_ms(samples.cue_text, "2000"))
+    write_cue(CueDraft { ..sample, stop_ms: 2000 })
     process = start_command("run cue.json")
     wait(1450ms)
     if not is_silent { process.signal(:int) }
@@ -494,23 +509,31 @@ test "silence or a signal brings an even stop, which keeps time" with scenarios 
 test "a stop_ms that would break a limit gives way to the nearest that doesn't" with scenarios {
   // Axis a needs two ticks to stop from 20 mm a tick, and there's room for eight.
   (stop_ms, stops) = each(
-    ("100", "6 100, 7 100"),
-    ("86400000", "6 107.5, 7 122.5, 8 135, 9 145, 10 152.5, 11 157.5, 12 160, 13 160"),
+    (100, "6 100, 7 100"),
+    (86_400_000, "6 107.5, 7 122.5, 8 135, 9 145, 10 152.5, 11 157.5, 12 160, 13 160"),
   )
 
-  axes = [short_axis("a"), short_axis("b", deceleration: 2000), faulting_axis("c", 5)]
+  axes = [
+    AxisDraft { name: "a" },
+    AxisDraft { name: "b", deceleration_mm_s2: 2000 },
+    faulting_axis("c", 5),
+  ]
   with_tool(() => {
-    _ = run_to_a_stop(with_stop_ms(short_cue(axes), stop_ms))
+    _ = run_to_a_stop(CueDraft { stop_ms, axes })
     for index in 0..2 { expect stops_in(Exec.stdin_of(child(index))) == stops }
   })
 }
 
 test "axes stay together when every even stop would end past a soft limit" with scenarios {
   // Axis a needs three ticks, and that would end at 143.000001 mm.
-  axes = [short_axis("a"), short_axis("b", deceleration: 2000), faulting_axis("c", 7)]
-  steep = short_cue(axes).replace("160", "143").replace(`"ramp_ms": 200`, `"ramp_ms": 300`)
+  axes = [
+    AxisDraft { name: "a", to_mm: 143, max_mm: 143 },
+    AxisDraft { name: "b", to_mm: 143, max_mm: 143, deceleration_mm_s2: 2000 },
+    AxisDraft { name: "c", to_mm: 143, max_mm: 143, arguments: ["--fault-at", "7"] },
+  ]
+
   with_tool(() => {
-    _ = run_to_a_stop(with_stop_ms(steep, "300"))
+    _ = run_to_a_stop(CueDraft { ramp_ms: 300, stop_ms: 300, axes })
     for index in 0..2 {
       expect stops_in(Exec.stdin_of(child(index))) == "8 136.190477, 9 143, 10 143"
     }
@@ -519,15 +542,17 @@ test "axes stay together when every even stop would end past a soft limit" with 
 
 // Axis a is at its deceleration limit, b ends on its soft limit, and c faults as they begin to
 // slow.
-const steep_truss = """
-  \{"tick_ms": 20, "duration_ms": 4000, "ramp_ms": 1400, "stop_ms": 1400, "axes": [
-    \{"name": "a", "from_mm": 0, "to_mm": 3640, "min_mm": 0, "max_mm": 9000,
-     "deceleration_mm_s2": 1000, "silence_ms": 1050},
-    \{"name": "b", "from_mm": 0, "to_mm": 3631, "min_mm": 0, "max_mm": 3631,
-     "deceleration_mm_s2": 3000, "silence_ms": 1050},
-    \{"name": "c", "from_mm": 0, "to_mm": 160, "min_mm": 0, "max_mm": 160,
-     "deceleration_mm_s2": 1000, "silence_ms": 1050, "arguments": ["--fault-at", "130"]}]}
-  """
+const steep_truss = CueDraft {
+  tick_ms: 20,
+  duration_ms: 4000,
+  ramp_ms: 1400,
+  stop_ms: 1400,
+  axes: [
+    AxisDraft { name: "a", to_mm: 3640, max_mm: 9000, deceleration_mm_s2: 1000 },
+    AxisDraft { name: "b", to_mm: 3631, max_mm: 3631, deceleration_mm_s2: 3000 },
+    faulting_axis("c", 130),
+  ],
+}
 
 test "axes of different speeds rest together when no even stop is quite safe" with scenarios {
   with_tool(() => {
@@ -545,36 +570,34 @@ const forest: [u8] = embed "../examples/forest.json"
 
 test "the report says when stop_ms wasn't kept, and whose limit that was" with scenarios {
   (stop_ms, change) = each(
-    ("100", "lengthened from 100 ms to 1200 ms by upstage's deceleration limit"),
-    ("10000", "shortened from 10000 ms to 2900 ms by downstage's soft limit"),
+    (100, "lengthened from 100 ms to 1200 ms by upstage's deceleration limit"),
+    (10_000, "shortened from 10000 ms to 2900 ms by downstage's soft limit"),
   )
 
   with_tool(() => {
-    expect run_to_a_stop(with_stop_ms(forest.utf8_lossy(), stop_ms))
+    expect run_to_a_stop(CueDraft { ..json.decode_strict<CueDraft>(forest), stop_ms })
       .contains("The cue was stopped.\nThe stop was {change}.\nupstage stopped at")
   })
 }
 
 test "a stop that's lengthened may be trimmed too" with scenarios {
   axes = [
-    rerouted(short_axis("a"), 0, 280).replace(`"max_mm": 160`, `"max_mm": 1000`),
-    short_axis("b", deceleration: 4000).replace("160", "262"),
+    AxisDraft { name: "a", to_mm: 280, max_mm: 1000 },
+    AxisDraft { name: "b", to_mm: 262, max_mm: 262, deceleration_mm_s2: 4000 },
     faulting_axis("c", 7),
   ]
 
-  steep = short_cue(axes).replace(`1000, "ramp_ms": 200`, `1100, "ramp_ms": 400`)
   with_tool(() => {
-    expect run_to_a_stop(with_stop_ms(steep, "100"))
+    expect run_to_a_stop(CueDraft { duration_ms: 1100, ramp_ms: 400, stop_ms: 100, axes })
       .contains("\nThe stop was lengthened from 100 ms to 400 ms by a's deceleration limit.\n")
     expect stops_in(Exec.stdin_of(child(1))) == "8 233.928572, 9 252.642858, 10 262, 11 262"
   })
 }
 
 test "a shortened stop is put down to the first axis that lacks the room" with scenarios {
-  roomy = short_axis("a").replace(`"max_mm": 160`, `"max_mm": 1000`)
-  axes = [roomy, short_axis("b"), faulting_axis("c", 5)]
+  axes = [AxisDraft { name: "a", max_mm: 1000 }, AxisDraft { name: "b" }, faulting_axis("c", 5)]
   with_tool(() => {
-    expect run_to_a_stop(with_stop_ms(short_cue(axes), "2000"))
+    expect run_to_a_stop(CueDraft { stop_ms: 2000, axes })
       .contains("\nThe stop was shortened from 2000 ms to 800 ms by b's soft limit.\n")
     expect stops_in(Exec.stdin_of(child(0)))
       == "6 107.5, 7 122.5, 8 135, 9 145, 10 152.5, 11 157.5, 12 160, 13 160"
@@ -583,9 +606,13 @@ test "a shortened stop is put down to the first axis that lacks the room" with s
 
 test "only the axes that survive to the stop's first tick can change its length" with scenarios {
   (tick, stops) = each((5, "6 90"), (6, "6 100, 7 100"))
-  axes = [faulting_axis("a", tick), short_axis("b", deceleration: 2000), faulting_axis("c", 5)]
+  axes = [
+    faulting_axis("a", tick),
+    AxisDraft { name: "b", deceleration_mm_s2: 2000 },
+    faulting_axis("c", 5),
+  ]
   with_tool(() => {
-    _ = run_to_a_stop(timed_cue(100, axes))
+    _ = run_to_a_stop(CueDraft { stop_ms: 100, axes: with_room(axes) })
     expect stops_in(Exec.stdin_of(child(1))) == stops
   })
 }
@@ -618,10 +645,7 @@ test "whatever goes wrong with however many axes, the rest are stopped safely" (
   }
 
   with_tool(() => {
-    if stop_ticks is some(ticks) {
-      write_file("cue.json", with_stop_ms(samples.cue_text, "{ticks * 100}"))
-    }
-
+    write_cue(CueDraft { ..sample, stop_ms: stop_ticks.map(ticks => ticks * 100) })
     result = run_sample()
     expect_orderly_end(result)
     expect (result.exit_code == 1) == mishaps.any(mishap => mishap.tick <= 40)
@@ -633,11 +657,10 @@ test "whatever goes wrong with however many axes, the rest are stopped safely" (
   })
 }
 
-// The sample cue, with its three axes in a truss whose tolerance is 2 mm. Left's own is 3 mm.
-fn truss_cue() -> Text {
-  samples.cue_text
-    .replace(`"name": "left",`, `"name": "left", "tolerance_mm": 3,`)
-    .replace("]}]}", "]}], \"pieces\": [{piece("truss", "left middle right", "2")}]}")
+const sample_truss = CueDraft {
+  ..sample,
+  axes: [AxisDraft { ..left, tolerance_mm: 3 }, middle, right],
+  pieces: [piece("truss", "left middle right", tolerance_mm: 2)],
 }
 
 type CueTick = Int where 0 <= it <= 40
@@ -655,7 +678,7 @@ test "however the winches slip at once, a broken tolerance makes the next tick a
   has_strayed = slips[0].abs() > 3
   is_stopped = is_out_of_line or has_strayed
   with_tool(() => {
-    write_file("cue.json", truss_cue())
+    write_cue(sample_truss)
     result = run_sample()
     expect result.exit_code == if is_stopped { 1 } else { 0 }
     expect result.stdout.contains("truss went out of line at tick {tick}.") == is_out_of_line

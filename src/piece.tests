@@ -1,9 +1,8 @@
 // Plays answers in any order, and compares the rehearsal and its report with a slow model. The
 // model is written from the rules alone, and works in whole millimeters.
 import ./axis { Report }
-import ./cue
+import ./drafts { AxisDraft, CueDraft, PieceDraft }
 import ./rehearsal { Rehearsal }
-import ./samples { piece, short_axis, short_cue }
 import ./timeline
 
 const names: [Text; 4] = ["a", "b", "c", "d"]
@@ -28,21 +27,23 @@ fn pieces_of(rigging: Rigging) -> List<(Text, List<Int>)> {
 }
 
 fn rehearsal_of(rigging: Rigging) -> Rehearsal {
-  own = "\"tolerance_mm\": {axis_tolerance}"
   axes = [
-    short_axis("a", own),
-    short_axis("b", deceleration: 2000),
-    short_axis("c"),
-    short_axis("d", own).replace(`"from_mm": 0, "to_mm": 160`, `"from_mm": 160, "to_mm": 0`),
+    AxisDraft { name: "a", tolerance_mm: F64(axis_tolerance) },
+    AxisDraft { name: "b", deceleration_mm_s2: 2000 },
+    AxisDraft { name: "c" },
+    AxisDraft { name: "d", from_mm: 160, to_mm: 0, tolerance_mm: F64(axis_tolerance) },
   ]
 
-  pieces = pieces_of(rigging).map(((name, ids)) => {
-    piece(name, ids.map(id => names[id]).join(" "), "{piece_tolerance}")
-  })
-
   // The windows are so long that no axis goes silent.
-  text = short_cue(axes, pieces).replace("1050", "86400000")
-  Rehearsal.new(cue.read(text.replace(`"tick_ms"`, `"startup_ms": 86400000, "tick_ms"`)))
+  draft = CueDraft {
+    startup_ms: 86_400_000,
+    axes: axes.map(axis => AxisDraft { ..axis, silence_ms: 86_400_000 }),
+    pieces: pieces_of(rigging).map(((name, ids)) => {
+      PieceDraft { name, axes: ids.map(id => names[id]), tolerance_mm: F64(piece_tolerance) }
+    }),
+  }
+
+  Rehearsal.new(draft.read())
 }
 
 fn cue_position(id: Int, tick: Int) -> Int {

@@ -1,6 +1,6 @@
-import ./cue
+import ./drafts { AxisDraft, CueDraft }
 import ./piece { Misalignment }
-import ./samples { sample_cue, short_axis, short_cue, with_stop_ms }
+import ./samples { sample, sample_cue }
 import ./timeline
 
 // Has every axis answer all that it's been sent.
@@ -63,7 +63,7 @@ test "a second fault doesn't disturb the stop of the rest" {
 }
 
 test "an axis that has faulted gets no pace, and those on either side of it get theirs" {
-  var rehearsal = Rehearsal.new(cue.read(with_stop_ms(samples.cue_text, each("100", "900"))))
+  var rehearsal = Rehearsal.new(CueDraft { ..sample, stop_ms: each(100, 900) }.read())
   _ = rehearsal.play(15)
   rehearsal.break_axis(1)
   expect rehearsal.new_paces() == [Pace { ticks: 10 }, none, Pace { ticks: 10 }]
@@ -135,8 +135,16 @@ test "writing a tick leaves the window of an axis that wasn't in it" {
 // A truss with a tolerance of 5 mm hangs from a, b and c, and a has a tolerance of 20 mm. They've
 // been sent this many ticks, and have only answered `start`.
 fn truss_after(ticks: Int) -> Rehearsal {
-  axes = [short_axis("a", `"tolerance_mm": 20`), short_axis("b"), short_axis("c")]
-  var rehearsal = Rehearsal.new(cue.read(short_cue(axes, [samples.piece("truss", "a b c")])))
+  draft = CueDraft {
+    axes: [
+      AxisDraft { name: "a", tolerance_mm: 20 },
+      AxisDraft { name: "b" },
+      AxisDraft { name: "c" },
+    ],
+    pieces: [drafts.piece("truss", "a b c", tolerance_mm: 5)],
+  }
+
+  var rehearsal = Rehearsal.new(draft.read())
   rehearsal.answer_all(0s)
   for tick in 0..ticks { _ = rehearsal.advance(100ms * tick) }
   rehearsal
@@ -191,6 +199,12 @@ test "in a stop, only the answers to the cue's own ticks put a piece out of line
   expect rehearsal.pieces[0].misalignment?.tick == if offset == 6 { 1 } else { none }
 }
 
+// An axis that starts on a soft limit at zero, and ends on its other one.
+fn limit_to_limit(name: Str, distance_mm: Int, deceleration_mm_s2: Int) -> AxisDraft {
+  (min_mm, max_mm) = (F64(min(distance_mm, 0)), F64(max(distance_mm, 0)))
+  AxisDraft { name, to_mm: F64(distance_mm), min_mm, max_mm, deceleration_mm_s2 }
+}
+
 type Distance = Int where -210 <= it <= 210
 type StopLength = Int where 1 <= it <= 12
 
@@ -198,14 +212,15 @@ test "wherever a steep cue is stopped, winches that go equally far keep level an
   distance: Distance,
   stop_length: StopLength,
 ) {
-  axes = [short_axis("a"), short_axis("b", deceleration: 3000)]
   (low, high) = (min(distance, 0), max(distance, 0))
-  text = with_stop_ms(short_cue(axes), "{stop_length * 100}")
-    .replace(`"ramp_ms": 200`, `"ramp_ms": 300`)
-    .replace(`160, "min_mm": 0, "max_mm": 160`, "{distance}, \"min_mm\": {low}, \"max_mm\": {high}")
+  draft = CueDraft {
+    ramp_ms: 300,
+    stop_ms: stop_length * 100,
+    axes: [limit_to_limit("a", distance, 1000), limit_to_limit("b", distance, 3000)],
+  }
 
   for ticks in 0..=10 {
-    var rehearsal = Rehearsal.new(cue.read(text))
+    var rehearsal = Rehearsal.new(draft.read())
     _ = rehearsal.play(ticks)
     rehearsal.interrupt(0s)
     _ = rehearsal.play(100)
@@ -256,18 +271,14 @@ data Travel { mm: SteepDistance, is_down: Bool, strength: Strength }
 type SteepDistance = Int where 200 <= it <= 280
 type Strength = Int where 1 <= it <= 3
 
-// A cue that's all ramp, and ends on every axis's soft limit.
+// A cue that's mostly ramp, and ends on every axis's soft limit.
 fn steep_cue(travels: [Travel], stop_length: Int) -> Cue {
   axes = List.filled_by(travels.size, i => {
     to = if travels[i].is_down { -travels[i].mm } else { travels[i].mm }
-    short_axis("axis{i}", deceleration: 1000 * travels[i].strength).replace(
-      `160, "min_mm": 0, "max_mm": 160`,
-      "{to}, \"min_mm\": {min(to, 0)}, \"max_mm\": {max(to, 0)}",
-    )
+    limit_to_limit("axis{i}", to, 1000 * travels[i].strength)
   })
 
-  text = short_cue(axes).replace(`1000, "ramp_ms": 200`, `1100, "ramp_ms": 400`)
-  cue.read(with_stop_ms(text, "{stop_length * 100}"))
+  CueDraft { duration_ms: 1100, ramp_ms: 400, stop_ms: stop_length * 100, axes }.read()
 }
 
 test "wherever a steep cue is stopped, its axes follow one even stop as far as their limits allow" (

@@ -1,6 +1,6 @@
 import ./axis { Report }
-import ./cue
-import ./samples { piece, sample_cue, short_axis, short_cue }
+import ./drafts { AxisDraft, CueDraft, piece }
+import ./samples { sample_cue }
 
 // Plays the sample cue. Its axes report 1 mm high, and the left one sends `trouble` at tick 15.
 fn rehearse(trouble: Fault?) -> Rehearsal {
@@ -74,12 +74,16 @@ test "a fault needs no message" {
 }
 
 test "the figures can be as large as positions allow, and a piece's name can't control the terminal" {
-  axes = [
-    short_axis("a").replace(": 0,", ": -1000000,").replace(": 160,", ": -1000000,"),
-    short_axis("b").replace(": 0,", ": 1000000,").replace(": 160,", ": 1000000,"),
-  ]
+  (low, high) = (-1_000_000.0, 1_000_000.0)
+  draft = CueDraft {
+    axes: [
+      AxisDraft { name: "a", from_mm: low, to_mm: low, min_mm: low, max_mm: low },
+      AxisDraft { name: "b", from_mm: high, to_mm: high, min_mm: high, max_mm: high },
+    ],
+    pieces: [piece("t\u{1b}", "a b", tolerance_mm: 1_000_000)],
+  }
 
-  var run = Rehearsal.new(cue.read(short_cue(axes, [piece(`t\u001b`, "a b", "1000000")])))
+  var run = Rehearsal.new(draft.read())
   _ = run.review(0, [:answer(0, 1_000_000_000_000)], 0s)
   _ = run.review(1, [:answer(0, -1_000_000_000_000)], 0s)
   timeline = render(run, 1s)
