@@ -1,18 +1,13 @@
 import exec { FakeExec, FakeStreams, Script, Scripts }
 import sim
-import ./samples { sample_cue, sample_logs }
+import ./samples { sample_cue }
+import ./simulators { start_with }
 
 with Exec, Scripts = FakeExec.new(), Net = FakeStreams.new()
 
 // Sees out simulators that are at rest, of which the middle one plays `script`.
 fn see_out_with(script: Script) -> Rehearsal {
-  // A fake's calls would otherwise take 2 ms, which is too long for a poll that doesn't wait.
-  sim.set_max_delay(0ms)
-  Exec.register("winch", Script { steps: [:read_to_end] }, ["0"])
-  Exec.register("winch", script, ["1"])
-  Exec.register("winch", Script { steps: [:read_to_end] }, ["2"])
-
-  var processes = Simulators.start(sample_cue().axes, sample_logs())
+  var processes = start_with(script)
   var run = Rehearsal.new(sample_cue())
   run.interrupt(0s)
   for tick in 0..=1 {

@@ -1,6 +1,5 @@
 // A cue for the tests to share. Its three axes cruise at 1000, -500 and 250 mm/s from tick 10 to
 // tick 30. A stop from there takes 10 ticks for left, 2 for middle and 4 for right.
-import net
 import ./cue { Cue }
 import ./drafts { AxisDraft, CueDraft }
 import ./motion { Deceleration, Limits, Motion }
@@ -50,14 +49,6 @@ pub const sample = CueDraft {
 }
 
 pub fn sample_cue() -> Cue { sample.read() }
-
-// A pipe for each of the sample cue's axes to log to.
-pub fn sample_logs() -> List<net.Conn> {
-  List.filled_by(3, _ => {
-    :ok(_, log) = Exec.pipe() else panic("a fake pipe can be made")
-    log
-  })
-}
 
 // An axis that's moving at `speed`, with `room` left before its soft limit. Fails if it
 // couldn't stop there even at its own limit.

@@ -1,12 +1,20 @@
 // These tests give the simulators scripts to play, in simulated time.
 import exec { FakeExec, FakeStreams, Script, ScriptStep, Scripts }
 import sim
-import ./samples { sample_cue, sample_logs }
+import ./samples { sample_cue }
 
 with Exec, Scripts = FakeExec.new(), Net = FakeStreams.new()
 
+// A pipe for each of the sample cue's axes to log to.
+fn sample_logs() -> List<Conn> {
+  List.filled_by(3, _ => {
+    :ok(_, log) = Exec.pipe() else panic("a fake pipe can be made")
+    log
+  })
+}
+
 // Starts the sample cue's axes. The middle one plays `script`, and the others read their input.
-fn start_with(script: Script) -> Simulators {
+pub fn start_with(script: Script) -> Simulators {
   // A fake's calls would otherwise take 2 ms, which is too long for a poll that doesn't wait.
   sim.set_max_delay(0ms)
   Exec.register("winch", Script { steps: [:read_to_end] }, ["0"])
