@@ -42,19 +42,46 @@ wait_for() {
   fail "still not true: $*"
 }
 
-# axis NAME FIELDS. The windows are wide, so that a busy machine doesn't cause a fault.
-axis() {
-  printf '{"name": "%s", "from_mm": 0, "to_mm": 100, "min_mm": 0, "max_mm": 100,
-    "deceleration_mm_s2": 1000, "silence_ms": 2000 %s}' "$1" "${2:+, $2}"
+# json_object FIELD=JSON... keeps the first value that's given for each field, so defaults go last.
+json_object() {
+  local field seen=' ' members=
+  for field; do
+    case $seen in *" ${field%%=*} "*) continue ;; esac
+    seen="$seen${field%%=*} "
+    members="$members, \"${field%%=*}\": ${field#*=}"
+  done
+  printf '{%s}' "${members#, }"
 }
 
-# cue DURATION_MS AXES
+json_strings() {
+  local text items=
+  for text; do items="$items, \"$text\""; done
+  printf '[%s]' "${items#, }"
+}
+
+# cue AXES duration_ms=N [FIELD=JSON...] writes cue.json. The runner refuses a misspelled field.
 cue() {
-  printf '{"tick_ms": 20, "duration_ms": %s, "ramp_ms": 200, "startup_ms": 30000, "axes": [%s]}' \
-    "$1" "$2" > cue.json
+  local list="$1"
+  shift
+  json_object "$@" tick_ms=20 ramp_ms=200 startup_ms=30000 axes="[$list]" > cue.json
 }
 
-# winch NAME [TICK] logs its commands. At TICK it hangs, ignores SIGTERM, and starts a helper in a
+# axis NAME [FIELD=JSON...]. The window is wide, so that a busy machine doesn't cause a fault.
+axis() {
+  local name="$1"
+  shift
+  json_object name="\"$name\"" "$@" from_mm=0 to_mm=100 min_mm=0 max_mm=100 \
+    deceleration_mm_s2=1000 silence_ms=2000
+}
+
+# truss TOLERANCE_MM AXIS... is a value for a cue's pieces.
+truss() {
+  local tolerance="$1"
+  shift
+  echo "[$(json_object name='"truss"' axes="$(json_strings "$@")" tolerance_mm="$tolerance")]"
+}
+
+# winch NAME [TICK] [FIELDS] logs its commands. At TICK it hangs, ignores SIGTERM, and starts a helper in a
 # session of its own.
 cat > winch <<'END'
 #!/bin/sh
@@ -70,9 +97,9 @@ while read -r verb tick position; do
 done
 END
 chmod +x winch
-winch() { axis "$1" "\"program\": \"./winch\", \"arguments\": [\"$1\", \"${2:-}\"]"; }
+winch() { axis "$1" program='"./winch"' arguments="$(json_strings "$1" "${2:-}")" ${3:-}; }
 
-# talker NAME [COMMAND] logs each command to standard error, and then runs COMMAND. It quits if that
+# talker NAME [COMMAND] [FIELDS] logs each command to standard error, and then runs COMMAND. It quits if that
 # fails, and keeps a record of the commands that it gets as far as following.
 talker() {
   cat > "$1.sh" <<END
@@ -85,7 +112,7 @@ while read -r verb tick position; do
 done
 END
   rm -f "$1.log"
-  axis "$1" "\"program\": \"sh\", \"arguments\": [\"$1.sh\"]"
+  axis "$1" program='"sh"' arguments="$(json_strings "$1.sh")" ${3:-}
 }
 
 # Checks that a winch's log ends with a stop at zero speed.

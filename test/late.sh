@@ -5,11 +5,11 @@ set -eu
 
 follow='while read -r verb tick position; do echo "at $tick $position"; done'
 
-# try EXIT_CODE SCRIPT [FIELDS]. Axis a runs the script, and b is built in, with any further fields.
+# try EXIT_CODE SCRIPT [ARGUMENTS]. Axis a runs the script, and b is built in, with any arguments.
 try() {
   echo "$2" > a.sh
-  cue 200 "$(axis a '"program": "sh", "arguments": ["a.sh"]'),$(axis b "${3:-}")"
-  sed -i 's/"ramp_ms": 200/"ramp_ms": 100/; s/_s2": 1000/_s2": 10000/g' cue.json
+  a=$(axis a deceleration_mm_s2=10000 program='"sh"' arguments='["a.sh"]')
+  cue "$a,$(axis b deceleration_mm_s2=10000 arguments="${3:-[]}")" duration_ms=200 ramp_ms=100
   expect_exit "$1" timeout -s KILL 20 "$PROGRAM" run cue.json
 }
 
@@ -36,7 +36,7 @@ expect_ending 'The cue was completed.'
 try 0 "$follow; sleep 30"
 expect_ending 'The cue was completed.'
 
-try 1 "$follow; echo 'fault brake not set'" '"arguments": ["--fault-at", "5"]'
+try 1 "$follow; echo 'fault brake not set'" '["--fault-at", "5"]'
 expect_ending 'The cue was stopped.' \
   'a faulted at T s and was killed: it reported "brake not set".' \
   'b faulted at T s and was killed: it reported "rehearsed fault".'
@@ -67,13 +67,13 @@ eval "$2"
 END
 chmod +x leaver
 mkfifo suspended door
-leaver() { axis "$1" "\"program\": \"./leaver\", \"arguments\": [\"$1\", \"$2\"]"; }
+leaver() { axis "$1" program='"./leaver"' arguments="$(json_strings "$1" "$2")"; }
 
 # try_held_up EXTRAS EXTRAS_COMMAND CULPRITS_COMMAND REASON
 try_held_up() {
   axes=$(leaver culprit "$3")
   for n in $(seq "$1"); do axes="$(leaver "extra$n" "$2"),$axes"; done
-  cue 1000 "$axes"
+  cue "$axes" duration_ms=1000
   start_runner
   : < suspended
   exec 3<> door

@@ -24,11 +24,10 @@ END
 axes=
 for n in $(seq 300); do
   if [ $((n % 60)) -lt 2 ]; then count=250; else count=2; fi
-  axes="$axes,$(axis "$n" "\"program\": \"sh\", \"arguments\": [\"logger\", \"$n\", \"$count\"]")"
+  axes="$axes,$(axis "$n" silence_ms=30000 program='"sh"' arguments="$(json_strings "logger" "$n" "$count")")"
   perl lines "$n" $count >> expected
 done
 
-cue 1000 "${axes#,}"
-sed -i 's/"silence_ms": 2000/"silence_ms": 30000/g' cue.json
+cue "${axes#,}" duration_ms=1000
 expect_exit 0 sh -c '"$PROGRAM" run cue.json 2> log'
 sort -s -n -k 1,1 log | cmp - expected || fail "expected every line, whole and in order"

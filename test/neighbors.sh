@@ -42,13 +42,12 @@ seq 14000 > dump
 
 neighbor() {
   if [ "$3" != witness ]; then echo "$1" >> meddlers; fi
-  axis "$1" "\"program\": \"../neighbor\", \"arguments\": [\"$1\", \"$2\", \"$3\"]"
+  axis "$1" silence_ms=30000 program='"../neighbor"' arguments="$(json_strings "$1" "$2" "$3")"
 }
 
 # run_stopped AXES adds an axis that faults, so that the run has every phase.
 run_stopped() {
-  cue 1000 "$1,$(axis faulty '"arguments": ["--fault-at", "5"]')"
-  sed -i 's/"silence_ms": 2000/"silence_ms": 30000/g' cue.json
+  cue "$1,$(axis faulty silence_ms=30000 arguments='["--fault-at", "5"]')" duration_ms=1000
   expect_exit 1 sh -c '"$PROGRAM" run cue.json 2> log'
   [ "$(sed -n 's/ faulted at .*//p' out)" = faulty ] || fail "$PWD: a healthy axis was faulted"
 }

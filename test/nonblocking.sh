@@ -6,18 +6,16 @@ set -eu
 unblock='dd if=/dev/null oflag=nonblock status=none >&2'
 dump='seq 100000 | dd bs=1000000 iflag=fullblock status=none >&2'
 
-# simulator NAME FIRST EACH_TICK LAST
+# simulator NAME FIRST EACH_TICK LAST [FIELD]
 simulator() {
   printf '%s\n' "$2" 'while read -r verb tick position; do' "$3" 'echo "at $tick $position"' done "$4" \
     > "$1.sh"
-  axis "$1" "\"program\": \"sh\", \"arguments\": [\"$1.sh\"]"
+  axis "$1" ${5:-} to_mm=160 max_mm=160 program='"sh"' arguments="$(json_strings "$1.sh")"
 }
 
 # run TICK_MS AXES EXIT_CODE. The axes go 160 mm in ten ticks, and may brake by 10 mm on each.
 run() {
-  cue $((10 * $1)) "$2"
-  sed -i "s/\"tick_ms\": 20/\"tick_ms\": $1/; s/\"ramp_ms\": 200/\"ramp_ms\": $((2 * $1))/
-    s/_mm\": 100/_mm\": 160/g; s/_s2\": 1000/_s2\": $((10000000 / $1 / $1))/" cue.json
+  cue "$2" tick_ms="$1" duration_ms=$((10 * $1)) ramp_ms=$((2 * $1))
   expect_exit "$3" sh -c '"$PROGRAM" run cue.json 2> log'
 }
 
@@ -32,8 +30,10 @@ expect_dump_and dump/done
 
 # A dump during a stop. The ticks are long, so that a busy machine doesn't change where it begins.
 a=$(simulator a 'set -e; seen=stops' \
-  "[ \$tick != 6 ] || $dump; [ \$verb != stop ] || seen=\$seen/\$tick:\$position" 'echo $seen/end >&2')
-run 500 "$a,$b,$(axis c '"arguments": ["--fault-at", "5"]')" 1
+  "[ \$tick != 6 ] || $dump; [ \$verb != stop ] || seen=\$seen/\$tick:\$position" 'echo $seen/end >&2' \
+  deceleration_mm_s2=40)
+b=$(simulator b "$unblock" '' '' deceleration_mm_s2=40)
+run 500 "$a,$b,$(axis c to_mm=160 max_mm=160 deceleration_mm_s2=40 arguments='["--fault-at", "5"]')" 1
 expect_text 'a stopped at 100.000 mm.'
 expect_dump_and stops/6:100/7:100/end
 

@@ -4,13 +4,13 @@ set -eu
 . "$(dirname "$0")/helpers.sh"
 
 # A whole cue, on a script and on the built-in simulator.
-cue 1000 "$(winch a),$(axis b)"
+cue "$(winch a),$(axis b)" duration_ms=1000
 expect_exit 0 "$PROGRAM" run cue.json
 expect_text 'The cue was completed.'
 test "$(tail -n 1 a.log)" = 'move 50 100'
 
 # A simulator that hangs is killed along with its helper, and the other is stopped.
-cue 60000 "$(winch hung 5),$(winch c)"
+cue "$(winch hung 5),$(winch c)" duration_ms=60000
 expect_exit 1 "$PROGRAM" run cue.json
 expect_text 'was killed: it gave no answer within 2000 ms.'
 expect_stopped c
@@ -20,7 +20,7 @@ done
 
 # Suspending the runner for longer than the window blames no axis. Ctrl-C, which goes to its whole
 # group, then stops them.
-cue 60000 "$(winch d),$(winch e)"
+cue "$(winch d),$(winch e)" duration_ms=60000
 start_runner
 wait_for grep -qs '^move 10 ' d.log
 kill -STOP $runner
@@ -35,7 +35,7 @@ expect_stopped d
 expect_stopped e
 
 # If the runner is killed outright, a simulator that's busy dies with it, and so does its helper.
-cue 60000 "$(winch busy 0)"
+cue "$(winch busy 0)" duration_ms=60000
 start_runner
 wait_for test -s busy.pids
 kill -KILL $runner
@@ -58,7 +58,7 @@ touch input-ended
 exec sleep 60
 END
 chmod +x quitter lingerer
-cue 60000 "$(axis a '"program": "./quitter"'),$(axis b '"program": "./lingerer"')"
+cue "$(axis a program='"./quitter"'),$(axis b program='"./lingerer"')" duration_ms=60000
 expect_exit 1 timeout -s KILL 30 "$PROGRAM" run cue.json
 expect_text 'was killed: its simulator exited with code 0.'
 expect_text 'going home'
@@ -79,10 +79,10 @@ while read -r verb tick position; do
 done
 END
 chmod +x slow
-slow() { axis "axis$1" "\"program\": \"./slow\", \"arguments\": [\"$1\"]"; }
+slow() { axis "axis$1" program='"./slow"' arguments="$(json_strings "$1")"; }
 axes=$(slow 1)
 for n in $(seq 2 300); do axes="$axes,$(slow "$n")"; done
-cue 1000 "$axes"
+cue "$axes" duration_ms=1000
 exec 9> gate
 flock 9
 start_runner
@@ -93,24 +93,23 @@ kill -CONT $runner
 expect_runner_exit 0
 
 # A simulator that never stops talking doesn't hold up the stop.
-cue 60000 "$(axis babbler '"program": "yes", "arguments": ["at 0 0"]'),$(winch f)"
+cue "$(axis babbler program='"yes"' arguments='["at 0 0"]'),$(winch f)" duration_ms=60000
 expect_exit 1 timeout -s KILL 30 "$PROGRAM" run cue.json
 expect_text 'it answered tick 0 out of turn.'
 expect_stopped f
 
 # A hundred axes, one of which faults.
-axes=$(axis broken '"arguments": ["--fault-at", "20"]')
+axes=$(axis broken arguments='["--fault-at", "20"]')
 for n in $(seq 99); do axes="$axes,$(axis "axis$n")"; done
-cue 60000 "$axes"
+cue "$axes" duration_ms=60000
 expect_exit 1 "$PROGRAM" run cue.json
 test "$(grep -c '^axis[0-9]* stopped at' out)" = 99
 
 # The longest cue at the shortest tick, cut short by a fault.
-cue 86400000 "$(axis broken '"arguments": ["--fault-at", "20"]')"
-sed -i 's/"tick_ms": 20/"tick_ms": 1/' cue.json
+cue "$(axis broken arguments='["--fault-at", "20"]')" duration_ms=86400000 tick_ms=1
 expect_exit 1 "$PROGRAM" run cue.json
 expect_text 'it reported "rehearsed fault".'
 
-cue 1000 "$(axis a '"program": "./missing"')"
+cue "$(axis a program='"./missing"')" duration_ms=1000
 expect_exit 2 "$PROGRAM" run cue.json
 expect_text "can't start the simulator for a: no such file or folder"

@@ -34,9 +34,9 @@ try() {
     crashed) trouble='exit 7' ;;
   esac
 
-  cue 5000 "$(talker a "seq 4000 >&2; if [ \$tick = 20 ]; then $trouble; fi"),$(talker b 'seq 4000 >&2')"
-  sed -i 's/"tick_ms": 20/"tick_ms": 200/; s/"ramp_ms": 200/"ramp_ms": 1000/' cue.json
-  sed -i 's/_s2": 1000/_s2": 25/g' cue.json
+  a=$(talker a "seq 4000 >&2; if [ \$tick = 20 ]; then $trouble; fi" deceleration_mm_s2=25)
+  b=$(talker b 'seq 4000 >&2' deceleration_mm_s2=25)
+  cue "$a,$b" tick_ms=200 duration_ms=5000 ramp_ms=1000
   echo ': > b.ended' >> b.sh
   "$1"
   sed -n '/^The cue was/,$ { s/at [0-9.]* s/at T s/; p; }' out | cat code - > result

@@ -35,7 +35,7 @@ done
 END
 chmod +x extra culprit
 mkfifo ticked door orders
-extra() { axis "extra$1" "\"program\": \"./extra\", \"arguments\": [\"$1\"]"; }
+extra() { axis "extra$1" program='"./extra"' arguments="$(json_strings "$1")"; }
 
 # try EXTRAS PLACE TROUBLE SECONDS. The runner is suspended during tick 1, while the extras answer
 # and the culprit, which comes after PLACE of them, makes its trouble. The runner is resumed SECONDS
@@ -43,11 +43,10 @@ extra() { axis "extra$1" "\"program\": \"./extra\", \"arguments\": [\"$1\"]"; }
 try() {
   axes=$(winch witness)
   for n in $(seq 0 $(($1 - 1))); do
-    if [ "$n" = "$2" ]; then axes="$axes,$(axis culprit '"program": "./culprit"')"; fi
+    if [ "$n" = "$2" ]; then axes="$axes,$(axis culprit program='"./culprit"')"; fi
     axes="$axes,$(extra "$(if [ "$n" = $(($1 - 1)) ]; then echo last; else echo "$n"; fi)")"
   done
-  cue 60000 "$axes"
-  sed -i 's/"tick_ms": 20/"tick_ms": 1000/; s/"ramp_ms": 200/"ramp_ms": 1000/' cue.json
+  cue "$axes" duration_ms=60000 tick_ms=1000 ramp_ms=1000
   rm -f witness.log
 
   start_runner
@@ -98,8 +97,7 @@ while read -r verb tick position; do
 done
 END
 chmod +x operator
-cue 60000 "$(axis operator '"program": "./operator"')"
-sed -i 's/"tick_ms": 20/"tick_ms": 500/; s/"ramp_ms": 200/"ramp_ms": 1000/' cue.json
+cue "$(axis operator program='"./operator"')" duration_ms=60000 tick_ms=500 ramp_ms=1000
 for _ in $(seq 10); do
   rm -f operator.log
   start_runner
