@@ -3,10 +3,11 @@
 fail() { cat out; echo "$*"; exit 1; }
 expect_text() { grep -qF -- "$1" out || fail "expected '$1'"; }
 
-# Checks the lines that follow the table, in which each time is written as T.
+# The lines that follow the table, with each time written as T.
+closing_lines() { sed -n '/^The cue was/,$ { s/at [0-9.]* s/at T s/; p; }' out; }
+
 expect_ending() {
-  ending=$(sed -n '/^The cue was/,$ { s/at [0-9.]* s/at T s/; p; }' out)
-  [ "$ending" = "$(printf '%s\n' "$@")" ] || fail "expected it to end with: $*"
+  [ "$(closing_lines)" = "$(printf '%s\n' "$@")" ] || fail "expected it to end with: $*"
 }
 
 # Runs a command, saves what it prints in the file out, and checks its exit code.
@@ -17,6 +18,12 @@ expect_exit() {
   "$@" > out 2>&1 || code=$?
   [ "$code" = "$expected" ] || fail "$*: expected exit code $expected, but got $code"
 }
+
+# run_cue EXIT_CODE [SECONDS] does that for cue.json, with a time limit if one is given.
+run_cue() { expect_exit "$1" ${2:+timeout -s KILL $2} "$PROGRAM" run cue.json; }
+
+# run_cue_with_log EXIT_CODE saves standard error apart, in the file log.
+run_cue_with_log() { expect_exit "$1" sh -c '"$PROGRAM" run cue.json 2> log'; }
 
 # Runs cue.json in the background, as the process $runner, which leads a group as a shell's job does.
 # Any arguments are a command to run it under.
@@ -81,38 +88,51 @@ truss() {
   echo "[$(json_object name='"truss"' axes="$(json_strings "$@")" tolerance_mm="$tolerance")]"
 }
 
-# winch NAME [TICK] [FIELDS] logs its commands. At TICK it hangs, ignores SIGTERM, and starts a helper in a
-# session of its own.
-cat > winch <<'END'
-#!/bin/sh
-while read -r verb tick position; do
-  echo "$verb $tick $position" >> "$1.log"
-  if [ "$tick" = "${2:-}" ]; then
-    trap '' TERM
-    setsid sleep 60 &
-    echo "$$ $!" > "$1.pids"
-    wait
-  fi
-  echo "at $tick $position"
-done
-END
-chmod +x winch
-winch() { axis "$1" program='"./winch"' arguments="$(json_strings "$1" "${2:-}")" ${3:-}; }
+# faulting_axis NAME TICK [FIELD=JSON...] is on the built-in simulator.
+faulting_axis() {
+  local name="$1" tick="$2"
+  shift 2
+  axis "$name" "$@" arguments="$(json_strings --fault-at "$tick")"
+}
 
-# talker NAME [COMMAND] [FIELDS] logs each command to standard error, and then runs COMMAND. It quits if that
-# fails, and keeps a record of the commands that it gets as far as following.
-talker() {
-  cat > "$1.sh" <<END
-set -e
+# winch NAME [HOOK=CODE...] [FIELD=JSON...] is an axis whose simulator is a script. That follows
+# perfectly, and records in NAME.log each command that it gets as far as answering.
+#
+# The hooks are shell code. at_start runs first, and at_end once the input has ended. before_answer
+# and after_answer run for each command, and can use $verb, $tick and $position.
+winch() {
+  local name="$1" at_start= before_answer= after_answer= at_end=
+  shift
+  while [ $# -gt 0 ]; do
+    case $1 in
+      at_start=* | before_answer=* | after_answer=* | at_end=*) local "$1" ;;
+      *) break ;;
+    esac
+    shift
+  done
+
+  cat > "$name.sh" <<END
+#!/bin/sh
+$at_start
 while read -r verb tick position; do
-  echo "\$verb \$tick \$position" >&2
-  ${2:-}
-  echo "\$verb \$tick \$position" >> $1.log
+  $before_answer
+  echo "\$verb \$tick \$position" >> $name.log
   echo "at \$tick \$position"
+  $after_answer
 done
+$at_end
 END
-  rm -f "$1.log"
-  axis "$1" program='"sh"' arguments="$(json_strings "$1.sh")" ${3:-}
+  chmod +x "$name.sh"
+  : > "$name.log"
+  axis "$name" "$@" program="\"./$name.sh\""
+}
+
+# talker NAME CODE ... is a winch that logs each command to standard error, and then runs CODE. It
+# quits if either fails.
+talker() {
+  local name="$1" code="$2"
+  shift 2
+  winch "$name" at_start='set -e' before_answer='echo "$verb $tick $position" >&2; '"$code" "$@"
 }
 
 # Checks that a winch's log ends with a stop at zero speed.

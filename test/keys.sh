@@ -6,8 +6,7 @@ set -eum
 
 # Starts a cue whose axes take two seconds to stop, and waits until they're at full speed.
 start_job() {
-  rm -f a.log b.log
-  cue "$(winch a '' deceleration_mm_s2=1),$(winch b '' deceleration_mm_s2=1)" \
+  cue "$(winch a deceleration_mm_s2=1),$(winch b deceleration_mm_s2=1)" \
     duration_ms=60000 ramp_ms=2000
   env --default-signal "$PROGRAM" run cue.json > out 2> errors &
   runner=$!

@@ -6,7 +6,7 @@ set -eu
 mkfifo pipe
 
 # Ctrl-C on `2>&1 | tee log` ends tee too. The axis is at 500 mm/s, so its stop takes 25 ticks.
-cue "$(talker a '' 'to_mm=30000 max_mm=30000')" duration_ms=60500 ramp_ms=500
+cue "$(talker a : to_mm=30000 max_mm=30000)" duration_ms=60500 ramp_ms=500
 tee log < pipe > /dev/null &
 reader=$!
 start_runner sh -c 'exec "$@" > pipe 2>&1' sh
@@ -30,23 +30,23 @@ sed '/^time s/,$ d' out | cmp - expected || fail "expected the whole log, in ord
 
 # A burst of many pipefuls, bytes that aren't text and last words all arrive unchanged. So do those
 # of a simulator that has closed its standard error, or is killed at the end.
-cue "$(talker a '[ $tick != 5 ] || seq 30000 >&2'),$(axis b program='"sh"' arguments='["b.sh"]')" duration_ms=1000
-printf '%s\n' "printf 'last words\\377\\033' >&2; sleep 30" >> a.sh
-echo 'echo closing >&2; exec 2>&-; while read -r _ tick at; do echo "at $tick $at"; done' > b.sh
+a=$(talker a '[ $tick != 5 ] || seq 30000 >&2' at_end='printf "last words\377\033" >&2; sleep 30')
+cue "$a,$(winch b at_start='echo closing >&2; exec 2>&-')" duration_ms=1000
 "$PROGRAM" run cue.json > out 2> log
 { head -n 6 a.log; seq 30000; tail -n +7 a.log; printf 'last words\377\033\n'; } > expected
 grep -aqx closing log || fail "expected b's log"
 grep -avx closing log | cmp - expected || fail "expected a's log"
 
 # So does what comes just before a fault.
-cue "$(talker a '[ $tick != 5 ] || { printf overheated >&2; echo fault brake; sleep 30; }')" duration_ms=1000
-expect_exit 1 "$PROGRAM" run cue.json
+cue "$(talker a '[ $tick != 5 ] || { printf overheated >&2; echo fault brake; sleep 30; }')" \
+  duration_ms=1000
+run_cue 1
 expect_text overheated
 
 # start_stalled COMMAND runs a cue to its end, with COMMAND at tick 5 and nobody reading descriptor 3.
 start_stalled() {
-  cue "$(talker a "[ \$tick != 5 ] || $1" silence_ms=20000)" duration_ms=1000
-  echo 'echo $$ > a.pid' >> a.sh
+  a=$(talker a "[ \$tick != 5 ] || $1" at_end='echo $$ > a.pid' silence_ms=20000)
+  cue "$a" duration_ms=1000
   rm -f a.pid
   start_runner sh -c 'exec "$@" 2> pipe' sh
   exec 3< pipe
@@ -79,7 +79,8 @@ expect_runner_exit 0
 expect_ending 'The cue was completed.'
 
 # A simulator isn't held up, and so isn't blamed, if it logs while the runner is suspended.
-cue "$(talker a '[ $tick != 5 ] || { kill -STOP $(cat runner.pid); seq 300000 >&2; }')" duration_ms=1000
+cue "$(talker a '[ $tick != 5 ] || { kill -STOP $(cat runner.pid); seq 300000 >&2; }')" \
+  duration_ms=1000
 start_runner sh -c 'exec "$@" 2> log' sh
 wait_for grep -qs '^move 5 ' a.log
 sleep 2.5
@@ -87,5 +88,6 @@ kill -CONT $runner
 expect_runner_exit 0
 
 # One that never stops logging doesn't keep another from following, or from logging many pipefuls.
-cue "$(talker a '[ $tick != 0 ] || { yes >&2 & }'),$(talker b 'seq 4000 >&2')" duration_ms=1000
+cue "$(talker a '[ $tick != 0 ] || { yes >&2 & }'),$(talker b 'seq 4000 >&2')" \
+  duration_ms=1000
 "$PROGRAM" run cue.json > out 2> /dev/null || fail "a flood stopped the cue"

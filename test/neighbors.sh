@@ -3,17 +3,13 @@
 set -eu
 . "$(dirname "$0")/helpers.sh"
 
-# neighbor NAME PHASE DEED follows perfectly, and does its deed once. The deed `witness` waits for
-# all the others, records what its standard error is like, and logs over a pipeful in one write.
-cat > neighbor <<'END'
-#!/bin/sh
-set -e
-name=$1 phase=$2 deed=$3
-
+# What a simulator can do. A witness waits for all the others, records what its standard error is
+# like, and logs over a pipeful in one write.
+cat > deeds <<'END'
 nothing() { :; }
 unblock() { dd if=/dev/null oflag=nonblock status=none >&2; }
 make_packets() { dd if=/dev/null oflag=direct status=none >&2; }
-shrink() { perl -e 'fcntl STDERR, 1031, 4096 or die'; }
+shrink() { perl -MFcntl=F_SETPIPE_SZ -e 'fcntl STDERR, F_SETPIPE_SZ, 4096 or die'; }
 close() { exec 2>&-; }
 forbid() { chmod 0 /dev/stderr; }
 lock() { exec 3> /dev/stderr; flock 3; }
@@ -23,37 +19,33 @@ witness() {
   for other in $(cat meddlers); do until [ -e "$other.done" ]; do sleep 0.01; done; done
   {
     # These are its flags, its size and its mode.
-    perl -e 'printf "%o %d %o\n", fcntl(STDERR, 3, 0), fcntl(STDERR, 1032, 0), (stat STDERR)[2]'
+    perl -MFcntl=F_GETFL,F_GETPIPE_SZ -e 'printf "%o %d %o\n",
+      fcntl(STDERR, F_GETFL, 0), fcntl(STDERR, F_GETPIPE_SZ, 0), (stat STDERR)[2]'
     flock -sn 2 || echo locked
   } > "$name.seen"
   dd if=../dump bs=1M status=none >&2
 }
 
 reach() { if [ "$1" = "$phase" ] && [ ! -e "$name.done" ]; then $deed; : > "$name.done"; fi; }
-while read -r verb tick position; do
-  reach "$verb"
-  echo "$verb $tick $position" >> "$name.log"
-  echo "at $tick $position"
-done
-reach exit
 END
-chmod +x neighbor
 seq 14000 > dump
 
+# neighbor NAME PHASE DEED is a winch that does its deed once, and quits if that fails.
 neighbor() {
   if [ "$3" != witness ]; then echo "$1" >> meddlers; fi
-  axis "$1" silence_ms=30000 program='"../neighbor"' arguments="$(json_strings "$1" "$2" "$3")"
+  winch "$1" at_start="set -e; name=$1 phase=$2 deed=$3; . ../deeds" \
+    before_answer='reach $verb' at_end='reach exit' silence_ms=30000
 }
 
 # run_stopped AXES adds an axis that faults, so that the run has every phase.
 run_stopped() {
-  cue "$1,$(axis faulty silence_ms=30000 arguments='["--fault-at", "5"]')" duration_ms=1000
-  expect_exit 1 sh -c '"$PROGRAM" run cue.json 2> log'
+  cue "$1,$(faulting_axis faulty 5 silence_ms=30000)" duration_ms=1000
+  run_cue_with_log 1
   [ "$(sed -n 's/ faulted at .*//p' out)" = faulty ] || fail "$PWD: a healthy axis was faulted"
 }
 
-# try PHASE DEED
-try() (
+# expect_unnoticed PHASE DEED
+expect_unnoticed() (
   mkdir "$1.$2" && cd "$1.$2"
   run_stopped "$(neighbor a "$1" witness),$(neighbor b "$1" "$2")"
   expect_stopped a
@@ -64,7 +56,9 @@ try() (
 deeds=(nothing unblock make_packets shrink close forbid lock read_back)
 failures=
 for phase in start move stop exit; do
-  for deed in "${deeds[@]}"; do try $phase $deed || failures="$failures $phase.$deed"; done
+  for deed in "${deeds[@]}"; do
+    expect_unnoticed $phase $deed || failures="$failures $phase.$deed"
+  done
 done
 : > out
 [ -z "$failures" ] || fail "these made a difference:$failures"

@@ -3,15 +3,26 @@
 set -eu
 . "$(dirname "$0")/helpers.sh"
 
+# hanging_winch NAME TICK hangs at TICK, ignores SIGTERM, and starts a helper in a session of its own.
+hanging_winch() {
+  winch "$1" before_answer="
+    if [ \$tick = $2 ]; then
+      trap '' TERM
+      setsid sleep 60 &
+      echo \$\$ \$! > $1.pids
+      wait
+    fi"
+}
+
 # A whole cue, on a script and on the built-in simulator.
 cue "$(winch a),$(axis b)" duration_ms=1000
-expect_exit 0 "$PROGRAM" run cue.json
+run_cue 0
 expect_text 'The cue was completed.'
 test "$(tail -n 1 a.log)" = 'move 50 100'
 
 # A simulator that hangs is killed along with its helper, and the other is stopped.
-cue "$(winch hung 5),$(winch c)" duration_ms=60000
-expect_exit 1 "$PROGRAM" run cue.json
+cue "$(hanging_winch hung 5),$(winch c)" duration_ms=60000
+run_cue 1
 expect_text 'was killed: it gave no answer within 2000 ms.'
 expect_stopped c
 for pid in $(cat hung.pids); do
@@ -35,7 +46,7 @@ expect_stopped d
 expect_stopped e
 
 # If the runner is killed outright, a simulator that's busy dies with it, and so does its helper.
-cue "$(winch busy 0)" duration_ms=60000
+cue "$(hanging_winch busy 0)" duration_ms=60000
 start_runner
 wait_for test -s busy.pids
 kill -KILL $runner
@@ -44,22 +55,11 @@ for pid in $(cat busy.pids); do wait_for is_gone "$pid"; done
 
 # A simulator that quits cleanly in mid-cue is a fault, and what it tells standard error is shown.
 # One that doesn't exit at the end is killed.
-cat > quitter <<'END'
-#!/bin/sh
-while read -r verb tick position && [ "$tick" != 5 ]; do echo "at $tick $position"; done
-echo 'going home' >&2
-END
-cat > lingerer <<'END'
-#!/bin/sh
-trap '' TERM
-echo $$ > lingerer.pid
-while read -r verb tick position; do echo "at $tick $position"; done
-touch input-ended
-exec sleep 60
-END
-chmod +x quitter lingerer
-cue "$(axis a program='"./quitter"'),$(axis b program='"./lingerer"')" duration_ms=60000
-expect_exit 1 timeout -s KILL 30 "$PROGRAM" run cue.json
+quitter=$(winch a before_answer='[ $tick != 5 ] || break' at_end='echo going home >&2')
+lingerer=$(winch b at_start='trap "" TERM; echo $$ > lingerer.pid' \
+  at_end='touch input-ended; exec sleep 60')
+cue "$quitter,$lingerer" duration_ms=60000
+run_cue 1 30
 expect_text 'was killed: its simulator exited with code 0.'
 expect_text 'going home'
 expect_text 'b stopped at'
@@ -68,20 +68,11 @@ is_gone "$(cat lingerer.pid)" || fail "the lingerer is still running"
 
 # Three hundred axes all answer while the runner is suspended, which is more than one poll reads.
 # The last one suspends it at tick 5, and they answer that tick once the script lets them.
-cat > slow <<'END'
-#!/bin/sh
-while read -r verb tick position; do
-  if [ "$tick" = 5 ]; then
-    if [ "$1" = 300 ]; then kill -STOP "$(cat runner.pid)" && touch suspended; fi
-    flock -s gate true
-  fi
-  echo "at $tick $position"
+axes=$(winch axis300 before_answer='
+  [ $tick != 5 ] || { kill -STOP "$(cat runner.pid)" && touch suspended; flock -s gate true; }')
+for n in $(seq 299 -1 1); do
+  axes="$(winch "axis$n" before_answer='[ $tick != 5 ] || flock -s gate true'),$axes"
 done
-END
-chmod +x slow
-slow() { axis "axis$1" program='"./slow"' arguments="$(json_strings "$1")"; }
-axes=$(slow 1)
-for n in $(seq 2 300); do axes="$axes,$(slow "$n")"; done
 cue "$axes" duration_ms=1000
 exec 9> gate
 flock 9
@@ -94,22 +85,22 @@ expect_runner_exit 0
 
 # A simulator that never stops talking doesn't hold up the stop.
 cue "$(axis babbler program='"yes"' arguments='["at 0 0"]'),$(winch f)" duration_ms=60000
-expect_exit 1 timeout -s KILL 30 "$PROGRAM" run cue.json
+run_cue 1 30
 expect_text 'it answered tick 0 out of turn.'
 expect_stopped f
 
 # A hundred axes, one of which faults.
-axes=$(axis broken arguments='["--fault-at", "20"]')
+axes=$(faulting_axis broken 20)
 for n in $(seq 99); do axes="$axes,$(axis "axis$n")"; done
 cue "$axes" duration_ms=60000
-expect_exit 1 "$PROGRAM" run cue.json
+run_cue 1
 test "$(grep -c '^axis[0-9]* stopped at' out)" = 99
 
 # The longest cue at the shortest tick, cut short by a fault.
-cue "$(axis broken arguments='["--fault-at", "20"]')" duration_ms=86400000 tick_ms=1
-expect_exit 1 "$PROGRAM" run cue.json
+cue "$(faulting_axis broken 20)" duration_ms=86400000 tick_ms=1
+run_cue 1
 expect_text 'it reported "rehearsed fault".'
 
 cue "$(axis a program='"./missing"')" duration_ms=1000
-expect_exit 2 "$PROGRAM" run cue.json
+run_cue 2
 expect_text "can't start the simulator for a: no such file or folder"

@@ -24,8 +24,9 @@ terminal_paused() { { printf '\023'; recover; printf '\021'; } | on_terminal run
 terminal_tostop() { on_terminal 'stty tostop; run' < /dev/null; }
 terminal_tostop_in_background() { on_terminal 'stty tostop; set -m; run & wait' < /dev/null; }
 
-# try FATE ENDING. Both axes log a pipeful every few ticks, and at tick 20 a brings on the ending.
-try() {
+# record_run FATE ENDING. Both axes log a pipeful every few ticks, and at tick 20 a brings on the
+# ending. The exit code and the closing lines go in FATE.ENDING/result.
+record_run() {
   mkdir "$1.$2"
   cd "$1.$2"
   case $2 in
@@ -35,17 +36,16 @@ try() {
   esac
 
   a=$(talker a "seq 4000 >&2; if [ \$tick = 20 ]; then $trouble; fi" deceleration_mm_s2=25)
-  b=$(talker b 'seq 4000 >&2' deceleration_mm_s2=25)
+  b=$(talker b 'seq 4000 >&2' at_end=': > b.ended' deceleration_mm_s2=25)
   cue "$a,$b" tick_ms=200 duration_ms=5000 ramp_ms=1000
-  echo ': > b.ended' >> b.sh
   "$1"
-  sed -n '/^The cue was/,$ { s/at [0-9.]* s/at T s/; p; }' out | cat code - > result
+  closing_lines | cat code - > result
 }
 
 fates='a_file closed read_only full_disk reader_gone reader_leaves reader_stalls
   reader_stalls_and_leaves terminal_paused terminal_tostop terminal_tostop_in_background'
 for ending in completed faulted crashed; do
-  for fate in $fates; do try $fate $ending & done
+  for fate in $fates; do record_run $fate $ending & done
   wait
 
   # A busy machine may delay a's trouble, so where b stops can differ.
