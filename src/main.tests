@@ -91,6 +91,19 @@ test "a cue that can't be run starts no motion" {
   })
 }
 
+test "a cue that's only just too steep, or too long for a soft limit, is refused" {
+  (unsafe, reason) = each(
+    (AxisDraft { name: "b", deceleration_mm_s2: 999 }, "too steep"),
+    (AxisDraft { name: "b", to_mm: 160.000001, deceleration_mm_s2: 2000 }, "max_mm"),
+  )
+
+  with_tool(() => {
+    write_cue(CueDraft { axes: [AxisDraft { name: "a" }, unsafe] })
+    result = run_command("run cue.json")
+    expect result.exit_code == 2 and result.stdout == "" and result.stderr.contains(reason)
+  })
+}
+
 test "the timeline has a row every half second, unless it's told otherwise" {
   // Left has a row for its first tick, and then for each whole interval.
   (option, rows) = each(("", 9), ("--every 2s", 3), ("--every 0s", 40))

@@ -19,7 +19,7 @@ const winches = [
 const tick_length = 100ms
 
 pub type WinchId = Int where 0 <= it < 3
-pub type Trouble = fault | silence | exit | quit | nonsense | flood | repeat | slow_down
+pub type Trouble = fault | silence | exit | quit | nonsense | flood | repeat | skip | slow_down
 
 // What a winch does once its input has ended. Unless that's to crash, it may then linger for good.
 pub type Deed = nothing | grumble | fault | nonsense | answer | mumble | flood | crash
@@ -194,7 +194,8 @@ pub fn winch_main() -> u8 {
     if verb == "stop" and step == 0 { Stage.come_to_rest(id) }
     number = tick.to_int() else panic("that isn't a tick")
     trouble = trouble else Stage.trouble(id, number)
-    answer("at {tick} {place + Stage.slip(id, number)}\n", trouble)
+    answered = if trouble == :skip { number + 1 } else { number }
+    answer("at {answered} {place + Stage.slip(id, number)}\n", trouble)
   }) catch _ {
     return if trouble == :quit { 0 } else { 7 }
   }
@@ -230,7 +231,7 @@ fn act_out(deed: Deed) {
 
 fn answer(line: Str, trouble: Trouble?) {
   match trouble {
-    none => io.write_stdout(line)
+    none | some(:skip) => io.write_stdout(line)
     some(:fault) => io.write_stdout("fault slack line\n")
     some(:silence) => {}
     some(:exit | :quit) => fail Quit {}

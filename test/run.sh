@@ -101,6 +101,11 @@ cue "$(faulting_axis broken 20)" duration_ms=86400000 tick_ms=1
 run_cue 1
 expect_text 'it reported "rehearsed fault".'
 
-cue "$(axis a program='"./missing"')" duration_ms=1000
-run_cue 2
-expect_text "can't start the simulator for a: no such file or folder"
+# A simulator that can't be started gives no timeline, whether or not another has started already.
+missing=$(axis b program='"./missing"')
+for axes in "$missing" "$(axis a),$missing"; do
+  cue "$axes" duration_ms=1000
+  run_cue_with_log 2
+  test ! -s out || fail "expected no timeline"
+  grep -qF "can't start the simulator for b: no such file or folder" log || fail "expected a reason"
+done

@@ -20,6 +20,11 @@ expect_ending 'The cue was completed.' \
   'b was at most 0.000 mm from its commands, at tick 0, and last reported 160.000 mm.' \
   'truss was at most 0.500 mm out of line, at tick 0.'
 
+# Answers with an exponent, CR LF or a seventh place keep a tolerance of 0.
+a=$(winch a before_answer='position=$(printf "%s0e-1\r" $position)' $whole_steps tolerance_mm=0)
+b=$(winch b before_answer='position=$position.0000004' $whole_steps tolerance_mm=0)
+run_truss 0 "$a" "$b" 0
+
 # A nanometer more doesn't, even in the cue's very last answer.
 a=$(winch a before_answer='[ $tick != 10 ] || position=159.499999' $whole_steps)
 run_truss 1 "$a" "$(axis b $whole_steps)" 0.5

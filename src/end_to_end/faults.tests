@@ -1,8 +1,8 @@
 // A fault kills its axis, and brings the others to a stop.
 import sim
 import server/scenarios { CommandResult, run_command, start_command, wait }
-import ../drafts { AxisDraft, CueDraft }
-import ../main { run_sample, sent_to, with_tool, write_cue }
+import ../drafts { AxisDraft, CueDraft, faulting_axis }
+import ../main { run_sample, run_to_a_stop, sent_to, stops_sent_to, with_tool, write_cue }
 import ../samples { left, middle, right, sample }
 import ../stage { Stage, Trouble, WinchId }
 
@@ -17,6 +17,7 @@ table explanation(trouble: Trouble) -> Str {
   :nonsense              => `it sent "hello", which isn't a reply.`
   :flood                 => "it sent a line that's too long."
   :repeat                => "it answered tick 15 out of turn."
+  :skip                  => "it answered tick 16 out of turn."
 }
 
 type Tick = Int where 0 <= it <= 45
@@ -73,6 +74,24 @@ test "a silence window that ends on a tick makes that tick a stop" {
   })
 }
 
+test "cue positions go on until a silence window ends" {
+  axes = [
+    AxisDraft { name: "a", deceleration_mm_s2: 40 },
+    AxisDraft {
+      name: "b",
+      deceleration_mm_s2: 40,
+      silence_ms: 750,
+      arguments: ["--silent-at", "3"],
+    },
+  ]
+
+  with_tool(() => {
+    _ = run_to_a_stop(CueDraft { tick_ms: 500, duration_ms: 5000, ramp_ms: 1000, axes })
+    expect sent_to(0)
+      == "start 0 0\nmove 1 10\nmove 2 30\nmove 3 50\nmove 4 70\nstop 5 80\nstop 6 80\n"
+  })
+}
+
 test "trouble during startup keeps the cue from beginning" {
   Stage.plan_trouble(0, 0, each(Trouble.fault, Trouble.silence, Trouble.quit))
   with_tool(() => {
@@ -80,6 +99,26 @@ test "trouble during startup keeps the cue from beginning" {
     for winch in 1..3 {
       expect Stage.received(winch).map(got => got.verb) == ["start", "stop"]
     }
+  })
+}
+
+test "after a fault at startup, the others are stopped where they began" {
+  with_tool(() => {
+    _ = run_to_a_stop(CueDraft { axes: [AxisDraft { name: "a" }, faulting_axis("b", 0)] })
+    expect sent_to(0) == "start 0 0\nstop 1 0\n"
+  })
+}
+
+test "after an answer out of turn, an axis that's going down stops at its own limit" {
+  Stage.plan_trouble(1, 5, :skip)
+  axes = [
+    AxisDraft { name: "a", from_mm: 160, to_mm: 0, deceleration_mm_s2: 60 },
+    AxisDraft { name: "b", deceleration_mm_s2: 40, program: "winch", arguments: ["1"] },
+  ]
+
+  with_tool(() => {
+    _ = run_to_a_stop(CueDraft { tick_ms: 500, duration_ms: 5000, ramp_ms: 1000, axes })
+    expect stops_sent_to(0) == "6 65, 7 65"
   })
 }
 

@@ -19,6 +19,14 @@ test "the built-in simulator follows its commands until it's told to fail" {
   })
 }
 
+test "it carries on after an unreadable command, and still goes silent when it's told to" {
+  input = "start 0 0\nmove 1 10.5\nhello\nmove 2 30\nstop 3 30\n"
+  with_tool(() => {
+    expect run_command("simulate --silent-at 2", input)
+      == CommandResult { stdout: "at 0 0\nat 1 10.5\nfault unreadable command\n" }
+  })
+}
+
 test "a jammed simulator keeps its position, unless it's told to fault or go silent" {
   input = "start 0 0\nmove 1 10\nmove 2 30.5\nmove 3 50\nstop 4 60\nstop 5 60\n"
   (options, stdout) = each(
