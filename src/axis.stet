@@ -1,5 +1,6 @@
 // What the runner knows of one axis: what it was sent, what it answered, and whether it has
 // faulted. Times are counted from the start of the rehearsal.
+import ./changes { new_answers_come_from }
 import ./cue { AxisPlan, can_follow, is_on_cue }
 import ./motion { Deviation, Motion, Position, Speed, braked }
 import ./pace { Pace, is_safe_pace }
@@ -169,23 +170,6 @@ pub spec fn has_kept(answers: [Position], reports: [Report]) -> Bool {
   }
 }
 
-// Whether `answers` is `earlier` and then more, each of which is in `reports` with its own tick.
-pub spec fn has_grown_by(earlier: [Position], answers: [Position], reports: [Report]) -> Bool {
-  answers.size >= earlier.size
-    and (every tick, answer in earlier { answers[tick] == answer })
-    and every tick in earlier.size..answers.size { has_answer(reports, tick, answers[tick]) }
-}
-
-// Whether `axis` differs from `was` only by further answers, or by its first fault.
-pub spec fn has_only_heard(was: Axis, axis: Axis) -> Bool {
-  axis.plan == was.plan
-    and axis.motion == was.motion
-    and axis.sent == was.sent
-    and axis.stop == was.stop
-    and axis.answers.size >= was.answers.size
-    and (was.failure is none or axis.failure == was.failure)
-}
-
 // Takes in all that was heard from the axis up to `now`, and returns true if that faults it.
 pub fn Axis.review(edit self, reports: [Report], now: Duration) -> Bool {
   claim result == (@is_faulted() and not (old self).is_faulted())
@@ -198,7 +182,7 @@ pub fn Axis.review(edit self, reports: [Report], now: Duration) -> Bool {
 
   // A command only counts as answered if the axis answered that very tick. What's kept is what it
   // said, and no answer is dropped unless it has faulted.
-  claim has_grown_by(old @answers, @answers, reports)
+  claim new_answers_come_from(reports, old @answers, @answers)
   claim @is_faulted() or has_kept(@answers, reports)
 
   if @is_faulted() { return false }

@@ -1,5 +1,6 @@
 // What the runner knows of one piece of scenery: whether its axes' answers have put it out of line.
 import ./axis { Axis }
+import ./changes { no_axis_has_answered, no_other_axis_has_answered }
 import ./cue { PiecePlan }
 
 // `tick` is the lowest that's known to be out of line, and `at` is when any was first found to be.
@@ -71,20 +72,6 @@ pub spec fn matches_answers(piece: Piece, axes: [Axis]) -> Bool {
     }
 }
 
-// Whether `axis` has the answers that `was` has, to the same commands.
-pub spec fn keeps_answers(was: Axis, axis: Axis) -> Bool {
-  axis.answers.size >= was.answers.size and every tick, answer in was.answers {
-    axis.answers[tick] == answer and axis.sent[tick].command == was.sent[tick].command
-  }
-}
-
-// Whether `axes` has the answers that `was` has, and only the axis at `index` has more.
-pub spec fn has_more_from(was: [Axis], axes: [Axis], index: Int) -> Bool {
-  axes.size == was.size and every i, axis in axes {
-    keeps_answers(was[i], axis) and (i == index or axis.answers.size == was[i].answers.size)
-  }
-}
-
 // Whether one of the axis's answers to this tick is too far from another axis's.
 spec fn is_broken_by(plan: PiecePlan, axes: [Axis], index: Size, tick: Int) -> Bool {
   index < axes.size and plan.axes.has(index) and any j in plan.axes {
@@ -120,12 +107,13 @@ pub proof fn new_answers_are_enough(
   axes: [Axis],
   index: Size,
 ) {
-  require index < axes.size, has_more_from(earlier, axes, index), matches_answers(was, earlier)
+  require index < axes.size, no_other_axis_has_answered(earlier, axes, index)
+  require matches_answers(was, earlier)
   require is_reviewed(was, piece, axes, index, earlier[index].answers.size)
   claim matches_answers(piece, axes)
 }
 
 pub proof fn only_answers_matter(piece: Piece, earlier: [Axis], axes: [Axis]) {
-  require has_more_from(earlier, axes, -1), matches_answers(piece, earlier)
+  require no_axis_has_answered(earlier, axes), matches_answers(piece, earlier)
   claim matches_answers(piece, axes)
 }

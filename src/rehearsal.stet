@@ -1,13 +1,10 @@
 // Decides what every axis is sent on each tick. It uses no ports, so it's told the time.
-import ./axis {
-  Axis, Report, has_fault, has_grown_by, has_kept, has_only_heard, is_overdue, stop_step,
-}
+import ./axis { Axis, Report, has_fault, has_kept, is_overdue, stop_step }
+import ./changes { axis_differs_only_by_replies, new_answers_come_from, no_axis_has_answered }
 import ./cue { Cue, can_follow, is_on_cue }
 import ./motion { Motion }
 import ./pace { Pace, are_nearest, are_safe, follow_one_stop, is_safe_pace, keep_together }
-import ./piece {
-  Piece, has_more_from, is_reviewed, matches_answers, new_answers_are_enough, only_answers_matter,
-}
+import ./piece { Piece, is_reviewed, matches_answers, new_answers_are_enough, only_answers_matter }
 import ./profile { Profile, Ticks }
 import ./protocol { Command }
 
@@ -114,8 +111,8 @@ pub fn Rehearsal.review(edit self, index: Size, reports: [Report], now: Duration
 
   claim @pieces.size == old @pieces.size
   claim every i, piece in @pieces { piece.plan == (old @pieces)[i].plan }
-  claim has_only_heard((old @axes)[index], @axes[index])
-  claim has_grown_by((old @axes)[index].answers, @axes[index].answers, reports)
+  claim axis_differs_only_by_replies((old @axes)[index], @axes[index])
+  claim new_answers_come_from(reports, (old @axes)[index].answers, @axes[index].answers)
   claim if (old @axes)[index].is_faulted() { @axes[index].answers == (old @axes)[index].answers }
   claim @axes[index].is_faulted() or has_kept(@axes[index].answers, reports)
   claim every i in 0..@axes.size {
@@ -342,7 +339,7 @@ pub fn Rehearsal.advance(edit self, now: Duration) -> List<Command?> {
     }
   }
 
-  prove has_more_from(old @axes, @axes, -1)
+  prove no_axis_has_answered(old @axes, @axes)
   prove every piece in @pieces { matches_answers(piece, @axes) } by {
     only_answers_matter(piece, old @axes, @axes)
   }

@@ -3,7 +3,10 @@ import children { Children }
 import net { Conn }
 import sockets { SignalQueue }
 import tasks
-import ./axis { has_answer, has_fault, has_kept, has_only_heard, is_overdue }
+import ./axis { has_answer, has_fault, has_kept, is_overdue }
+import ./changes {
+  no_answer_is_lost, no_axis_has_answered, run_differs_only_by_replies, stays_stopping,
+}
 import ./cue { Cue }
 import ./protocol { Command }
 import ./rehearsal { Rehearsal }
@@ -239,7 +242,7 @@ pub fn rehearse(plan: Cue, signals: SignalQueue, take logs: List<Conn>) -> Rehea
     for index, reports in heard {
       invariant is_run_of(run, plan)
       invariant has_heard_all_kept(run)
-      invariant has_only_added(earlier, run)
+      invariant stays_stopping(earlier, run) and no_answer_is_lost(earlier.axes, run.axes)
       invariant run.is_stopping() or every i in 0..index { has_kept(run.axes[i].answers, heard[i]) }
       invariant has_sent_record(run)
       invariant every i in 0..index { not is_overdue(run.axes[i], now) }
@@ -277,32 +280,6 @@ pub fn rehearse(plan: Cue, signals: SignalQueue, take logs: List<Conn>) -> Rehea
   run
 }
 
-// Whether `run` has all of the answers that `was` has, and is stopping if that was.
-spec fn has_only_added(was: Rehearsal, run: Rehearsal) -> Bool {
-  (run.is_stopping() or not was.is_stopping())
-    and run.axes.size == was.axes.size
-    and every i, axis in run.axes {
-      axis.answers.size >= was.axes[i].answers.size
-        and every tick, answer in was.axes[i].answers { axis.answers[tick] == answer }
-    }
-}
-
-// Whether `run` differs from `was` only by what's been heard, with each axis's first fault kept.
-spec fn has_only_listened(was: Rehearsal, run: Rehearsal) -> Bool {
-  run.interrupted_at == was.interrupted_at
-    and run.profile == was.profile
-    and run.stop_ticks == was.stop_ticks
-    and run.pieces.size == was.pieces.size
-    and (every i, piece in run.pieces { piece.plan == was.pieces[i].plan })
-    and run.axes.size == was.axes.size
-    and every i, axis in run.axes { has_only_heard(was.axes[i], axis) }
-}
-
-spec fn has_same_answers(was: Rehearsal, run: Rehearsal) -> Bool {
-  run.axes.size == was.axes.size
-    and every i, axis in run.axes { axis.answers == was.axes[i].answers }
-}
-
 spec fn has_blamed_faults(run: Rehearsal) -> Bool {
   every Simulators.collect(_) returned heard {
     heard.size == run.axes.size
@@ -321,9 +298,9 @@ spec fn has_killed_new_faults(was: Rehearsal, run: Rehearsal) -> Bool {
 fn see_out(edit run: Rehearsal, edit processes: Simulators, began: MonotonicTime) {
   proved require processes.count() == run.axes.size
   proved require every axis in run.axes { axis.is_faulted() or not axis.owes_answer() }
-  claim has_only_listened(old run, run)
-  claim has_only_added(old run, run)
-  claim has_same_answers(old run, run)
+  claim run_differs_only_by_replies(old run, run)
+  claim stays_stopping(old run, run)
+  claim no_axis_has_answered(old run.axes, run.axes)
   claim run.is_stopping() or has_kept_all_heard(run)
 
   // Every fault that's heard is put down to its axis, which is killed.
@@ -340,7 +317,7 @@ fn see_out(edit run: Rehearsal, edit processes: Simulators, began: MonotonicTime
   var is_time_up = false
   while not is_time_up and not processes.are_gone() {
     invariant has_blamed_faults(run) and has_killed_new_faults(old run, run)
-    invariant has_only_added(old run, run) and has_same_answers(old run, run)
+    invariant stays_stopping(old run, run) and no_axis_has_answered(old run.axes, run.axes)
     invariant run.is_stopping() or has_kept_all_heard(run)
 
     time_left = time_up - Clock.monotonic()
@@ -352,9 +329,9 @@ fn see_out(edit run: Rehearsal, edit processes: Simulators, began: MonotonicTime
     spec earlier = run
     heard = processes.collect(is_last: is_time_up)
     for index, reports in heard {
-      invariant has_only_listened(old run, run) and has_killed_new_faults(old run, run)
-      invariant has_same_answers(old run, run)
-      invariant has_only_added(earlier, run)
+      invariant run_differs_only_by_replies(old run, run) and has_killed_new_faults(old run, run)
+      invariant no_axis_has_answered(old run.axes, run.axes)
+      invariant stays_stopping(earlier, run) and no_answer_is_lost(earlier.axes, run.axes)
       invariant run.is_stopping() or every i in 0..index { has_kept(run.axes[i].answers, heard[i]) }
       invariant every i, axis in run.axes {
         axis.is_faulted()
