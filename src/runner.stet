@@ -16,81 +16,142 @@ import ./tolerances { is_on_record, is_run_of, keep_tolerances }
 // How long a simulator has to exit once its input is closed.
 const exit_grace = 1s
 
-spec fn has_heard_no_fault() -> Bool {
-  every Simulators.collect(_) returned heard {
-    every reports in heard { not has_fault(reports) }
+// Starts the simulators. Then each round waits, takes in what they've said, and sends the tick if
+// it's due. Other modules call `rehearse`, below, which has the claims about all of this.
+fn event_loop(plan: Cue, signals: SignalQueue, take logs: List<Conn>) -> Rehearsal {
+  var processes = Simulators.start(plan.axes, logs), run = Rehearsal.new(plan)
+  for index, axis in run.axes {
+    invariant has_sent_starts(run, index)
+
+    processes.send(index, axis.last_command())
   }
+
+  prove every i, axis in run.axes {
+    Simulators.send(index: i).calls.size == 1 and axis.sent.size == 1
+  }
+
+  prove has_sent_record(run)
+  processes.flush()
+  began = Clock.monotonic()
+
+  while run.wake_time() is some(wake_time) {
+    // Each axis keeps its own limits.
+    invariant every i, axis in run.axes { axis.plan == plan.axes[i] }
+
+    // The axes that have been killed are just those that have faulted.
+    invariant every i, axis in run.axes { axis.is_faulted() == Simulators.kill(index: i) called }
+    invariant run.is_stopping() or not Simulators.kill called
+
+    // All that was decided on has been sent, and all that was heard has been taken in.
+    invariant has_sent_record(run)
+    invariant processes.count() == run.axes.size
+    invariant is_run_of(run, plan)
+    invariant run.is_stopping() or has_kept_all_heard(run)
+    invariant has_heard_all_kept(run)
+    invariant run.is_stopping() or has_heard_no_fault()
+    invariant run.is_stopping() or has_had_no_signal()
+
+    time_left = began + wake_time - Clock.monotonic()
+    (_, signal) = tasks.race(() => processes.wait(), () => signals.next(wait: time_left))
+
+    // The clock is read before the replies are, so that if the runner itself is held up, it doesn't
+    // blame an axis whose answer is waiting.
+    now = Clock.monotonic() - began
+    if signal is not none { run.interrupt(now) }
+    spec was_clear = has_heard_no_fault()
+    spec earlier = run
+    heard = processes.collect()
+    for index, reports in heard {
+      invariant is_run_of(run, plan)
+      invariant has_heard_all_kept(run)
+      invariant stays_stopping(earlier, run) and no_answer_is_lost(earlier.axes, run.axes)
+      invariant run.is_stopping() or every i in 0..index { has_kept(run.axes[i].answers, heard[i]) }
+      invariant has_sent_record(run)
+      invariant every i in 0..index { not is_overdue(run.axes[i], now) }
+      invariant run.is_stopping() or (was_clear and every i in 0..index { not has_fault(heard[i]) })
+      invariant every i, axis in run.axes { axis.is_faulted() == Simulators.kill(index: i) called }
+      invariant run.is_stopping() or not Simulators.kill called
+
+      if run.review(index, reports, now) { processes.kill(index) }
+    }
+
+    // If a window ended during that look, it takes another to tell whether the cue may go on.
+    if not run.is_stopping() and run.has_overdue_axis(Clock.monotonic() - began) { continue }
+
+    // The wait can end on its timer while a signal is waiting, or one may have come since.
+    if signals.next(wait: 0s) is not none { run.interrupt(now) }
+
+    prove run.is_stopping() or has_kept_all_heard(run)
+    commands = run.advance(now)
+    prove has_sent_part_of_tick(run, commands, 0)
+    if commands.all(command => command is none) { continue }
+    for index, command in commands {
+      invariant has_sent_part_of_tick(run, commands, index)
+
+      prove if command is some(next) { next.tick == run.axes[index].sent.size - 1 }
+      if command is some(next) { processes.send(index, next) }
+    }
+
+    // The clock is read after the commands are written, so each axis has its whole window.
+    processes.flush()
+    run.mark_written(Clock.monotonic() - began)
+  }
+
+  see_out(edit run, edit processes, began)
+  prove run.is_stopping() or has_kept_all_heard(run)
+  run
 }
 
-// Whether every answer that was read is on record, and then the other way around.
-spec fn has_kept_all_heard(run: Rehearsal) -> Bool {
-  every Simulators.collect(_) returned heard { is_on_record(heard, run) }
-}
+// Closes the simulators' input, and takes in what they say until they've exited or their time is
+// up. Any that's still running is then killed.
+fn see_out(edit run: Rehearsal, edit processes: Simulators, began: MonotonicTime) {
+  proved require processes.count() == run.axes.size
+  proved require every axis in run.axes { axis.is_faulted() or not axis.owes_answer() }
+  claim run_differs_only_by_replies(old run, run)
+  claim stays_stopping(old run, run)
+  claim no_axis_has_answered(old run.axes, run.axes)
+  claim run.is_stopping() or has_kept_all_heard(run)
 
-spec fn has_heard_all_kept(run: Rehearsal) -> Bool {
-  every i, axis in run.axes {
-    every tick, answer in axis.answers {
-      any Simulators.collect(_) returned heard {
-        i < heard.size and has_answer(heard[i], tick, answer)
+  // Every fault that's heard is put down to its axis, which is killed.
+  claim has_blamed_faults(run)
+  claim has_killed_new_faults(old run, run)
+
+  // The rest are only killed after the last look.
+  claim before Simulators.finish(_) {
+    last Simulators.are_gone returned true or Simulators.collect(is_last: true) returned _
+  }
+
+  processes.close_input()
+  time_up = Clock.monotonic() + exit_grace
+  var is_time_up = false
+  while not is_time_up and not processes.are_gone() {
+    invariant has_blamed_faults(run) and has_killed_new_faults(old run, run)
+    invariant stays_stopping(old run, run) and no_axis_has_answered(old run.axes, run.axes)
+    invariant run.is_stopping() or has_kept_all_heard(run)
+
+    time_left = time_up - Clock.monotonic()
+    _ = tasks.race(() => processes.wait(), () => tasks.sleep(time_left))
+
+    // The clock is read first, so that the last look finds all that was said in time.
+    now = Clock.monotonic()
+    is_time_up = now >= time_up
+    spec earlier = run
+    heard = processes.collect(is_last: is_time_up)
+    for index, reports in heard {
+      invariant run_differs_only_by_replies(old run, run) and has_killed_new_faults(old run, run)
+      invariant no_axis_has_answered(old run.axes, run.axes)
+      invariant stays_stopping(earlier, run) and no_answer_is_lost(earlier.axes, run.axes)
+      invariant run.is_stopping() or every i in 0..index { has_kept(run.axes[i].answers, heard[i]) }
+      invariant every i, axis in run.axes {
+        axis.is_faulted()
+          or not (earlier.axes[i].is_faulted() or (i < index and has_fault(heard[i])))
       }
+
+      if run.review(index, reports, now - began) { processes.kill(index) }
     }
   }
-}
 
-spec fn has_heard_no_breach(plan: Cue) -> Bool {
-  every Simulators.collect(_) returned heard {
-    every Simulators.collect(_) returned also_heard { keep_tolerances(plan, heard, also_heard) }
-  }
-}
-
-spec fn has_had_no_signal() -> Bool {
-  every SignalQueue.next(_, _) returned signal { signal is none }
-}
-
-// Whether the simulators have been sent just the commands that `run` has on record.
-spec fn has_sent_record(run: Rehearsal) -> Bool {
-  (every i, axis in run.axes { Simulators.send(index: i).calls.size == axis.sent.size })
-    and every Simulators.send(_, i, command) returned _ {
-      i < run.axes.size
-        and command.tick < run.axes[i].sent.size
-        and run.axes[i].sent[command.tick].command == command
-    }
-}
-
-// Whether just the first `done` axes have been sent their first commands.
-spec fn has_sent_starts(run: Rehearsal, done: Int) -> Bool {
-  done <= run.axes.size
-    and (every i: Size {
-      Simulators.send(index: i).calls.size == if i < done { 1 } else { 0 }
-    })
-    and every Simulators.send(_, i, command) returned _ {
-      i < done and command == run.axes[i].sent[0].command
-    }
-}
-
-// Like `has_sent_record`, while only the first `done` axes have been sent a tick's `commands`.
-spec fn has_sent_part_of_tick(run: Rehearsal, commands: [Command?], done: Int) -> Bool {
-  commands.size == run.axes.size
-    and (every i, axis in run.axes {
-      Simulators.send(index: i).calls.size == axis.sent.size - unsent(commands[i], i, done)
-    })
-    and every Simulators.send(_, i, command) returned _ {
-      i < run.axes.size
-        and command.tick < run.axes[i].sent.size - unsent(commands[i], i, done)
-        and run.axes[i].sent[command.tick].command == command
-    }
-}
-
-spec fn unsent(command: Command?, index: Int, done: Int) -> Int {
-  if index >= done and command is not none { 1 } else { 0 }
-}
-
-// Whether every surviving axis has answered the whole of a stop, or else of the cue.
-spec fn is_at_rest(run: Rehearsal) -> Bool {
-  every axis in run.axes {
-    is_done = axis.last_command().kind is :stop or axis.motion.position == axis.plan.target
-    axis.is_faulted() or (is_done and axis.motion.speed == 0 and not axis.owes_answer())
-  }
+  processes.finish()
 }
 
 // Returns when every axis has finished the cue, has stopped or has been killed, and the simulators
@@ -197,87 +258,86 @@ pub fn rehearse(plan: Cue, signals: SignalQueue, take logs: List<Conn>) -> Rehea
     }
   }
 
-  var processes = Simulators.start(plan.axes, logs), run = Rehearsal.new(plan)
-  for index, axis in run.axes {
-    invariant has_sent_starts(run, index)
+  event_loop(plan, signals, logs)
+}
 
-    processes.send(index, axis.last_command())
+// The rest is for proofs.
+
+spec fn has_heard_no_fault() -> Bool {
+  every Simulators.collect(_) returned heard {
+    every reports in heard { not has_fault(reports) }
   }
+}
 
-  prove every i, axis in run.axes {
-    Simulators.send(index: i).calls.size == 1 and axis.sent.size == 1
-  }
+// Whether every answer that was read is on record, and then the other way around.
+spec fn has_kept_all_heard(run: Rehearsal) -> Bool {
+  every Simulators.collect(_) returned heard { is_on_record(heard, run) }
+}
 
-  prove has_sent_record(run)
-  processes.flush()
-  began = Clock.monotonic()
-
-  while run.wake_time() is some(wake_time) {
-    // Each axis keeps its own limits.
-    invariant every i, axis in run.axes { axis.plan == plan.axes[i] }
-
-    // The axes that have been killed are just those that have faulted.
-    invariant every i, axis in run.axes { axis.is_faulted() == Simulators.kill(index: i) called }
-    invariant run.is_stopping() or not Simulators.kill called
-
-    // All that was decided on has been sent, and all that was heard has been taken in.
-    invariant has_sent_record(run)
-    invariant processes.count() == run.axes.size
-    invariant is_run_of(run, plan)
-    invariant run.is_stopping() or has_kept_all_heard(run)
-    invariant has_heard_all_kept(run)
-    invariant run.is_stopping() or has_heard_no_fault()
-    invariant run.is_stopping() or has_had_no_signal()
-
-    time_left = began + wake_time - Clock.monotonic()
-    (_, signal) = tasks.race(() => processes.wait(), () => signals.next(wait: time_left))
-
-    // The clock is read before the replies are, so that if the runner itself is held up, it doesn't
-    // blame an axis whose answer is waiting.
-    now = Clock.monotonic() - began
-    if signal is not none { run.interrupt(now) }
-    spec was_clear = has_heard_no_fault()
-    spec earlier = run
-    heard = processes.collect()
-    for index, reports in heard {
-      invariant is_run_of(run, plan)
-      invariant has_heard_all_kept(run)
-      invariant stays_stopping(earlier, run) and no_answer_is_lost(earlier.axes, run.axes)
-      invariant run.is_stopping() or every i in 0..index { has_kept(run.axes[i].answers, heard[i]) }
-      invariant has_sent_record(run)
-      invariant every i in 0..index { not is_overdue(run.axes[i], now) }
-      invariant run.is_stopping() or (was_clear and every i in 0..index { not has_fault(heard[i]) })
-      invariant every i, axis in run.axes { axis.is_faulted() == Simulators.kill(index: i) called }
-      invariant run.is_stopping() or not Simulators.kill called
-
-      if run.review(index, reports, now) { processes.kill(index) }
+spec fn has_heard_all_kept(run: Rehearsal) -> Bool {
+  every i, axis in run.axes {
+    every tick, answer in axis.answers {
+      any Simulators.collect(_) returned heard {
+        i < heard.size and has_answer(heard[i], tick, answer)
+      }
     }
-
-    // If a window ended during that look, it takes another to tell whether the cue may go on.
-    if not run.is_stopping() and run.has_overdue_axis(Clock.monotonic() - began) { continue }
-
-    // The wait can end on its timer while a signal is waiting, or one may have come since.
-    if signals.next(wait: 0s) is not none { run.interrupt(now) }
-
-    prove run.is_stopping() or has_kept_all_heard(run)
-    commands = run.advance(now)
-    prove has_sent_part_of_tick(run, commands, 0)
-    if commands.all(command => command is none) { continue }
-    for index, command in commands {
-      invariant has_sent_part_of_tick(run, commands, index)
-
-      prove if command is some(next) { next.tick == run.axes[index].sent.size - 1 }
-      if command is some(next) { processes.send(index, next) }
-    }
-
-    // The clock is read after the commands are written, so each axis has its whole window.
-    processes.flush()
-    run.mark_written(Clock.monotonic() - began)
   }
+}
 
-  see_out(edit run, edit processes, began)
-  prove run.is_stopping() or has_kept_all_heard(run)
-  run
+spec fn has_heard_no_breach(plan: Cue) -> Bool {
+  every Simulators.collect(_) returned heard {
+    every Simulators.collect(_) returned also_heard { keep_tolerances(plan, heard, also_heard) }
+  }
+}
+
+spec fn has_had_no_signal() -> Bool {
+  every SignalQueue.next(_, _) returned signal { signal is none }
+}
+
+// Whether the simulators have been sent just the commands that `run` has on record.
+spec fn has_sent_record(run: Rehearsal) -> Bool {
+  (every i, axis in run.axes { Simulators.send(index: i).calls.size == axis.sent.size })
+    and every Simulators.send(_, i, command) returned _ {
+      i < run.axes.size
+        and command.tick < run.axes[i].sent.size
+        and run.axes[i].sent[command.tick].command == command
+    }
+}
+
+// Whether just the first `done` axes have been sent their first commands.
+spec fn has_sent_starts(run: Rehearsal, done: Int) -> Bool {
+  done <= run.axes.size
+    and (every i: Size {
+      Simulators.send(index: i).calls.size == if i < done { 1 } else { 0 }
+    })
+    and every Simulators.send(_, i, command) returned _ {
+      i < done and command == run.axes[i].sent[0].command
+    }
+}
+
+// Like `has_sent_record`, while only the first `done` axes have been sent a tick's `commands`.
+spec fn has_sent_part_of_tick(run: Rehearsal, commands: [Command?], done: Int) -> Bool {
+  commands.size == run.axes.size
+    and (every i, axis in run.axes {
+      Simulators.send(index: i).calls.size == axis.sent.size - unsent(commands[i], i, done)
+    })
+    and every Simulators.send(_, i, command) returned _ {
+      i < run.axes.size
+        and command.tick < run.axes[i].sent.size - unsent(commands[i], i, done)
+        and run.axes[i].sent[command.tick].command == command
+    }
+}
+
+spec fn unsent(command: Command?, index: Int, done: Int) -> Int {
+  if index >= done and command is not none { 1 } else { 0 }
+}
+
+// Whether every surviving axis has answered the whole of a stop, or else of the cue.
+spec fn is_at_rest(run: Rehearsal) -> Bool {
+  every axis in run.axes {
+    is_done = axis.last_command().kind is :stop or axis.motion.position == axis.plan.target
+    axis.is_faulted() or (is_done and axis.motion.speed == 0 and not axis.owes_answer())
+  }
 }
 
 spec fn has_blamed_faults(run: Rehearsal) -> Bool {
@@ -291,56 +351,4 @@ spec fn has_killed_new_faults(was: Rehearsal, run: Rehearsal) -> Bool {
   run.axes.size == was.axes.size and every i, axis in run.axes {
     Simulators.kill(index: i) called == (axis.is_faulted() and not was.axes[i].is_faulted())
   }
-}
-
-// Closes the simulators' input, and takes in what they say until they've exited or their time is
-// up. Any that's still running is then killed.
-fn see_out(edit run: Rehearsal, edit processes: Simulators, began: MonotonicTime) {
-  proved require processes.count() == run.axes.size
-  proved require every axis in run.axes { axis.is_faulted() or not axis.owes_answer() }
-  claim run_differs_only_by_replies(old run, run)
-  claim stays_stopping(old run, run)
-  claim no_axis_has_answered(old run.axes, run.axes)
-  claim run.is_stopping() or has_kept_all_heard(run)
-
-  // Every fault that's heard is put down to its axis, which is killed.
-  claim has_blamed_faults(run)
-  claim has_killed_new_faults(old run, run)
-
-  // The rest are only killed after the last look.
-  claim before Simulators.finish(_) {
-    last Simulators.are_gone returned true or Simulators.collect(is_last: true) returned _
-  }
-
-  processes.close_input()
-  time_up = Clock.monotonic() + exit_grace
-  var is_time_up = false
-  while not is_time_up and not processes.are_gone() {
-    invariant has_blamed_faults(run) and has_killed_new_faults(old run, run)
-    invariant stays_stopping(old run, run) and no_axis_has_answered(old run.axes, run.axes)
-    invariant run.is_stopping() or has_kept_all_heard(run)
-
-    time_left = time_up - Clock.monotonic()
-    _ = tasks.race(() => processes.wait(), () => tasks.sleep(time_left))
-
-    // The clock is read first, so that the last look finds all that was said in time.
-    now = Clock.monotonic()
-    is_time_up = now >= time_up
-    spec earlier = run
-    heard = processes.collect(is_last: is_time_up)
-    for index, reports in heard {
-      invariant run_differs_only_by_replies(old run, run) and has_killed_new_faults(old run, run)
-      invariant no_axis_has_answered(old run.axes, run.axes)
-      invariant stays_stopping(earlier, run) and no_answer_is_lost(earlier.axes, run.axes)
-      invariant run.is_stopping() or every i in 0..index { has_kept(run.axes[i].answers, heard[i]) }
-      invariant every i, axis in run.axes {
-        axis.is_faulted()
-          or not (earlier.axes[i].is_faulted() or (i < index and has_fault(heard[i])))
-      }
-
-      if run.review(index, reports, now - began) { processes.kill(index) }
-    }
-  }
-
-  processes.finish()
 }
