@@ -93,31 +93,34 @@ pub fn Rehearsal.interrupt(edit self, now: Duration) {
 // Takes in what was heard from one axis. Returns true if it has just faulted, and has to be killed.
 pub fn Rehearsal.review(edit self, index: Size, reports: [Report], now: Duration) -> Bool {
   require index < @axes.size
+
+  // The caller is told of just the new faults, and none of them lets the cue go on.
   claim result == (@axes[index].is_faulted() and not (old @axes)[index].is_faulted())
   claim every i, was in old @axes {
     i < @axes.size and @axes[i].is_faulted() == (was.is_faulted() or (i == index and result))
   }
 
   claim if result or (old self).is_stopping() { @is_stopping() }
+
+  // No fault is overlooked, and nor is silence.
   claim if has_fault(reports) { @axes[index].failure is not none }
   claim not is_overdue(@axes[index], now)
-  claim @axes.size == old @axes.size and @next_tick_at == old @next_tick_at
-  claim every i in 0..@axes.size {
-    @axes[i].plan == (old @axes)[i].plan
-      and @axes[i].motion == (old @axes)[i].motion
-      and @axes[i].sent == (old @axes)[i].sent
-      and @axes[i].stop == (old @axes)[i].stop
-  }
 
-  claim @pieces.size == old @pieces.size
-  claim every i, piece in @pieces { piece.plan == (old @pieces)[i].plan }
-  claim axis_differs_only_by_replies((old @axes)[index], @axes[index])
+  // What's recorded is what the axis said, and all that it said, until it faults.
   claim new_answers_come_from(reports, (old @axes)[index].answers, @axes[index].answers)
-  claim if (old @axes)[index].is_faulted() { @axes[index].answers == (old @axes)[index].answers }
   claim @axes[index].is_faulted() or has_kept(@axes[index].answers, reports)
+  claim if (old @axes)[index].is_faulted() { @axes[index].answers == (old @axes)[index].answers }
+
+  // Nothing else about it changes, and nor does any other axis, or when the next tick is due.
+  claim @axes.size == old @axes.size and @next_tick_at == old @next_tick_at
+  claim axis_differs_only_by_replies((old @axes)[index], @axes[index])
   claim every i in 0..@axes.size {
     if i != index { @axes[i] == (old @axes)[i] }
   }
+
+  // A piece may go out of line, but it keeps its axes and its tolerance.
+  claim @pieces.size == old @pieces.size
+  claim every i, piece in @pieces { piece.plan == (old @pieces)[i].plan }
 
   answered = @axes[index].answers.size
   has_faulted = @axes[index].review(reports, now)
