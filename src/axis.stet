@@ -17,8 +17,8 @@ pub type Fault =
   | unexpected_answer(tick: Size)
   | strayed(command: Command, position: Position)
 
-// Something that was heard from a simulator. Only the runner can find that an axis has strayed.
-pub type Report = answer(tick: Size, position: Position) | fault(HeardFault)
+// Something that a simulator said or did. Only the runner can find that an axis has strayed.
+pub type Observation = answer(tick: Size, position: Position) | fault(HeardFault)
 pub type HeardFault = Fault where it is not :strayed(_, _)
 
 pub data Sent { command: Command, speed: Speed, at: Duration }
@@ -153,40 +153,40 @@ pub spec fn is_overdue(axis: Axis, now: Duration) -> Bool {
     and now >= oldest.at + window
 }
 
-pub spec fn has_fault(reports: [Report]) -> Bool {
-  any report in reports { report is :fault(_) }
+pub spec fn has_fault(observations: [Observation]) -> Bool {
+  any observation in observations { observation is :fault(_) }
 }
 
-pub spec fn has_answer(reports: [Report], tick: Int, position: Int) -> Bool {
-  any report in reports {
-    report is :answer(answered, at) and answered == tick and at == position
+pub spec fn has_answer(observations: [Observation], tick: Int, position: Int) -> Bool {
+  any observation in observations {
+    observation is :answer(answered, at) and answered == tick and at == position
   }
 }
 
-// Whether `answers` has every answer that's in `reports`.
-pub spec fn has_kept(answers: [Position], reports: [Report]) -> Bool {
-  every report in reports {
-    if report is :answer(tick, position) { tick < answers.size and answers[tick] == position }
+// Whether `answers` has every answer that's in `observations`.
+pub spec fn has_kept(answers: [Position], observations: [Observation]) -> Bool {
+  every observation in observations {
+    if observation is :answer(tick, position) { tick < answers.size and answers[tick] == position }
   }
 }
 
 // Takes in all that was heard from the axis up to `now`, and returns true if that faults it.
-pub fn Axis.review(edit self, reports: [Report], now: Duration) -> Bool {
+pub fn Axis.review(edit self, observations: [Observation], now: Duration) -> Bool {
   claim result == (@is_faulted() and not (old self).is_faulted())
   claim if (old self).is_faulted() { self == old self }
   claim @plan == old @plan and @motion == old @motion and @sent == old @sent and @stop == old @stop
 
   // No fault is overlooked, and nor is a command that has waited for the whole window.
-  claim if has_fault(reports) { @failure is not none }
+  claim if has_fault(observations) { @failure is not none }
   claim not is_overdue(self, now)
 
   // A command only counts as answered if the axis answered that very tick. What's kept is what it
   // said, and no answer is dropped unless it has faulted.
-  claim new_answers_come_from(reports, old @answers, @answers)
-  claim @is_faulted() or has_kept(@answers, reports)
+  claim new_answers_come_from(observations, old @answers, @answers)
+  claim @is_faulted() or has_kept(@answers, observations)
 
   if @is_faulted() { return false }
-  if first_fault(edit @answers, @sent, @plan.tolerance, reports) is some(fault) {
+  if first_fault(edit @answers, @sent, @plan.tolerance, observations) is some(fault) {
     @failure = Failure { fault, at: now }
   } else if @silence(now) is some(fault) {
     @failure = Failure { fault, at: now }
@@ -200,10 +200,10 @@ fn first_fault(
   edit answers: List<Position>,
   sent: [Sent],
   tolerance: Deviation?,
-  reports: [Report],
+  observations: [Observation],
 ) -> Fault? {
-  for report in reports {
-    match report {
+  for observation in observations {
+    match observation {
       :answer(tick, position) if tick == answers.size and sent.get(tick) is some(entry) => {
         answers.push(position)
         if tolerance is some(most) and (position - entry.command.position).abs() > most {

@@ -33,7 +33,7 @@ test "answers that were waiting while the runner was held up count" {
 test "an answer that's repeated, skips a tick or wasn't asked for is a fault" {
   ticks = each<List<Int>>([0], [2], [1, 1], [1, 2, 3])
   var axis = moving_axis()
-  expect axis.review(ticks.map(tick => Report.answer(tick, 0)), 200ms)
+  expect axis.review(ticks.map(tick => Observation.answer(tick, 0)), 200ms)
   expect axis.failure?.fault == :unexpected_answer(ticks[ticks.size - 1])
 }
 

@@ -1,17 +1,18 @@
 // How the axes or the run can differ between two moments. This is only for proofs.
-import ./axis { Axis, Report, has_answer }
+import ./axis { Axis, Observation, has_answer }
 import ./motion { Position }
 import ./rehearsal { Rehearsal }
 
-// Whether `answers` is `earlier` and then more, each of which is in `reports` with its own tick.
+// Whether `answers` is `earlier` and then more, each of which is in `observations` with its own
+// tick.
 pub spec fn new_answers_come_from(
-  reports: [Report],
+  observations: [Observation],
   earlier: [Position],
   answers: [Position],
 ) -> Bool {
   answers.size >= earlier.size
     and (every tick, answer in earlier { answers[tick] == answer })
-    and every tick in earlier.size..answers.size { has_answer(reports, tick, answers[tick]) }
+    and every tick in earlier.size..answers.size { has_answer(observations, tick, answers[tick]) }
 }
 
 // Whether each axis still has the answers that it had, to the same commands.

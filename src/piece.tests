@@ -1,6 +1,6 @@
 // Plays answers in any order, and compares the rehearsal and its report with a slow model. The
 // model is written from the rules alone, and works in whole millimeters.
-import ./axis { Report }
+import ./axis { Observation }
 import ./drafts { AxisDraft, CueDraft, PieceDraft }
 import ./rehearsal { Rehearsal }
 import ./timeline
@@ -126,15 +126,15 @@ fn take_step(edit run: Rehearsal, edit model: Model, rigging: Rigging, step: Ste
       model.commands[id].push(next.position / 1_000_000)
     }
     :answer(id, offsets) => {
-      var reports = List<Report>()
+      var observations = List<Observation>()
       first = model.kept[id].size
       for tick in first..min(first + offsets.size, model.commands[id].size) {
         position = model.commands[id][tick] + offsets[tick - first]
-        reports.push(:answer(tick, position * 1_000_000))
+        observations.push(:answer(tick, position * 1_000_000))
         model.hear(id, position)
       }
 
-      _ = run.review(id, reports, now)
+      _ = run.review(id, observations, now)
     }
     :catch_up(id) => take_step(edit run, edit model, rigging, :answer(id, List.filled(20, 0)), now)
     :fault(id) => {

@@ -1,5 +1,5 @@
 // Decides what every axis is sent on each tick. It uses no ports, so it's told the time.
-import ./axis { Axis, Report, has_fault, has_kept, is_overdue, stop_step }
+import ./axis { Axis, Observation, has_fault, has_kept, is_overdue, stop_step }
 import ./changes { axis_differs_only_by_replies, new_answers_come_from, no_axis_has_answered }
 import ./cue { Cue, can_follow, is_on_cue }
 import ./motion { Motion }
@@ -91,7 +91,12 @@ pub fn Rehearsal.interrupt(edit self, now: Duration) {
 }
 
 // Takes in what was heard from one axis. Returns true if it has just faulted, and has to be killed.
-pub fn Rehearsal.review(edit self, index: Size, reports: [Report], now: Duration) -> Bool {
+pub fn Rehearsal.review(
+  edit self,
+  index: Size,
+  observations: [Observation],
+  now: Duration,
+) -> Bool {
   require index < @axes.size
 
   // The caller is told of just the new faults, and none of them lets the cue go on.
@@ -103,12 +108,12 @@ pub fn Rehearsal.review(edit self, index: Size, reports: [Report], now: Duration
   claim if result or (old self).is_stopping() { @is_stopping() }
 
   // No fault is overlooked, and nor is silence.
-  claim if has_fault(reports) { @axes[index].failure is not none }
+  claim if has_fault(observations) { @axes[index].failure is not none }
   claim not is_overdue(@axes[index], now)
 
   // What's recorded is what the axis said, and all that it said, until it faults.
-  claim new_answers_come_from(reports, (old @axes)[index].answers, @axes[index].answers)
-  claim @axes[index].is_faulted() or has_kept(@axes[index].answers, reports)
+  claim new_answers_come_from(observations, (old @axes)[index].answers, @axes[index].answers)
+  claim @axes[index].is_faulted() or has_kept(@axes[index].answers, observations)
   claim if (old @axes)[index].is_faulted() { @axes[index].answers == (old @axes)[index].answers }
 
   // Nothing else about it changes, and nor does any other axis, or when the next tick is due.
@@ -123,7 +128,7 @@ pub fn Rehearsal.review(edit self, index: Size, reports: [Report], now: Duration
   claim every i, piece in @pieces { piece.plan == (old @pieces)[i].plan }
 
   answered = @axes[index].answers.size
-  has_faulted = @axes[index].review(reports, now)
+  has_faulted = @axes[index].review(observations, now)
   if @axes[index].answers.size > answered {
     for edit piece in @pieces { piece.review(@axes, index, answered, now) }
   }

@@ -7,7 +7,7 @@ import ./timeline
 fn Rehearsal.answer_all(edit self, now: Duration) {
   for index in 0..@axes.size {
     waiting = @axes[index].sent[@axes[index].answers.size..]
-    answers = waiting.map(sent => Report.answer(sent.command.tick, sent.command.position))
+    answers = waiting.map(sent => Observation.answer(sent.command.tick, sent.command.position))
     expect not @review(index, answers, now)
   }
 }
@@ -154,7 +154,10 @@ fn truss_after(ticks: Int) -> Rehearsal {
 fn Rehearsal.answer_off(edit self, index: Size, offsets: [Int], now: Duration) {
   waiting = @axes[index].sent[@axes[index].answers.size..]
   answers = List.filled_by(offsets.size, i => {
-    Report.answer(waiting[i].command.tick, waiting[i].command.position + offsets[i] * 1_000_000)
+    Observation.answer(
+      waiting[i].command.tick,
+      waiting[i].command.position + offsets[i] * 1_000_000,
+    )
   })
 
   _ = @review(index, answers, now)

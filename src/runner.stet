@@ -61,7 +61,7 @@ fn event_loop(plan: Cue, signals: SignalQueue, take logs: List<Conn>) -> Rehears
     spec was_clear = has_heard_no_fault()
     spec earlier = run
     heard = processes.collect()
-    for index, reports in heard {
+    for index, observations in heard {
       invariant is_run_of(run, plan)
       invariant has_heard_all_kept(run)
       invariant stays_stopping(earlier, run) and no_answer_is_lost(earlier.axes, run.axes)
@@ -72,7 +72,7 @@ fn event_loop(plan: Cue, signals: SignalQueue, take logs: List<Conn>) -> Rehears
       invariant every i, axis in run.axes { axis.is_faulted() == Simulators.kill(index: i) called }
       invariant run.is_stopping() or not Simulators.kill called
 
-      if run.review(index, reports, now) { processes.kill(index) }
+      if run.review(index, observations, now) { processes.kill(index) }
     }
 
     // If a window ended during that look, it takes another to tell whether the cue may go on.
@@ -137,7 +137,7 @@ fn see_out(edit run: Rehearsal, edit processes: Simulators, began: MonotonicTime
     is_time_up = now >= time_up
     spec earlier = run
     heard = processes.collect(is_last: is_time_up)
-    for index, reports in heard {
+    for index, observations in heard {
       invariant run_differs_only_by_replies(old run, run) and has_killed_new_faults(old run, run)
       invariant no_axis_has_answered(old run.axes, run.axes)
       invariant stays_stopping(earlier, run) and no_answer_is_lost(earlier.axes, run.axes)
@@ -147,7 +147,7 @@ fn see_out(edit run: Rehearsal, edit processes: Simulators, began: MonotonicTime
           or not (earlier.axes[i].is_faulted() or (i < index and has_fault(heard[i])))
       }
 
-      if run.review(index, reports, now - began) { processes.kill(index) }
+      if run.review(index, observations, now - began) { processes.kill(index) }
     }
   }
 
@@ -265,7 +265,7 @@ pub fn rehearse(plan: Cue, signals: SignalQueue, take logs: List<Conn>) -> Rehea
 
 spec fn has_heard_no_fault() -> Bool {
   every Simulators.collect(_) returned heard {
-    every reports in heard { not has_fault(reports) }
+    every observations in heard { not has_fault(observations) }
   }
 }
 
@@ -343,7 +343,7 @@ spec fn is_at_rest(run: Rehearsal) -> Bool {
 spec fn has_blamed_faults(run: Rehearsal) -> Bool {
   every Simulators.collect(_) returned heard {
     heard.size == run.axes.size
-      and every i, reports in heard { run.axes[i].is_faulted() or not has_fault(reports) }
+      and every i, observations in heard { run.axes[i].is_faulted() or not has_fault(observations) }
   }
 }
 

@@ -5,7 +5,7 @@ import net { Conn }
 import streams { LineReader }
 import system
 import tasks
-import ./axis { HeardFault, Report }
+import ./axis { HeardFault, Observation }
 import ./cue { AxisPlan }
 import ./protocol { Command }
 
@@ -81,13 +81,13 @@ pub fn Simulators.kill(edit self, index: Size) { @processes.stop(index) }
 pub fn Simulators.wait(edit self) { @processes.wait() }
 
 // Returns what each simulator has said, up to now. The last look takes in unfinished lines too.
-pub fn Simulators.collect(edit self, is_last: Bool = false) -> List<List<Report>> {
+pub fn Simulators.collect(edit self, is_last: Bool = false) -> List<List<Observation>> {
   claim result.size == @count()
 
-  var reports = List.filled(@readers.size, List<Report>())
+  var observations = List.filled(@readers.size, List<Observation>())
 
   // `wait` doesn't look at the pipes while it still has events from before.
-  _ = @take_events(edit reports)
+  _ = @take_events(edit observations)
 
   // One poll may not read every pipe. This goes on while further simulators are heard, and not
   // while there's more to read, so that one that never stops talking can't hold up the rest.
@@ -99,7 +99,7 @@ pub fn Simulators.collect(edit self, is_last: Bool = false) -> List<List<Report>
   loop {
     heard_before = heard.size
     @poll()
-    heard.add_all(@take_events(edit reports))
+    heard.add_all(@take_events(edit observations))
     if heard.size > heard_before { continue }
     if spare_polls == 0 { break }
     spare_polls -= 1
@@ -107,11 +107,11 @@ pub fn Simulators.collect(edit self, is_last: Bool = false) -> List<List<Report>
 
   if is_last {
     for index, edit reader in @readers {
-      if unfinished_line(edit reader) is some(fault) { reports[index].push(:fault(fault)) }
+      if unfinished_line(edit reader) is some(fault) { observations[index].push(:fault(fault)) }
     }
   }
 
-  reports
+  observations
 }
 
 // The system is only asked which pipes are ready during a real wait, so this is the shortest one.
@@ -121,13 +121,13 @@ fn Simulators.poll(edit self) {
 }
 
 // Returns the simulators that the events were from.
-fn Simulators.take_events(edit self, edit reports: List<List<Report>>) -> Set<Size> {
+fn Simulators.take_events(edit self, edit observations: List<List<Observation>>) -> Set<Size> {
   var heard = Set<Size>()
   while @processes.next() is some(event) {
     match take event {
       :output(index, bytes) => {
         heard.add(index)
-        reports[index].append(read_reports(edit @readers[index], bytes))
+        observations[index].append(read_observations(edit @readers[index], bytes))
       }
       :exited(index, ending) => {
         heard.add(index)
@@ -136,11 +136,11 @@ fn Simulators.take_events(edit self, edit reports: List<List<Report>>) -> Set<Si
         // An exit that's a fault explains an unfinished line, unless that has a message of its own.
         if unfinished_line(edit @readers[index]) is some(fault)
             and (is_clean or fault is :reported(_)) {
-          reports[index].push(:fault(fault))
+          observations[index].push(:fault(fault))
         }
 
         if not is_clean {
-          reports[index].push(:fault(:exited(describe(ending.status))))
+          observations[index].push(:fault(:exited(describe(ending.status))))
         }
       }
       :error(_, _) | :writable(_) => {}
@@ -151,15 +151,15 @@ fn Simulators.take_events(edit self, edit reports: List<List<Report>>) -> Set<Si
 }
 
 // Returns what the whole lines say, and leaves the rest in `reader`.
-fn read_reports(edit reader: LineReader, take bytes: List<u8>) -> List<Report> {
-  var reports = List<Report>()
+fn read_observations(edit reader: LineReader, take bytes: List<u8>) -> List<Observation> {
+  var observations = List<Observation>()
   loop {
     has_line = reader.next_from_buffer(edit bytes, false) catch _ {
-      return reports + [:fault(:line_too_long)]
+      return observations + [:fault(:line_too_long)]
     }
 
-    if not has_line { return reports }
-    reports.push(match protocol.parse_reply(reader.line()) {
+    if not has_line { return observations }
+    observations.push(match protocol.parse_reply(reader.line()) {
       some(:at(tick, position)) => :answer(tick, position)
       some(:fault(message)) => :fault(:reported(message))
       none => :fault(:unreadable(reader.line().utf8_lossy()))

@@ -29,14 +29,14 @@ fn start_playing(steps: [ScriptStep]) -> Simulators { start_with(Script { steps 
 fn be_held_up(time: Duration) { expect tasks.sleep(time) is :woke }
 
 // All that the middle simulator says in its first second.
-fn reports_of(script: Script) -> List<Report> {
-  var simulators = start_with(script), reports = List<Report>()
+fn observations_of(script: Script) -> List<Observation> {
+  var simulators = start_with(script), observations = List<Observation>()
   for _ in 0..100 {
     be_held_up(10ms)
-    reports.append(simulators.collect()[1])
+    observations.append(simulators.collect()[1])
   }
 
-  reports
+  observations
 }
 
 test "collect finds a reply that came while nobody was waiting, and doesn't wait for one" {
@@ -67,19 +67,20 @@ test "a reply may come in pieces, and end in CR LF" {
     :stdout(" 6\n"),
     :read_to_end,
   ]
-  expect reports_of(Script { steps }) == [:answer(0, 5_000_000), :answer(1, 6_000_000)]
+  expect observations_of(Script { steps }) == [:answer(0, 5_000_000), :answer(1, 6_000_000)]
 }
 
 test "until the input is closed, any exit is a fault, which comes after the simulator's last words" {
   code = each(0, 1, 255)
-  expect reports_of(Script { code, steps: [:stdout("fault slack")] })
+  expect observations_of(Script { code, steps: [:stdout("fault slack")] })
     == [:fault(:reported("slack")), :fault(:exited("exited with code {code}"))]
 }
 
 test "a reply may be 64 KiB long with its line ending, and no longer" {
-  (size, report) = each<(Int, Report)>((65_536, :answer(0, 0)), (65_537, :fault(:line_too_long)))
+  (size, observation) =
+    each<(Int, Observation)>((65_536, :answer(0, 0)), (65_537, :fault(:line_too_long)))
   line = "at 0 0".pad_end(size - 1) + "\n"
-  expect reports_of(Script { steps: [:stdout(line), :read_to_end] }).first() == report
+  expect observations_of(Script { steps: [:stdout(line), :read_to_end] }).first() == observation
 }
 
 test "a kill ends just that simulator at once, even if it ignores signals" {
@@ -123,13 +124,13 @@ test "wherever output is cut off, only its whole lines are answers, and the firs
 
   var simulators = start_with(Script { code, steps: [:stdout("at 0 5\n{fragment}"), ending] })
   if cutoff is not :exit_in_cue { simulators.close_input() }
-  var reports = List<Report>()
+  var observations = List<Observation>()
   for look in 1..=5 {
     be_held_up(10ms)
-    reports.append(simulators.collect(is_last: look == 5)[1])
+    observations.append(simulators.collect(is_last: look == 5)[1])
   }
 
-  cause: Report? = if fragment.starts_with("fault") {
+  cause: Observation? = if fragment.starts_with("fault") {
     :fault(:reported(fragment[5..].trim()))
   } else if cutoff is :exit_in_cue or (cutoff is :exit_at_end and code != 0) {
     :fault(:exited("exited with code {code}"))
@@ -139,6 +140,6 @@ test "wherever output is cut off, only its whole lines are answers, and the firs
     :fault(:unreadable(fragment))
   }
 
-  expect reports.filter(report => report is :answer(_, _)) == [:answer(0, 5_000_000)]
-  expect reports.get(1) == cause
+  expect observations.filter(observation => observation is :answer(_, _)) == [:answer(0, 5_000_000)]
+  expect observations.get(1) == cause
 }

@@ -1,4 +1,4 @@
-import ./axis { Report }
+import ./axis { Observation }
 import ./drafts { AxisDraft, CueDraft, piece }
 import ./samples { sample_cue }
 
@@ -9,12 +9,12 @@ fn rehearse(trouble: Fault?) -> Rehearsal {
     for index in 0..3 {
       if not run.axes[index].owes_answer() { continue }
       command = run.axes[index].last_command()
-      report: Report = match trouble {
+      observation: Observation = match trouble {
         some(fault) if index == 0 and command.tick == 15 => :fault(fault)
         else => :answer(command.tick, command.position + 1_000_000)
       }
 
-      _ = run.review(index, [report], now + 3ms)
+      _ = run.review(index, [observation], now + 3ms)
     }
 
     now = run.wake_time() else return run

@@ -1,6 +1,6 @@
 // What it means for the answers that were read to keep a cue's tolerances. This is only for proofs,
 // and goes by the cue and those answers, and not by what the runner made of them.
-import ./axis { Report, has_kept, is_within }
+import ./axis { Observation, has_kept, is_within }
 import ./cue { Cue }
 import ./piece { has_cue_answer, is_broken_at, matches_answers }
 import ./rehearsal { Rehearsal }
@@ -11,9 +11,9 @@ spec fn offset(plan: Cue, index: Size, tick: Size, position: Int) -> Int? {
   position - plan.axes[index].position(plan.profile, tick)
 }
 
-spec fn is_on_course(plan: Cue, index: Size, reports: [Report]) -> Bool {
-  every report in reports {
-    if report is :answer(tick, position) {
+spec fn is_on_course(plan: Cue, index: Size, observations: [Observation]) -> Bool {
+  every observation in observations {
+    if observation is :answer(tick, position) {
       offset(plan, index, tick, position) is some(error)
         and is_within(plan.axes[index].tolerance, error, 0)
     }
@@ -25,9 +25,9 @@ spec fn is_level(
   plan: Cue,
   most: Int,
   i: Size,
-  from_i: [Report],
+  from_i: [Observation],
   j: Size,
-  from_j: [Report],
+  from_j: [Observation],
 ) -> Bool {
   every one in from_i {
     every other in from_j {
@@ -41,11 +41,15 @@ spec fn is_level(
 }
 
 // `heard` and `also_heard` are what any two looks at the simulators found, in either order.
-pub spec fn keep_tolerances(plan: Cue, heard: [List<Report>], also_heard: [List<Report>]) -> Bool {
+pub spec fn keep_tolerances(
+  plan: Cue,
+  heard: [List<Observation>],
+  also_heard: [List<Observation>],
+) -> Bool {
   opaque
 
   heard.size == also_heard.size == plan.axes.size
-    and (every i, reports in heard { is_on_course(plan, i, reports) })
+    and (every i, observations in heard { is_on_course(plan, i, observations) })
     and every piece in plan.pieces {
       every i in piece.axes {
         every j in piece.axes {
@@ -64,17 +68,17 @@ pub spec fn is_run_of(run: Rehearsal, plan: Cue) -> Bool {
     and every i, piece in run.pieces { piece.plan == plan.pieces[i] }
 }
 
-pub spec fn is_on_record(heard: [List<Report>], run: Rehearsal) -> Bool {
+pub spec fn is_on_record(heard: [List<Observation>], run: Rehearsal) -> Bool {
   heard.size == run.axes.size
-    and every i, reports in heard { has_kept(run.axes[i].answers, reports) }
+    and every i, observations in heard { has_kept(run.axes[i].answers, observations) }
 }
 
 // `about` has the prover apply this wherever the runner's claims need it.
 pub proof fn a_breach_stops_the_cue(
   run: Rehearsal,
   plan: Cue,
-  heard: [List<Report>],
-  also_heard: [List<Report>],
+  heard: [List<Observation>],
+  also_heard: [List<Observation>],
 ) {
   about keep_tolerances(plan, heard, also_heard), is_on_record(heard, run)
 
