@@ -52,7 +52,7 @@ pub spec fn run_differs_only_by_replies(was: Rehearsal, run: Rehearsal) -> Bool 
     and run.profile == was.profile
     and run.stop_ticks == was.stop_ticks
     and run.pieces.size == was.pieces.size
-    and (every i, piece in run.pieces { piece.plan == was.pieces[i].plan })
+    and (every i, piece in run.pieces { piece.rigging == was.pieces[i].rigging })
     and run.axes.size == was.axes.size
     and every i, axis in run.axes { axis_differs_only_by_replies(was.axes[i], axis) }
 }

@@ -49,8 +49,8 @@ pub data AxisPlan {
   arguments: List<Text>,
 } where start.speed == 0
 
-// Scenery that hangs from several axes, which are given by their indexes in the cue.
-pub data PiecePlan { name: Text, axes: List<Size>, tolerance: Deviation }
+// How a piece of scenery is hung. Its axes are given by their indexes in the cue.
+pub data Rigging { name: Text, axes: List<Size>, tolerance: Deviation }
 
 // Only `read` makes a Cue, so every axis is known to be able to follow it.
 pub type Cue {
@@ -59,7 +59,7 @@ pub type Cue {
   pub readonly startup_window: Duration,
   pub readonly stop_ticks: Ticks?,
   pub readonly axes: List<AxisPlan>,
-  pub readonly pieces: List<PiecePlan>,
+  pub readonly pieces: List<Rigging>,
 }
   claim every plan in @axes { can_follow(plan, @profile) }
   claim every piece in @pieces {
@@ -114,17 +114,17 @@ spec fn is_plan_for(plan: AxisPlan, entry: AxisEntry, tick_ms: Int) -> Bool {
     and plan.arguments == entry.arguments
 }
 
-// Whether a plan has the entry's own name and tolerance, and the axes that it names.
-spec fn is_piece_for(plan: PiecePlan, entry: PieceEntry, axes: [AxisEntry]) -> Bool {
-  plan.name == entry.name
-    and plan.tolerance == entry.tolerance_mm.units
-    and plan.axes.size == entry.axes.size
-    and every i, index in plan.axes { index < axes.size and axes[index].name == entry.axes[i] }
+// Whether a rigging has the entry's own name and tolerance, and the axes that it names.
+spec fn is_rigging_for(rigging: Rigging, entry: PieceEntry, axes: [AxisEntry]) -> Bool {
+  rigging.name == entry.name
+    and rigging.tolerance == entry.tolerance_mm.units
+    and rigging.axes.size == entry.axes.size
+    and every i, index in rigging.axes { index < axes.size and axes[index].name == entry.axes[i] }
 }
 
-spec fn are_pieces_for(plans: [PiecePlan], file: CueFile) -> Bool {
-  plans.size == file.pieces.size
-    and every i, plan in plans { is_piece_for(plan, file.pieces[i], file.axes) }
+spec fn are_riggings_for(riggings: [Rigging], file: CueFile) -> Bool {
+  riggings.size == file.pieces.size
+    and every i, rigging in riggings { is_rigging_for(rigging, file.pieces[i], file.axes) }
 }
 
 fn check(file: CueFile) -> Cue {
@@ -147,7 +147,7 @@ fn check(file: CueFile) -> Cue {
       and every i, plan in result.axes { is_plan_for(plan, file.axes[i], file.tick_ms) }
   }
 
-  claim if succeeds { are_pieces_for(result.pieces, file) }
+  claim if succeeds { are_riggings_for(result.pieces, file) }
 
   shape = file.profile()
   if file.axes.is_empty() { fail Invalid { message: "there are no axes" } }
@@ -168,25 +168,25 @@ fn check(file: CueFile) -> Cue {
     startup_window: Duration.from_ms(file.startup_ms),
     stop_ticks: file.stop_ticks(),
     axes,
-    pieces: file.piece_plans(),
+    pieces: file.riggings(),
   }
 }
 
-fn CueFile.piece_plans(self) -> List<PiecePlan> {
-  claim if succeeds { are_pieces_for(result, self) }
+fn CueFile.riggings(self) -> List<Rigging> {
+  claim if succeeds { are_riggings_for(result, self) }
 
-  var names = Set.of(@axes.map(axis => axis.name)), listed = Set<Text>(), pieces = List<PiecePlan>()
+  var names = Set.of(@axes.map(axis => axis.name)), listed = Set<Text>(), pieces = List<Rigging>()
   for entry in @pieces {
     if not names.add(entry.name) { fail entry.refusal("an axis or another piece has that name") }
-    pieces.push(entry.plan(@axes, edit listed))
+    pieces.push(entry.rigging(@axes, edit listed))
   }
 
   pieces
 }
 
 // `listed` has the axes that are in a piece so far.
-fn PieceEntry.plan(self, axes: [AxisEntry], edit listed: Set<Text>) -> PiecePlan {
-  claim if succeeds { is_piece_for(result, self, axes) }
+fn PieceEntry.rigging(self, axes: [AxisEntry], edit listed: Set<Text>) -> Rigging {
+  claim if succeeds { is_rigging_for(result, self, axes) }
 
   if @axes.size < 2 { fail @refusal("a piece needs two or more axes") }
 
@@ -197,7 +197,7 @@ fn PieceEntry.plan(self, axes: [AxisEntry], edit listed: Set<Text>) -> PiecePlan
     indexes.push(index)
   }
 
-  PiecePlan { name: @name, axes: indexes, tolerance: @tolerance_mm.units }
+  Rigging { name: @name, axes: indexes, tolerance: @tolerance_mm.units }
 }
 
 fn PieceEntry.refusal(self, reason: Str) -> Invalid { Invalid { message: "{@name}: {reason}" } }

@@ -89,8 +89,8 @@ test "a misspelled field or a number out of range is refused" {
 test "pieces keep the file's order" {
   pieces = [piece("wall", "d b", tolerance_mm: 0.5), piece("truss", "a c", tolerance_mm: 0)]
   expect on_four_axes(pieces).read().pieces == [
-    PiecePlan { name: "wall", axes: [3, 1], tolerance: 500_000 },
-    PiecePlan { name: "truss", axes: [0, 2], tolerance: 0 },
+    Rigging { name: "wall", axes: [3, 1], tolerance: 500_000 },
+    Rigging { name: "truss", axes: [0, 2], tolerance: 0 },
   ]
 }
 

@@ -49,13 +49,13 @@ fn run_cue(file: Path, interval: Duration) -> u8 {
   }
 
   text = io.read(file) catch e { return complain(:not_run, "{e}") }
-  plan = cue.read(text) catch e { return complain(:not_run, "{file.display()}: {e.message}") }
+  cue = cue.read(text) catch e { return complain(:not_run, "{file.display()}: {e.message}") }
   run = sockets.receive_signals(
     [:int, :tstp, :term, :hup],
     signals => relay.with_relay(
-      plan.axes.size,
+      cue.axes.size,
       signals,
-      logs => runner.rehearse(plan, signals, logs),
+      logs => runner.rehearse(cue, signals, logs),
     ),
   ) catch e {
     return complain(:not_run, match e {

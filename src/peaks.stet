@@ -1,7 +1,7 @@
 // The figures that end the report: the furthest that each axis and piece was from where it
 // belonged.
 import ./axis { Axis }
-import ./cue { PiecePlan }
+import ./cue { Rigging }
 import ./motion { Deviation }
 
 pub data Peak { deviation: Deviation, tick: Size }
@@ -12,10 +12,10 @@ pub fn of_axis(axis: Axis) -> Peak? {
 }
 
 // How far out of line a piece ever was, in the cue or in a stop.
-pub fn of_piece(piece: PiecePlan, axes: [Axis]) -> Peak {
-  ticks = piece.axes.map(index => axes[index].sent.size).max() else panic("a piece has axes")
+pub fn of_piece(rigging: Rigging, axes: [Axis]) -> Peak {
+  ticks = rigging.axes.map(index => axes[index].sent.size).max() else panic("a piece has axes")
   var lows = List.filled(ticks, Int.max_value()), highs = List.filled(ticks, Int.min_value())
-  for index in piece.axes {
+  for index in rigging.axes {
     for tick, offset in presumed_offsets(axes[index], ticks) {
       lows[tick] = min(lows[tick], offset)
       highs[tick] = max(highs[tick], offset)

@@ -1,14 +1,14 @@
 // What the runner knows of one piece of scenery: whether its axes' answers have put it out of line.
 import ./axis { Axis }
 import ./changes { no_axis_has_answered, no_other_axis_has_answered }
-import ./cue { PiecePlan }
+import ./cue { Rigging }
 
 // `tick` is the lowest that's known to be out of line, and `at` is when any was first found to be.
 pub data Misalignment { tick: Size, at: Duration }
 
-pub type Piece { pub readonly plan: PiecePlan, pub readonly misalignment: Misalignment? = none }
+pub type Piece { pub readonly rigging: Rigging, pub readonly misalignment: Misalignment? = none }
 
-pub fn Piece.new(plan: PiecePlan) -> Piece { Piece { plan } }
+pub fn Piece.new(rigging: Rigging) -> Piece { Piece { rigging } }
 
 pub fn Piece.is_out_of_line(self) -> Bool { @misalignment is not none }
 
@@ -17,10 +17,10 @@ pub fn Piece.is_out_of_line(self) -> Bool { @misalignment is not none }
 pub fn Piece.review(edit self, axes: [Axis], index: Size, first_tick: Size, now: Duration) {
   claim is_reviewed(old self, self, axes, index, first_tick)
 
-  if not @plan.axes.has(index) { return }
+  if not @rigging.axes.has(index) { return }
   for tick in first_tick..axes[index].answers.size {
     if @misalignment is some(known) and known.tick <= tick { return }
-    if @plan.axes.any(other => @are_too_far_apart(axes[index], axes[other], tick)) {
+    if @rigging.axes.any(other => @are_too_far_apart(axes[index], axes[other], tick)) {
       @misalignment = Misalignment { tick, at: @misalignment?.at else now }
       return
     }
@@ -28,11 +28,11 @@ pub fn Piece.review(edit self, axes: [Axis], index: Size, first_tick: Size, now:
 }
 
 fn Piece.are_too_far_apart(self, one: Axis, other: Axis, tick: Size) -> Bool {
-  claim result == are_apart(one, other, tick, @plan.tolerance)
+  claim result == are_apart(one, other, tick, @rigging.tolerance)
 
   one.cue_offset(tick) is some(a)
     and other.cue_offset(tick) is some(b)
-    and (a - b).abs() > @plan.tolerance
+    and (a - b).abs() > @rigging.tolerance
 }
 
 // The rest is for proofs.
@@ -50,10 +50,10 @@ pub spec fn are_apart(one: Axis, other: Axis, tick: Int, tolerance: Int) -> Bool
   }
 }
 
-pub spec fn is_broken_at(plan: PiecePlan, axes: [Axis], tick: Int) -> Bool {
-  any i in plan.axes {
-    any j in plan.axes {
-      i < axes.size and j < axes.size and are_apart(axes[i], axes[j], tick, plan.tolerance)
+pub spec fn is_broken_at(rigging: Rigging, axes: [Axis], tick: Int) -> Bool {
+  any i in rigging.axes {
+    any j in rigging.axes {
+      i < axes.size and j < axes.size and are_apart(axes[i], axes[j], tick, rigging.tolerance)
     }
   }
 }
@@ -63,19 +63,19 @@ pub spec fn is_broken_at(plan: PiecePlan, axes: [Axis], tick: Int) -> Bool {
 pub spec fn matches_answers(piece: Piece, axes: [Axis]) -> Bool {
   opaque
 
-  (every index in piece.plan.axes { index < axes.size })
-    and (if piece.misalignment is some(found) { is_broken_at(piece.plan, axes, found.tick) })
+  (every index in piece.rigging.axes { index < axes.size })
+    and (if piece.misalignment is some(found) { is_broken_at(piece.rigging, axes, found.tick) })
     and every tick: Size {
-      if is_broken_at(piece.plan, axes, tick) {
+      if is_broken_at(piece.rigging, axes, tick) {
         piece.misalignment is some(found) and found.tick <= tick
       }
     }
 }
 
 // Whether one of the axis's answers to this tick is too far from another axis's.
-spec fn is_broken_by(plan: PiecePlan, axes: [Axis], index: Size, tick: Int) -> Bool {
-  index < axes.size and plan.axes.has(index) and any j in plan.axes {
-    j < axes.size and are_apart(axes[index], axes[j], tick, plan.tolerance)
+spec fn is_broken_by(rigging: Rigging, axes: [Axis], index: Size, tick: Int) -> Bool {
+  index < axes.size and rigging.axes.has(index) and any j in rigging.axes {
+    j < axes.size and are_apart(axes[index], axes[j], tick, rigging.tolerance)
   }
 }
 
@@ -87,14 +87,14 @@ pub spec fn is_reviewed(
   index: Size,
   first_tick: Int,
 ) -> Bool {
-  piece.plan == was.plan
+  piece.rigging == was.rigging
     and (piece.misalignment == was.misalignment
-      or (piece.misalignment is some(found) and is_broken_by(was.plan, axes, index, found.tick)))
+      or (piece.misalignment is some(found) and is_broken_by(was.rigging, axes, index, found.tick)))
     and (if was.misalignment is some(known) {
       piece.misalignment is some(found) and found.tick <= known.tick and found.at == known.at
     })
     and every tick: Size {
-      if tick >= first_tick and is_broken_by(was.plan, axes, index, tick) {
+      if tick >= first_tick and is_broken_by(was.rigging, axes, index, tick) {
         piece.misalignment is some(found) and found.tick <= tick
       }
     }

@@ -15,18 +15,18 @@ const axis_tolerance = 3
 const piece_tolerance = 2
 
 type AxisId = Int where 0 <= it < 4
-type Rigging = one_piece | two_pieces
+type Layout = one_piece | two_pieces
 type Offset = Int where -4 <= it <= 4
 type Step = tick | answer(AxisId, List<Offset>) | catch_up(AxisId) | fault(AxisId) | interrupt
 
-fn pieces_of(rigging: Rigging) -> List<(Text, List<Int>)> {
-  match rigging {
+fn pieces_of(layout: Layout) -> List<(Text, List<Int>)> {
+  match layout {
     :one_piece => [("truss", [1, 2, 0])]
     :two_pieces => [("wall", [3, 1]), ("truss", [0, 2])]
   }
 }
 
-fn rehearsal_of(rigging: Rigging) -> Rehearsal {
+fn rehearsal_of(layout: Layout) -> Rehearsal {
   axes = [
     AxisDraft { name: "a", tolerance_mm: F64(axis_tolerance) },
     AxisDraft { name: "b", deceleration_mm_s2: 2000 },
@@ -38,7 +38,7 @@ fn rehearsal_of(rigging: Rigging) -> Rehearsal {
   draft = CueDraft {
     startup_ms: 86_400_000,
     axes: axes.map(axis => AxisDraft { ..axis, silence_ms: 86_400_000 }),
-    pieces: pieces_of(rigging).map(((name, ids)) => {
+    pieces: pieces_of(layout).map(((name, ids)) => {
       PieceDraft { name, axes: ids.map(id => names[id]), tolerance_mm: F64(piece_tolerance) }
     }),
   }
@@ -79,10 +79,10 @@ fn Model.lowest_bad_tick(self, ids: [Int]) -> Int? {
   none
 }
 
-fn Model.is_stopping(self, rigging: Rigging) -> Bool {
+fn Model.is_stopping(self, layout: Layout) -> Bool {
   @is_interrupted
     or @reasons.any(reason => reason is not none)
-    or pieces_of(rigging).any(((_, ids)) => @lowest_bad_tick(ids) is not none)
+    or pieces_of(layout).any(((_, ids)) => @lowest_bad_tick(ids) is not none)
 }
 
 fn worst(sizes: [Int]) -> (Int, Int) {
@@ -94,7 +94,7 @@ fn worst(sizes: [Int]) -> (Int, Int) {
   (sizes[at], at)
 }
 
-fn Model.figures(self, rigging: Rigging) -> List<Text> {
+fn Model.figures(self, layout: Layout) -> List<Text> {
   var lines = List<Text>()
   for id, kept in @kept {
     last = kept.last() else continue
@@ -104,7 +104,7 @@ fn Model.figures(self, rigging: Rigging) -> List<Text> {
     )
   }
 
-  for (name, ids) in pieces_of(rigging) {
+  for (name, ids) in pieces_of(layout) {
     // No run has this many ticks.
     (size, tick) = worst(List.filled_by(20, i => spread(ids.map(id => {
       position = @kept[id].get(i) else @kept[id].last() else cue_position(id, 0)
@@ -117,11 +117,11 @@ fn Model.figures(self, rigging: Rigging) -> List<Text> {
   lines
 }
 
-fn take_step(edit run: Rehearsal, edit model: Model, rigging: Rigging, step: Step, now: Duration) {
+fn take_step(edit run: Rehearsal, edit model: Model, layout: Layout, step: Step, now: Duration) {
   match step {
     :tick => for id, command in run.advance(now) {
       next = command else continue
-      expect (next.kind is :stop) == model.is_stopping(rigging) and model.reasons[id] is none
+      expect (next.kind is :stop) == model.is_stopping(layout) and model.reasons[id] is none
       if next.kind is :move { model.last_cue_tick = next.tick }
       model.commands[id].push(next.position / 1_000_000)
     }
@@ -136,7 +136,7 @@ fn take_step(edit run: Rehearsal, edit model: Model, rigging: Rigging, step: Ste
 
       _ = run.review(id, observations, now)
     }
-    :catch_up(id) => take_step(edit run, edit model, rigging, :answer(id, List.filled(20, 0)), now)
+    :catch_up(id) => take_step(edit run, edit model, layout, :answer(id, List.filled(20, 0)), now)
     :fault(id) => {
       _ = run.review(id, [:fault(:reported(""))], now)
       model.reasons[id] = model.reasons[id] else "it reported a fault."
@@ -151,7 +151,7 @@ fn take_step(edit run: Rehearsal, edit model: Model, rigging: Rigging, step: Ste
 type Lead = Int where 0 <= it <= 10
 
 test "whatever the order of the answers, the stop and the report agree with the model" (
-  rigging: Rigging,
+  layout: Layout,
   lead: Lead,
   drawn: List<Step>,
 ) {
@@ -160,11 +160,11 @@ test "whatever the order of the answers, the stop and the report agree with the 
   var steps = if lead == 0 { drawn } else { everyone + List<Step>.filled(lead, :tick) + drawn }
   for _ in 0..12 { steps.append(everyone + [:tick]) }
 
-  var run = rehearsal_of(rigging), model = Model {}, found_at = Map<Text, Duration>()
+  var run = rehearsal_of(layout), model = Model {}, found_at = Map<Text, Duration>()
   for index, step in steps {
-    take_step(edit run, edit model, rigging, step, 100ms * index)
-    expect run.is_stopping() == model.is_stopping(rigging)
-    for place, (name, ids) in pieces_of(rigging) {
+    take_step(edit run, edit model, layout, step, 100ms * index)
+    expect run.is_stopping() == model.is_stopping(layout)
+    for place, (name, ids) in pieces_of(layout) {
       expect run.pieces[place].misalignment == model.lowest_bad_tick(ids).map(tick => {
         Misalignment { tick, at: found_at.get_or_insert(name, 100ms * index) }
       })
@@ -173,9 +173,9 @@ test "whatever the order of the answers, the stop and the report agree with the 
 
   expect run.wake_time() is none
   lines = timeline.render(run, 1h).lines().map(line => "{line}")
-  expect lines.filter(line => line.contains(" was at most ")) == model.figures(rigging)
+  expect lines.filter(line => line.contains(" was at most ")) == model.figures(layout)
   expect lines.count(line => line.ends_with("OUT OF LINE")) == found_at.size
-  expect lines.filter(line => line.contains(" went out ")) == pieces_of(rigging).filter_map(
+  expect lines.filter(line => line.contains(" went out ")) == pieces_of(layout).filter_map(
     ((name, ids)) => model.lowest_bad_tick(ids)
       .map(tick => "{name} went out of line at tick {tick}.")
   )

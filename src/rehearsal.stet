@@ -63,15 +63,15 @@ spec fn is_called_off(interrupted_at: Duration?, axes: [Axis], pieces: [Piece]) 
     or any piece in pieces { piece.misalignment is not none }
 }
 
-pub fn Rehearsal.new(plan: Cue) -> Rehearsal {
-  claim result.tick_length == 1ms * plan.tick_ms and result.stop_ticks == plan.stop_ticks
+pub fn Rehearsal.new(cue: Cue) -> Rehearsal {
+  claim result.tick_length == 1ms * cue.tick_ms and result.stop_ticks == cue.stop_ticks
 
   Rehearsal {
-    profile: plan.profile,
-    tick_length: Duration.from_ms(plan.tick_ms),
-    stop_ticks: plan.stop_ticks,
-    axes: plan.axes.map(axis => Axis.new(axis, plan.startup_window)),
-    pieces: plan.pieces.map(piece => Piece.new(piece)),
+    profile: cue.profile,
+    tick_length: Duration.from_ms(cue.tick_ms),
+    stop_ticks: cue.stop_ticks,
+    axes: cue.axes.map(plan => Axis.new(plan, cue.startup_window)),
+    pieces: cue.pieces.map(rigging => Piece.new(rigging)),
   }
 }
 
@@ -125,7 +125,7 @@ pub fn Rehearsal.review(
 
   // A piece may go out of line, but it keeps its axes and its tolerance.
   claim @pieces.size == old @pieces.size
-  claim every i, piece in @pieces { piece.plan == (old @pieces)[i].plan }
+  claim every i, piece in @pieces { piece.rigging == (old @pieces)[i].rigging }
 
   answered = @axes[index].answers.size
   has_faulted = @axes[index].review(observations, now)

@@ -18,8 +18,8 @@ const exit_grace = 1s
 
 // Starts the simulators. Then each round waits, takes in what they've said, and sends the tick if
 // it's due. Other modules call `rehearse`, below, which has the claims about all of this.
-fn event_loop(plan: Cue, signals: SignalQueue, take logs: List<Conn>) -> Rehearsal {
-  var processes = Simulators.start(plan.axes, logs), run = Rehearsal.new(plan)
+fn event_loop(cue: Cue, signals: SignalQueue, take logs: List<Conn>) -> Rehearsal {
+  var processes = Simulators.start(cue.axes, logs), run = Rehearsal.new(cue)
   for index, axis in run.axes {
     invariant has_sent_starts(run, index)
 
@@ -36,7 +36,7 @@ fn event_loop(plan: Cue, signals: SignalQueue, take logs: List<Conn>) -> Rehears
 
   while run.wake_time() is some(wake_time) {
     // Each axis keeps its own limits.
-    invariant every i, axis in run.axes { axis.plan == plan.axes[i] }
+    invariant every i, axis in run.axes { axis.plan == cue.axes[i] }
 
     // The axes that have been killed are just those that have faulted.
     invariant every i, axis in run.axes { axis.is_faulted() == Simulators.kill(index: i) called }
@@ -45,7 +45,7 @@ fn event_loop(plan: Cue, signals: SignalQueue, take logs: List<Conn>) -> Rehears
     // All that was decided on has been sent, and all that was heard has been taken in.
     invariant has_sent_record(run)
     invariant processes.count() == run.axes.size
-    invariant is_run_of(run, plan)
+    invariant is_run_of(run, cue)
     invariant run.is_stopping() or has_kept_all_heard(run)
     invariant has_heard_all_kept(run)
     invariant run.is_stopping() or has_heard_no_fault()
@@ -62,7 +62,7 @@ fn event_loop(plan: Cue, signals: SignalQueue, take logs: List<Conn>) -> Rehears
     spec earlier = run
     heard = processes.collect()
     for index, observations in heard {
-      invariant is_run_of(run, plan)
+      invariant is_run_of(run, cue)
       invariant has_heard_all_kept(run)
       invariant stays_stopping(earlier, run) and no_answer_is_lost(earlier.axes, run.axes)
       invariant run.is_stopping() or every i in 0..index { has_kept(run.axes[i].answers, heard[i]) }
@@ -156,7 +156,7 @@ fn see_out(edit run: Rehearsal, edit processes: Simulators, began: MonotonicTime
 
 // Returns when every axis has finished the cue, has stopped or has been killed, and the simulators
 // are gone. Any of `signals` stops the cue as a fault would. `logs` has a pipe for each axis.
-pub fn rehearse(plan: Cue, signals: SignalQueue, take logs: List<Conn>) -> Rehearsal {
+pub fn rehearse(cue: Cue, signals: SignalQueue, take logs: List<Conn>) -> Rehearsal {
   // It prints nothing, so no fault is reported until it returns.
   claim never uses Stdout
   claim never uses Stderr
@@ -165,10 +165,8 @@ pub fn rehearse(plan: Cue, signals: SignalQueue, take logs: List<Conn>) -> Rehea
 
   // No command is past its axis's soft limits.
   claim before Simulators.send(_, index, command) {
-    index < plan.axes.size
-      and plan.axes[index].start.limits.low
-        <= command.position
-        <= plan.axes[index].start.limits.high
+    index < cue.axes.size
+      and cue.axes[index].start.limits.low <= command.position <= cue.axes[index].start.limits.high
   }
 
   // Each axis is sent its ticks in order, with none repeated or left out. They're the commands in
@@ -180,8 +178,8 @@ pub fn rehearse(plan: Cue, signals: SignalQueue, take logs: List<Conn>) -> Rehea
   }
 
   claim if succeeds {
-    result.axes.size == plan.axes.size
-      and (every i, axis in result.axes { axis.plan == plan.axes[i] })
+    result.axes.size == cue.axes.size
+      and (every i, axis in result.axes { axis.plan == cue.axes[i] })
       and has_sent_record(result)
   }
 
@@ -216,11 +214,11 @@ pub fn rehearse(plan: Cue, signals: SignalQueue, take logs: List<Conn>) -> Rehea
 
   // Once answers have been read that break a tolerance, only stop commands follow, and the cue
   // doesn't count as completed.
-  claim before Simulators.send(_, _, command) { command.kind is :stop or has_heard_no_breach(plan) }
-  claim if succeeds { result.is_stopping() or has_heard_no_breach(plan) }
+  claim before Simulators.send(_, _, command) { command.kind is :stop or has_heard_no_breach(cue) }
+  claim if succeeds { result.is_stopping() or has_heard_no_breach(cue) }
 
   // The run has the cue's own `stop_ms` and tolerances, and goes by answers that were really given.
-  claim if succeeds { is_run_of(result, plan) and has_heard_all_kept(result) }
+  claim if succeeds { is_run_of(result, cue) and has_heard_all_kept(result) }
 
   // Once any axis has been killed, only stop commands follow, and that axis gets none.
   claim before Simulators.send(_, _, command) {
@@ -252,13 +250,13 @@ pub fn rehearse(plan: Cue, signals: SignalQueue, take logs: List<Conn>) -> Rehea
   // In a completed cue, every axis has been brought to rest on its target, and has answered.
   claim if succeeds and not result.is_stopping() {
     every i, axis in result.axes {
-      axis.motion.position == plan.axes[i].target
+      axis.motion.position == cue.axes[i].target
         and axis.motion.speed == 0
         and not axis.owes_answer()
     }
   }
 
-  event_loop(plan, signals, logs)
+  event_loop(cue, signals, logs)
 }
 
 // The rest is for proofs.
@@ -284,9 +282,9 @@ spec fn has_heard_all_kept(run: Rehearsal) -> Bool {
   }
 }
 
-spec fn has_heard_no_breach(plan: Cue) -> Bool {
+spec fn has_heard_no_breach(cue: Cue) -> Bool {
   every Simulators.collect(_) returned heard {
-    every Simulators.collect(_) returned also_heard { keep_tolerances(plan, heard, also_heard) }
+    every Simulators.collect(_) returned also_heard { keep_tolerances(cue, heard, also_heard) }
   }
 }
 

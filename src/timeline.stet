@@ -35,7 +35,7 @@ fn event_rows(run: Rehearsal) -> List<Row> {
   if run.interrupted_at is some(at) { rows.push(event_row(at, "", "INTERRUPTED")) }
   for piece in run.pieces {
     if piece.misalignment is some(found) {
-      rows.push(event_row(found.at, piece.plan.name, "OUT OF LINE"))
+      rows.push(event_row(found.at, piece.rigging.name, "OUT OF LINE"))
     }
   }
 
@@ -95,7 +95,7 @@ fn outcome(run: Rehearsal) -> List<Text> {
   if run.interrupted_at is some(at) { lines.push("It was interrupted at {seconds(at)} s.") }
   for piece in run.pieces {
     if piece.misalignment is some(found) {
-      lines.push("{piece.plan.name} went out of line at tick {found.tick}.")
+      lines.push("{piece.rigging.name} went out of line at tick {found.tick}.")
     }
   }
 
@@ -131,7 +131,7 @@ fn change_of_length(run: Rehearsal) -> Text? {
 
 fn figures(run: Rehearsal) -> List<Text> {
   var lines = List<Text>()
-  in_pieces = Set.of(run.pieces.flat_map(piece => piece.plan.axes))
+  in_pieces = Set.of(run.pieces.flat_map(piece => piece.rigging.axes))
   for index, axis in run.axes {
     if axis.plan.tolerance is none and not in_pieces.has(index) { continue }
     peak = peaks.of_axis(axis) else continue
@@ -143,9 +143,9 @@ fn figures(run: Rehearsal) -> List<Text> {
   }
 
   for piece in run.pieces {
-    peak = peaks.of_piece(piece.plan, run.axes)
+    peak = peaks.of_piece(piece.rigging, run.axes)
     lines.push(
-      "{piece.plan.name} was at most {millimeters(peak.deviation)} mm out of line, at tick {peak.tick}."
+      "{piece.rigging.name} was at most {millimeters(peak.deviation)} mm out of line, at tick {peak.tick}."
     )
   }
 

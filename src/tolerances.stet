@@ -6,23 +6,23 @@ import ./piece { has_cue_answer, is_broken_at, matches_answers }
 import ./rehearsal { Rehearsal }
 
 // A reported position minus the cue's position for that tick.
-spec fn offset(plan: Cue, index: Size, tick: Size, position: Int) -> Int? {
-  if index >= plan.axes.size or tick > plan.profile.ticks { return none }
-  position - plan.axes[index].position(plan.profile, tick)
+spec fn offset(cue: Cue, index: Size, tick: Size, position: Int) -> Int? {
+  if index >= cue.axes.size or tick > cue.profile.ticks { return none }
+  position - cue.axes[index].position(cue.profile, tick)
 }
 
-spec fn is_on_course(plan: Cue, index: Size, observations: [Observation]) -> Bool {
+spec fn is_on_course(cue: Cue, index: Size, observations: [Observation]) -> Bool {
   every observation in observations {
     if observation is :answer(tick, position) {
-      offset(plan, index, tick, position) is some(error)
-        and is_within(plan.axes[index].tolerance, error, 0)
+      offset(cue, index, tick, position) is some(error)
+        and is_within(cue.axes[index].tolerance, error, 0)
     }
   }
 }
 
 // Whether no answer from axis `i` has an offset too far above one from `j` for the same tick.
 spec fn is_level(
-  plan: Cue,
+  cue: Cue,
   most: Int,
   i: Size,
   from_i: [Observation],
@@ -32,8 +32,8 @@ spec fn is_level(
   every one in from_i {
     every other in from_j {
       if one is :answer(tick, high) and other is :answer(other_tick, low) and tick == other_tick {
-        offset(plan, i, tick, high) is some(a)
-          and offset(plan, j, tick, low) is some(b)
+        offset(cue, i, tick, high) is some(a)
+          and offset(cue, j, tick, low) is some(b)
           and a - b <= most
       }
     }
@@ -42,30 +42,30 @@ spec fn is_level(
 
 // `heard` and `also_heard` are what any two looks at the simulators found, in either order.
 pub spec fn keep_tolerances(
-  plan: Cue,
+  cue: Cue,
   heard: [List<Observation>],
   also_heard: [List<Observation>],
 ) -> Bool {
   opaque
 
-  heard.size == also_heard.size == plan.axes.size
-    and (every i, observations in heard { is_on_course(plan, i, observations) })
-    and every piece in plan.pieces {
+  heard.size == also_heard.size == cue.axes.size
+    and (every i, observations in heard { is_on_course(cue, i, observations) })
+    and every piece in cue.pieces {
       every i in piece.axes {
         every j in piece.axes {
-          is_level(plan, piece.tolerance, i, heard[i], j, also_heard[j])
+          is_level(cue, piece.tolerance, i, heard[i], j, also_heard[j])
         }
       }
     }
 }
 
-pub spec fn is_run_of(run: Rehearsal, plan: Cue) -> Bool {
-  run.profile == plan.profile
-    and run.stop_ticks == plan.stop_ticks
-    and run.axes.size == plan.axes.size
-    and run.pieces.size == plan.pieces.size
-    and (every i, axis in run.axes { axis.plan == plan.axes[i] })
-    and every i, piece in run.pieces { piece.plan == plan.pieces[i] }
+pub spec fn is_run_of(run: Rehearsal, cue: Cue) -> Bool {
+  run.profile == cue.profile
+    and run.stop_ticks == cue.stop_ticks
+    and run.axes.size == cue.axes.size
+    and run.pieces.size == cue.pieces.size
+    and (every i, axis in run.axes { axis.plan == cue.axes[i] })
+    and every i, piece in run.pieces { piece.rigging == cue.pieces[i] }
 }
 
 pub spec fn is_on_record(heard: [List<Observation>], run: Rehearsal) -> Bool {
@@ -76,26 +76,26 @@ pub spec fn is_on_record(heard: [List<Observation>], run: Rehearsal) -> Bool {
 // `about` has the prover apply this wherever the runner's claims need it.
 pub proof fn a_breach_stops_the_cue(
   run: Rehearsal,
-  plan: Cue,
+  cue: Cue,
   heard: [List<Observation>],
   also_heard: [List<Observation>],
 ) {
-  about keep_tolerances(plan, heard, also_heard), is_on_record(heard, run)
+  about keep_tolerances(cue, heard, also_heard), is_on_record(heard, run)
 
-  require is_run_of(run, plan), not run.is_stopping()
+  require is_run_of(run, cue), not run.is_stopping()
   require is_on_record(heard, run), is_on_record(also_heard, run)
 
-  claim keep_tolerances(plan, heard, also_heard)
+  claim keep_tolerances(cue, heard, also_heard)
 
   prove every i, axis in run.axes {
     every tick, answer in axis.answers {
       has_cue_answer(axis, tick)
-        and offset(plan, i, tick, answer) is some(error)
+        and offset(cue, i, tick, answer) is some(error)
         and error == answer - axis.sent[tick].command.position
     }
   }
 
-  prove every piece in plan.pieces {
+  prove every piece in cue.pieces {
     every tick: Size { not is_broken_at(piece, run.axes, tick) }
   }
 }
