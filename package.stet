@@ -4,5 +4,5 @@ stet 55 sha384:26ddffcae810c9e652173bd82c143449b901fbec22662ef3d37be99e9c436ea6b
 limits src/main.stet
   may read args
   may run anything
-  only src/simulators, src/relay may use exec.any_program, programs except Exec.inherited
+  only src/simulators, src/logging may use exec.any_program, programs except Exec.inherited
   only src/gather may use Exec.inherited

@@ -9,9 +9,10 @@ import system
 import ./built_in
 import ./cue
 import ./gather
-import ./relay { CannotRelay }
+import ./logging { CannotStartLogging }
+import ./relay
 import ./runner
-import ./simulators { CannotStart }
+import ./simulators { CannotStartSimulator }
 import ./timeline
 
 // Rehearses a cue in which several axes travel together.
@@ -52,15 +53,15 @@ fn run_cue(file: Path, interval: Duration) -> u8 {
   cue = cue.read(text) catch e { return complain(:not_run, "{file.display()}: {e.message}") }
   run = sockets.receive_signals(
     [:int, :tstp, :term, :hup],
-    signals => relay.with_relay(
+    signals => logging.with_log_pipes(
       cue.axes.size,
       signals,
       logs => runner.rehearse(cue, signals, logs),
     ),
   ) catch e {
     return complain(:not_run, match e {
-      CannotStart(failed) => "can't start the simulator for {failed.axis}: {failed.reason}"
-      CannotRelay(failed) => "can't start the relay for logging: {failed.reason}"
+      CannotStartSimulator(failed) => "can't start the simulator for {failed.axis}: {failed.reason}"
+      CannotStartLogging(failed) => "can't start the relay for logging: {failed.reason}"
     })
   }
 

@@ -15,7 +15,7 @@ const max_line_bytes = 65_536
 // The most that the runtime reads in one poll.
 const pipes_per_poll = 64
 
-pub data CannotStart { axis: Text, reason: Text }
+pub data CannotStartSimulator { axis: Text, reason: Text }
 
 pub type Simulators {
   processes: Children<Size>,
@@ -60,8 +60,8 @@ fn launch(plan: AxisPlan, take log: Conn) -> exec.Child {
   options = exec.Start { input: :pipe, output: :pipe, error: :conn(log.id()), group: :tree(0s) }
   match exec.start(command, options) {
     :started(child) => child
-    :not_runnable => fail CannotStart { axis: plan.name, reason: "it isn't a program" }
-    :failed(cause) => fail CannotStart { axis: plan.name, reason: "{cause}" }
+    :not_runnable => fail CannotStartSimulator { axis: plan.name, reason: "it isn't a program" }
+    :failed(cause) => fail CannotStartSimulator { axis: plan.name, reason: "{cause}" }
   }
 }
 
