@@ -1,43 +1,87 @@
 # Linked Axis Cue Runner
 
-Rehearses a cue in which several flown scenery axes travel together. Each axis's simulator runs as a
-child process, and is sent its next position on every tick. If one faults or goes silent, it's
-killed, and every other axis is brought to a stop, at its own deceleration limit or over a time that
-the cue gives. Straying from its commands can count as a fault, and scenery that goes out of line can
-stop the cue too. Then the runner prints a timeline. It runs on Linux.
+A stage crew often flies several pieces of scenery in one move, which is called a cue. Each winch is
+an axis. This program lets the crew rehearse such a cue on simulators, and see what would happen if
+an axis failed, before they trust the real winches. It runs on Linux.
+
+The runner starts each axis's simulator as a child process, and sends it its next position at a
+steady interval, called a tick. If a simulator reports a fault or goes silent, the runner kills it,
+and brings every other axis to a controlled stop. Each brakes at its own deceleration limit, or they
+all slow together over a time that the cue gives. No axis is ever commanded past its soft limits,
+which are the ends of the travel that the cue file allows it. Afterward, the runner prints a report,
+which is a timeline and then some closing lines.
+
+## Rehearsing a cue
+A cue is a JSON file. This one, [examples/small.json](examples/small.json), moves two axes 160 mm in
+a second. Both use the built-in simulator, and the right one is told to fault at tick 5.
+
+    {
+      "tick_ms": 100, "duration_ms": 1000, "ramp_ms": 200,
+      "axes": [
+        {
+          "name": "left", "from_mm": 0, "to_mm": 160, "min_mm": 0, "max_mm": 500,
+          "deceleration_mm_s2": 1000, "silence_ms": 250
+        },
+        {
+          "name": "right", "from_mm": 0, "to_mm": 160, "min_mm": 0, "max_mm": 500,
+          "deceleration_mm_s2": 1000, "silence_ms": 250, "arguments": ["--fault-at", "5"]
+        }
+      ]
+    }
+
+With Stet installed, build the program and run the cue from this folder:
 
     stet release -o out/cue-runner
-    out/cue-runner run examples/forest.json --every 1s
+    out/cue-runner run examples/small.json
 
-In that example the center axis is told to fault at tick 90. Here are the last rows of its timeline:
+The runner prints this report. Its times are real, so yours may differ a little.
 
-    time s  tick  axis       command  position mm  speed mm/s  reported mm  note
-     1.780    90  upstage    move        6728.000   -1200.000     6728.000  last cue position
-     1.780    90  center     move        6940.000   -1000.000            -  last command
-     1.780    90  downstage  move        2848.000     800.000     2848.000  last cue position
-     1.781        center                                                    FAULT, killed
-     1.800    91  upstage    stop        6704.400   -1180.000     6704.400  stop begins
-     1.800    91  downstage  stop        2863.200     760.000     2863.200  stop begins
-     1.981   100  upstage    stop        6510.000   -1000.000     6510.000
-     1.981   100  downstage  stop        2964.000     400.000     2964.000
-     2.180   110  downstage  stop        3000.000       0.000     3000.000  stopped
-     2.981   150  upstage    stop        6020.000       0.000     6020.000  stopped
+    time s  tick  axis   command  position mm  speed mm/s  reported mm  note
+     0.000     0  left   start          0.000       0.000        0.000
+     0.000     0  right  start          0.000       0.000        0.000
+     0.000     1  left   move          10.000     100.000       10.000  cue begins
+     0.000     1  right  move          10.000     100.000       10.000  cue begins
+     0.400     5  left   move          90.000     200.000       90.000  last cue position
+     0.400     5  right  move          90.000     200.000            -  last command
+     0.400        right                                                 FAULT, killed
+     0.500     6  left   stop         100.000     100.000      100.000  stop begins
+     0.600     7  left   stop         100.000       0.000      100.000  stopped
 
     The cue was stopped.
-    upstage stopped at 6020.000 mm.
-    center faulted at 1.781 s and was killed: it reported "rehearsed fault".
-    downstage stopped at 3000.000 mm.
+    left stopped at 100.000 mm.
+    right faulted at 0.400 s and was killed: it reported "rehearsed fault".
 
-`--every` is the time between rows, which is 500ms by default. `--every 0s` shows every tick.
-Ctrl-C, Ctrl-Z, SIGTERM or SIGHUP stops all the axes in the same controlled way.
-Ctrl-\ is the way out of a long stop: it ends the runner at once, with no stop and no timeline.
+The left axis was moving at 200 mm/s when the right one faulted, and took two ticks to come to rest.
+Take out the `arguments` field, and the cue is completed instead. To rehearse with a simulator of
+your own, name it in the axis's `program` field, and see "Writing a simulator".
+
+The timeline has a row for each axis every 500 ms, and wherever something changes. The option
+`--every 1s` sets another interval, and `--every 0s` shows every tick.
+
+Ctrl-C, Ctrl-Z, SIGTERM or SIGHUP stops all the axes in the same controlled way. Ctrl-Z doesn't suspend
+the runner, and pressing either key again doesn't cut the stop short. Ctrl-\ is the way out of a long
+stop. Like SIGKILL, it ends the runner and its simulators at once, with no stop and no report.
 
 The exit code is 0 if the cue was completed, 1 if it was stopped, 2 if it couldn't be run, and 3 if
-the timeline couldn't be written.
+the report couldn't be written. A cue can't be run if its file is refused, or if a simulator, or a pipe
+or a helper process for logging, can't be started.
+
+## Limits to know about
+- A stop is bounded by the soft limits, and not by the cue's target. So with `stop_ms`, it can carry an
+  axis past that target.
+- A stop begins from the last commanded position and speed, and "stopped at" gives the last command,
+  even for a winch that jammed. What an axis reports is only judged if it has a tolerance or is in a
+  piece.
+- A `null` for an axis's `tolerance_mm` or `program` counts as leaving it out, so that axis has no
+  tolerance, or gets the built-in simulator. A `null` for `stop_ms` is refused.
+- A wrong argument for the built-in simulator, such as `--fault-on`, is a fault of that axis, with exit
+  code 1.
+- Ending a gatherer from outside can fault an axis that logs, since its simulator is left with a broken
+  pipe. Gatherers are the `cue-runner gather` processes that "Logging" describes.
 
 ## The cue file
-It's JSON, like [examples/forest.json](examples/forest.json). **It names programs to run, so trust it
-as you would a script.**
+**A cue file names programs to run, so trust it as you would a script.** It has the fields below, and
+[examples/forest.json](examples/forest.json) is a larger example.
 
 | Field | Meaning |
 |-|-|
@@ -69,8 +113,8 @@ refused before any simulator starts.
 With `stop_ms`, the surviving axes slow evenly over that time, whatever brought the stop. If it's N
 ticks, then on the k-th an axis moves (N − k)/N as far as it did on its last cue tick, rounded toward
 zero to a nanometer. So with N = 4, an axis that's at 90 mm and moving 20 mm a tick is sent to 105,
-115, 120 and 120 mm. Its stop ends with its first command at zero speed. If an axis faults during the
-stop, the others carry on as they were.
+115, 120 and 120 mm. Its stop ends with its first command at zero speed. A stop is settled on its first
+tick, so if an axis faults during it, the others carry on as they were.
 
 **The limits come first.** If that stop would brake any axis too hard, or take one past a soft limit,
 they all slow evenly over the nearest number of ticks that's safe. So a stop can take longer than
@@ -130,7 +174,8 @@ is reported, but an unfinished `fault` line keeps its message. Standard error ne
 
 Once every axis has given its last answer, the simulators' input is closed, and each has a second to
 exit with code 0. Any further output in that time is a fault, as is any other exit code, or being
-ended by a signal. One that says nothing and is still running is then killed, without blame.
+ended by a signal. One that says nothing and is still running is then killed, without blame. A fault
+in that second is reported even if the cue had already been stopped.
 
 ## Logging
 What each simulator writes to standard error appears on the runner's, unchanged and in order, as it
@@ -153,7 +198,9 @@ the runner waits for the reader, and then prints the timeline.
 
 ## What's proved
 The proofs are about what the runner decides to send, given the replies and the times that it has
-read. They don't say where a winch really is. "Where the proofs stop" has the rest of their gaps.
+read. They don't say where a winch really is. Nor do they show that a run ends, or that the runner
+can't crash: its indexes and arithmetic are checked as it runs. A crash, Ctrl-\ or SIGKILL ends it
+with no stop. "What's only tested" has the rest of their gaps.
 
 **Limits**
 - The runner works with the cue file's own limits, silence windows, targets, tolerances and `stop_ms`,
@@ -167,15 +214,13 @@ read. They don't say where a winch really is. "Where the proofs stop" has the re
   timeline is made from the record of those commands.
 - No tick goes out before it's due, and ticks are due at least `tick_ms` apart. Once the simulators have
   started up, a tick goes to every surviving axis that hasn't finished its cue or its stop.
-- A fault or a signal doesn't change when the next tick is due. That it goes out on time is only
-  tested, and hundreds of faults at once can make it late.
+- A fault or a signal doesn't change when the next tick is due.
 
 **Faults**
 - Before each tick, the runner looks for signals, for faults, and for commands that have gone
   unanswered for their windows. Only a reply with a command's own tick counts as its answer.
 - Once it has found any of those, only stop commands follow.
-- An axis that has gone silent counts as faulted. So does one whose fault is read during the cue or a
-  stop, but that's only tested.
+- An axis that has gone silent counts as faulted.
 - An axis that counts as faulted is killed, and is sent nothing more. No other axis is killed until
   the simulators' second to exit is over, and nothing after that counts against an axis.
 - A fault that's read in that second is put down to its axis, and doesn't replace an earlier one.
@@ -198,9 +243,8 @@ read. They don't say where a winch really is. "Where the proofs stop" has the re
   another of its speed, has no room for it. It then goes exactly as far as that room allows.
 - With `stop_ms`, surviving axes that had the same speed move the same distance on each tick of the
   stop. The one exception is an axis that would pass a soft limit if it braked as gently as another
-  of them has to. That such axes stay with each other is only tested.
+  of them has to.
 - If the even stop's length isn't `stop_ms`, some survivor's limit rules out one that's a tick nearer.
-  The closing line that names it is only tested.
 - A later fault doesn't change a stop that has begun, and no stop speeds an axis up or turns it back.
 
 **The end of a run**
@@ -210,31 +254,54 @@ read. They don't say where a winch really is. "Where the proofs stop" has the re
 - A run only exits with 0 if every axis was commanded to rest on its target and has answered, no fault
   was read, and no answers that were read broke a tolerance.
 
-### Where the proofs stop
-They don't show that a run ends, or that the runner can't crash: its indexes and arithmetic are
-checked as it runs. A crash, Ctrl-\ or SIGKILL ends it with no stop.
+**Logging**
+- No simulator inherits the runner's own streams.
 
-These are only tested:
-- Reading the cue file's JSON, which pieces and which values of `stop_ms` are refused, and that
+## What's only tested
+Tests check each of these, but no proof does.
+
+**The cue**
+- The cue file's JSON is read correctly, the right pieces and values of `stop_ms` are refused, and
   `startup_ms` reaches every axis.
-- That a safe cue is accepted, the cue's shape between its ends, and that it's completed if nothing
-  goes wrong.
-- Writing each command's text to the right process, and reading the lines that come back: which are
-  answers, which are faults, and what position an answer gives.
-- Which exits are faults, and which signals bring a stop.
-- That answers which come during a stop, or just before their axis's fault, are all recorded.
-- That each look finds every reply, exit and signal that's waiting. One that comes between the look
-  and the tick's commands is acted on a tick later. A look before a tick can also miss some if 64 or
-  more simulators have just closed their output. The look that ends the second to exit allows for that.
-- That ticks, silence windows and the second to exit keep real time.
-- That a healthy axis is never blamed, even if the runner is held up.
-- That logging arrives whole, with short lines unbroken, that no trouble with the runner's standard
-  error holds up or faults an axis, and that what one simulator does to its own doesn't reach another.
-  What's proved is that no simulator inherits the runner's own streams.
-- That a kill ends the process and all that it started.
-- The timeline's text, the time of an `OUT OF LINE` row, the closing figures, the built-in simulator,
-  and the other exit codes.
+- A safe cue is accepted, has the right shape between its ends, and is completed if nothing goes wrong.
 
-The tests use simulated winches that judge each command and its timing for themselves. A slow model
-checks the tolerances and the figures, on answers in any order. The scripts in test/ use real processes
-and signals, with some 300 axes at most.
+**Simulators and faults**
+- Each command's text is written to the right process. The lines that come back are told apart as
+  answers and faults, and an answer's position is read correctly.
+- The right exits count as faults, and the right signals bring a stop.
+- An axis whose fault is read during the cue or a stop counts as faulted.
+- Answers that come during a stop, or just before their axis's fault, are all recorded.
+- Each look finds every reply, exit and signal that's waiting. One that comes between the look and the
+  tick's commands is acted on a tick later. A look before a tick can also miss some if 64 or more
+  simulators have just closed their output. The look that ends the second to exit allows for that.
+- A healthy axis is never blamed, even if the runner is held up.
+- Killing a simulator ends its process and all that it started.
+
+**Time**
+- Ticks, silence windows and the second to exit keep real time.
+- The tick after a fault or a signal goes out on time, though hundreds of faults at once can make it
+  late.
+
+**Stops**
+- With `stop_ms`, axes that have no room to brake as gently as the others of their speed stay with each
+  other.
+- When a stop's length isn't `stop_ms`, the closing line names the right axis and limit.
+
+**Logging and the report**
+- Logging arrives whole, with short lines unbroken. No trouble with the runner's standard error holds
+  up or faults an axis, and what one simulator does to its own doesn't reach another.
+- The timeline's text, the time of an `OUT OF LINE` row, the closing figures, the built-in simulator,
+  and the exit codes other than 0 are as this page says.
+
+## Running the proofs and the tests
+    stet prove --thorough
+    stet test --thorough --scripts
+
+The tests in src/ use simulated winches that judge each command and its timing for themselves. A slow
+model checks the tolerances and the figures, on answers in any order. A plain `stet test` runs just
+these, in a few seconds.
+
+The scripts in test/ use real processes and signals, with some 300 axes at most. **They need perl and
+flock,** as well as bash, and util-linux's `script` and `setsid`.
+
+[NOTES.md](NOTES.md) lists the rules that must always hold, and the finer ones that this page leaves out.

@@ -30,7 +30,7 @@ reach() { if [ "$1" = "$phase" ] && [ ! -e "$name.done" ]; then $deed; : > "$nam
 END
 seq 14000 > dump
 
-# neighbor NAME PHASE DEED [FIELD=JSON...] is a winch that does its deed once, and quits if that fails.
+# neighbor NAME PHASE DEED [FIELD=JSON...] does its deed once, and quits if that fails.
 neighbor() {
   if [ "$3" != witness ]; then echo "$1" >> meddlers; fi
   winch "$1" at_start="set -e; name=$1 phase=$2 deed=$3; . ../deeds" \

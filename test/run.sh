@@ -3,7 +3,7 @@
 set -eu
 . "$(dirname "$0")/helpers.sh"
 
-# hanging_winch NAME TICK hangs at TICK, ignores SIGTERM, and starts a helper in a session of its own.
+# hanging_winch NAME TICK hangs at TICK, ignores SIGTERM, and starts a helper in a new session.
 hanging_winch() {
   winch "$1" before_answer="
     if [ \$tick = $2 ]; then
